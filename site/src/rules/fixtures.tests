@@ -1,0 +1,34 @@
+// Short ways for tests to write dates, pieces and packets.
+import time { Date, YearMonth }
+import ./packets { Packet, PacketId }
+import ./people { PersonId }
+import ./pieces { Acceptance, Genre, Pages, Piece, PieceId, Status }
+
+pub fn day(text: Str) -> Date { Date.parse(text) else panic("a test has a bad date") }
+pub fn month(text: Str) -> YearMonth { YearMonth.parse(text) else panic("a test has a bad month") }
+
+pub fn accepted(rank: Int, by: Str = "") -> Status {
+  :accepted(Acceptance { rank, promised_by: YearMonth.parse(by) })
+}
+
+// Each piece has a writer of its own, unless one is named.
+pub fn a_piece(
+  id: Int,
+  status: Status = :reading,
+  pages: Pages = 1,
+  genre: Genre = :poetry,
+  writer: Int? = none,
+) -> Piece {
+  Piece {
+    id: PieceId(id),
+    title: "Piece {id}",
+    genre,
+    pages,
+    writer: PersonId(writer else id),
+    status,
+  }
+}
+
+pub fn a_packet(pieces: [Piece]) -> Packet {
+  Packet(PacketId(1), PersonId(1), day("2027-01-05"), pieces)
+}

@@ -1,0 +1,93 @@
+// A packet is the pieces that one person sent together. They're decided one by one, and answered
+// in a single letter.
+import time { Date }
+import ./people { PersonId }
+import ./pieces { Piece, PieceId, Status }
+import ./refusals { Refusal }
+
+pub type PacketId = distinct Int
+
+// The letter's words are kept as they went out, whatever happens to the pieces later.
+pub data SentLetter { sent_on: Date, text: Text }
+
+// `note` is the editor's own paragraph for the letter.
+pub type Packet {
+  pub readonly key id: PacketId,
+  pub sender: PersonId,
+  pub received_on: Date,
+  pub readonly pieces: List<Piece>,
+  pub note: Text = "",
+  pub readonly letter: SentLetter? = none,
+}
+  claim not @pieces.is_empty()
+  // No piece is ever left undecided behind a letter that has gone.
+  claim @letter is none or every piece in @pieces { piece.status != :reading }
+
+pub fn Packet.new(
+  id: PacketId,
+  sender: PersonId,
+  received_on: Date,
+  take pieces: List<Piece>,
+) -> Packet {
+  require not pieces.is_empty()
+
+  Packet { id, sender, received_on, pieces }
+}
+
+pub table Stage | label: Str {
+  reading       | "Being read"
+  letter_owed   | "Letter owed"
+  answered      | "Answered"
+}
+
+pub fn Packet.stage(self) -> Stage {
+  spec is_decided = every piece in @pieces { piece.status != :reading }
+  claim (result == :letter_owed) == (is_decided and @letter is none)
+  claim (result == :reading) == not is_decided
+
+  if @letter is not none { return :answered }
+  if @pieces.any(piece => piece.status == :reading) { :reading } else { :letter_owed }
+}
+
+// Once the letter has gone, the editor can't take a decision back. The writer can still withdraw an
+// accepted piece, or agree to another date for it.
+pub table can_move(from: Status, to: Status, is_answered: Bool) -> Bool {
+  :reading                                | :accepted(_) or :declined or :withdrawn   | _     => true
+  :accepted(_)                            | :accepted(_) or :withdrawn or :printed(_) | _     => true
+  :accepted(_) or :declined or :withdrawn | :reading                                  | false => true
+  _                                       | _                                         | _     => false
+}
+
+// Nothing is printed that was withdrawn or never accepted, and nothing leaves print.
+pub proof fn only_accepted_work_is_printed(from: Status, to: Status, is_answered: Bool) {
+  claim if to is :printed(_) and can_move(from, to, is_answered) { from is :accepted(_) }
+  claim if from is :printed(_) { not can_move(from, to, is_answered) }
+}
+
+pub fn Packet.position_of(self, id: PieceId) -> Size {
+  claim if succeeds { result < @pieces.size and @pieces[result].id == id }
+
+  @pieces.find_where(piece => piece.id == id) else fail Refusal.gone
+}
+
+pub fn Packet.set_status(edit self, id: PieceId, status: Status) {
+  // Withdrawing or deciding one piece never touches the others.
+  claim @pieces.size == old @pieces.size
+  claim every i, piece in old @pieces { piece.id == id or @pieces[i] == piece }
+  claim if fails { identical(self, old self) }
+
+  at = @position_of(id)
+  if not can_move(@pieces[at].status, status, @letter is not none) { fail Refusal.wrong_status }
+  @pieces[at].status = copy status
+}
+
+pub fn Packet.mark_sent(edit self, take letter: SentLetter) {
+  claim succeeds == (old @stage() == :letter_owed)
+  claim if succeeds { @stage() == :answered } else { identical(self, old self) }
+
+  match @stage() {
+    :reading => fail Refusal.still_reading
+    :answered => fail Refusal.letter_sent
+    :letter_owed => @letter = letter
+  }
+}

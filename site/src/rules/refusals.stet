@@ -1,0 +1,8 @@
+// Every reason for which the register turns a change down, in the words that the editor sees.
+pub table Refusal | message: Str {
+  gone            | "That's no longer in the register."
+  wrong_status    | "That piece's status has changed, so this no longer applies."
+  still_reading   | "Every piece in the packet has to be decided first."
+  letter_sent     | "This packet's letter has already been sent."
+  last_piece      | "A packet needs at least one piece."
+}
