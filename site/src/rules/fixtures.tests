@@ -1,8 +1,9 @@
 // Short ways for tests to write dates, pieces and packets.
 import time { Date, YearMonth }
+import ./issues { Allowance, Issue, PageCount }
 import ./packets { Packet, PacketId }
 import ./people { PersonId }
-import ./pieces { Acceptance, Genre, Pages, Piece, PieceId, Status }
+import ./pieces { Acceptance, Genre, Pages, Permission, Piece, PieceId, Status, Translation }
 
 pub fn day(text: Str) -> Date { Date.parse(text) else panic("a test has a bad date") }
 pub fn month(text: Str) -> YearMonth { YearMonth.parse(text) else panic("a test has a bad month") }
@@ -31,4 +32,14 @@ pub fn a_piece(
 
 pub fn a_packet(pieces: [Piece]) -> Packet {
   Packet(PacketId(1), PersonId(1), day("2027-01-05"), pieces)
+}
+
+pub fn translated(piece: Piece, has_permission: Bool) -> Piece {
+  granted = Permission { granted_by: "The estate", granted_on: day("2027-01-06") }
+  permission = if has_permission { some(granted) } else { none }
+  Piece { ..piece, translation: Translation { translator: PersonId(99), permission } }
+}
+
+pub fn an_issue(when: Str, poetry: PageCount = 4, fiction: PageCount = 10) -> Issue {
+  Issue { month: month(when), allowance: Allowance { poetry, fiction, essay: 0, review: 0 } }
 }

@@ -1,0 +1,141 @@
+// Projects accepted pieces into future issues. The rules are claims on `Projection`, so they hold
+// in whatever order the pieces and the issues are tried.
+import time { YearMonth }
+import ./issues { Issue, WriterLimit }
+import ./people { PersonId }
+import ./pieces { Genre, Piece }
+
+// An issue and the pieces that are projected into it. It's `expected` in its own month, or in the
+// present one if it's overdue.
+pub data Lineup { key number: Int, issue: Issue, expected: YearMonth, pieces: List<Piece> = [] }
+
+pub fn Lineup.pages_used(self, genre: Genre) -> Int {
+  @pieces.sum(piece => if piece.genre == genre { Int(piece.pages) } else { 0 })
+}
+
+pub fn Lineup.has_room_for(self, piece: Piece) -> Bool {
+  @pages_used(piece.genre) + piece.pages <= @issue.allowance.pages_for(piece.genre)
+}
+
+// A writer's work in an issue that's already printed. The latest of those is one issue ago.
+pub data Appearance { writer: PersonId, issues_ago: Size }
+
+pub type Projection {
+  pub readonly limit: WriterLimit,
+  pub readonly past: List<Appearance>,
+  pub readonly lineups: List<Lineup>,
+  pub readonly left_out: List<Piece> = [],
+}
+  // No genre runs over its pages in any issue.
+  claim every lineup in @lineups {
+    every genre: Genre {
+      lineup.pieces.sum(piece => if piece.genre == genre { Int(piece.pages) } else { 0 })
+        <= lineup.issue.allowance.pages_for(genre)
+    }
+  }
+  // Every translation in an issue has its permission.
+  claim every lineup in @lineups {
+    every piece in lineup.pieces {
+      if piece.translation is some(translation) { translation.permission is not none }
+    }
+  }
+  // No writer has too many pieces in one issue.
+  claim every lineup in @lineups {
+    every writer: PersonId {
+      lineup.pieces.count(piece => piece.writer == writer) <= @limit.pieces_per_issue
+    }
+  }
+  // A writer sits out enough issues between two that are projected.
+  claim every later in 0..@lineups.size {
+    every earlier in 0..later {
+      every a in @lineups[earlier].pieces {
+        every b in @lineups[later].pieces {
+          a.writer != b.writer or later - earlier - 1 >= @limit.issues_off
+        }
+      }
+    }
+  }
+  // They also sit out enough after one that's already printed.
+  claim every at, lineup in @lineups {
+    every piece in lineup.pieces {
+      every seen in @past {
+        seen.writer != piece.writer or seen.issues_ago - 1 + at >= @limit.issues_off
+      }
+    }
+  }
+
+// Whether the limit lets this writer have one more piece in the lineup at this position.
+fn Projection.admits(self, writer: PersonId, at: Size) -> Bool {
+  require at < @lineups.size
+
+  off = @limit.issues_off
+  if @past.any(seen => seen.writer == writer and seen.issues_ago + at <= off) { return false }
+  for other, lineup in @lineups {
+    is_near = other != at and at - off <= other <= at + off
+    if is_near and lineup.pieces.any(piece => piece.writer == writer) { return false }
+  }
+
+  @lineups[at].pieces.count(piece => piece.writer == writer) < @limit.pieces_per_issue
+}
+
+fn Projection.can_take(self, piece: Piece, at: Size) -> Bool {
+  require at < @lineups.size
+
+  not piece.lacks_permission() and @lineups[at].has_room_for(piece) and @admits(piece.writer, at)
+}
+
+// A piece takes the first issue that's open to it. But a promised piece takes the last one that
+// keeps its promise, which leaves the earlier pages to those that have waited longer.
+fn Projection.best_issue(self, piece: Piece) -> Size? {
+  claim if result is some(at) { at < @lineups.size and @can_take(piece, at) }
+  claim if result is none {
+    every at in 0..@lineups.size { not @can_take(piece, at) }
+  }
+
+  var best: Size? = none
+  for at, lineup in @lineups {
+    is_in_time = piece.promised_by() is some(promised) and lineup.expected <= promised
+    if (best is none or is_in_time) and @can_take(piece, at) { best = at }
+  }
+
+  best
+}
+
+spec fn Projection.times_listed(self, piece: Piece) -> Int {
+  @lineups.sum(lineup => lineup.pieces.count_of(piece)) + @left_out.count_of(piece)
+}
+
+fn Projection.place(edit self, piece: Piece) {
+  if @best_issue(piece) is some(at) {
+    @lineups[at].pieces.push(piece)
+  } else {
+    @left_out.push(piece)
+  }
+}
+
+// Fills empty lineups from the queue, whose first piece gets first choice.
+pub fn project(
+  queue: [Piece],
+  lineups: [Lineup],
+  past: [Appearance],
+  limit: WriterLimit,
+) -> Projection {
+  require every lineup in lineups { lineup.pieces.is_empty() }
+
+  // The rules are kept for the issues, the history and the limit that were given.
+  claim result.limit == limit and result.past == past and result.lineups.size == lineups.size
+  claim every at, lineup in lineups { result.lineups[at].issue == lineup.issue }
+
+  // No piece is lost, run twice or made up.
+  claim every piece: Piece { result.times_listed(piece) == queue.count_of(piece) }
+
+  // A piece is left out only if no issue could take it as well.
+  claim every piece in result.left_out {
+    every at in 0..lineups.size { not result.can_take(piece, at) }
+  }
+
+  var projection = Projection { limit, past, lineups }
+  for piece in queue { projection.place(piece) }
+
+  projection
+}
