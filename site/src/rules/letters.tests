@@ -1,0 +1,79 @@
+import ./fixtures { a_packet, a_piece, accepted, month, translated }
+import ./people { Language, PersonId }
+
+fn letter_for(pieces: [Piece], language: Language = :english, note: Str = "") -> Text? {
+  var packet = a_packet(pieces)
+  packet.note = note
+  recipient = Person { id: PersonId(1), name: "Ruth", language }
+  compose(packet, recipient, Signature { magazine: "Mirpeset", editor: "Dafna" })
+}
+
+test "a letter groups the pieces by their answers, with their promises and conditions" {
+  pieces = [
+    a_piece(1, status: :withdrawn),
+    a_piece(2, status: accepted(0, by: "2027-06")),
+    a_piece(3, status: :declined),
+    translated(a_piece(4, status: accepted(1)), false),
+    translated(a_piece(5, status: :declined), false),
+    a_piece(6, status: :printed(month("2027-03"))),
+  ]
+  expected = """
+    Dear Ruth,
+
+    Thank you for sending your work to Mirpeset. It reached us on 5 January 2027.
+
+    We are delighted to accept:
+    • “Piece 2”, to appear by June 2027
+    • “Piece 4”, provided that we receive the rights holder's permission
+    • “Piece 6”, in our issue of March 2027
+
+    We read with care, but are unable to find a place for:
+    • “Piece 3”
+    • “Piece 5”
+
+    As you asked, we have withdrawn:
+    • “Piece 1”
+
+    Do send more.
+
+    With best wishes,
+    Dafna
+    Mirpeset
+    """
+  expect letter_for(pieces, note: " Do send more.\n") == expected
+}
+
+test "a Hebrew letter has Hebrew dates, and no heading without pieces" {
+  expected = """
+    שלום Ruth,
+
+    תודה ששלחת מיצירותיך לכתב העת Mirpeset. פנייתך הגיעה אלינו ב־5 בינואר 2027.
+
+    אנו שמחים לקבל לפרסום את:
+    • „Piece 1”, לפרסום עד דצמבר 2027
+
+    בברכה,
+    Dafna
+    Mirpeset
+    """
+  expect letter_for([a_piece(1, status: accepted(0, by: "2027-12"))], language: :hebrew) == expected
+}
+
+test "the words name each piece exactly once" (
+  first: Status,
+  rest: List<Status>,
+  language: Language,
+) {
+  var pieces: List<Piece> = [a_piece(0, status: first)]
+  for status in rest {
+    if status != :reading { pieces.push(a_piece(pieces.size, status)) }
+  }
+
+  letter = letter_for(pieces, language)
+  expect (letter is none) == (first == :reading)
+  entries = (letter else return).lines().filter(line => line.starts_with("•"))
+  expect entries.size == pieces.size
+  for piece in pieces {
+    expect entries.count(line => line.contains("{piece.title}”")) == 1
+  }
+}
