@@ -5,4 +5,6 @@ pub table Refusal | message: Str {
   still_reading   | "Every piece in the packet has to be decided first."
   letter_sent     | "This packet's letter has already been sent."
   last_piece      | "A packet needs at least one piece."
+  month_taken     | "Another issue is already planned for that month."
+  month_printed   | "Choose a month after the last printed issue."
 }
