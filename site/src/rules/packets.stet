@@ -1,5 +1,6 @@
 // A packet is the pieces that one person sent together. They're decided one by one, and answered
 // in a single letter.
+import json { Json }
 import time { Date }
 import ./people { PersonId }
 import ./pieces { Piece, PieceId, Status }
@@ -22,6 +23,8 @@ pub type Packet {
   claim not @pieces.is_empty()
   // No piece is ever left undecided behind a letter that has gone.
   claim @letter is none or every piece in @pieces { piece.status != :reading }
+
+pub Packet is Json
 
 pub fn Packet.new(
   id: PacketId,
@@ -81,6 +84,33 @@ pub fn Packet.set_status(edit self, id: PieceId, status: Status) {
   @pieces[at].status = copy status
 }
 
+// Changes anything about a piece but its id and its status.
+pub fn Packet.amend(edit self, id: PieceId, change: fn(edit Piece)) {
+  at = @position_of(id)
+  if @pieces[at].status is :printed(_) { fail Refusal.in_print }
+  var piece = copy @pieces[at]
+  change(edit piece)
+  @pieces[at] = Piece { ..piece, id, status: @pieces[at].status }
+}
+
+// Adding or removing a piece would make a sent letter's account wrong, so both are refused then.
+pub fn Packet.add_piece(edit self, take piece: Piece) {
+  claim if old @letter is not none { identical(self, old self) }
+
+  if @letter is not none { fail Refusal.letter_sent }
+  @pieces.push(piece)
+}
+
+pub fn Packet.remove_piece(edit self, id: PieceId) {
+  claim if old @letter is not none { identical(self, old self) }
+
+  at = @position_of(id)
+  if @letter is not none { fail Refusal.letter_sent }
+  if @pieces[at].status is :printed(_) { fail Refusal.in_print }
+  if @pieces.size == 1 { fail Refusal.last_piece }
+  _ = @pieces.remove(at)
+}
+
 pub fn Packet.mark_sent(edit self, take letter: SentLetter) {
   claim succeeds == (old @stage() == :letter_owed)
   claim if succeeds { @stage() == :answered } else { identical(self, old self) }
@@ -91,3 +121,5 @@ pub fn Packet.mark_sent(edit self, take letter: SentLetter) {
     :letter_owed => @letter = letter
   }
 }
+
+pub fn Packet.mark_unsent(edit self) { @letter = none }

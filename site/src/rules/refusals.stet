@@ -5,6 +5,9 @@ pub table Refusal | message: Str {
   still_reading   | "Every piece in the packet has to be decided first."
   letter_sent     | "This packet's letter has already been sent."
   last_piece      | "A packet needs at least one piece."
+  in_print        | "A printed piece stays on record as it is."
+  name_taken      | "Someone else in the register has that name."
+  has_work        | "Someone who's named in a packet can't be removed."
   month_taken     | "Another issue is already planned for that month."
   month_printed   | "Choose a month after the last printed issue."
 }

@@ -1,4 +1,5 @@
 // The magazine's issues, printed and planned, in order of month. They're numbered by that order.
+import json { Json }
 import time { YearMonth }
 import ./issues { Allowance, Issue }
 import ./refusals { Refusal }
@@ -10,6 +11,8 @@ pub type Schedule {
   pub readonly printed: List<Issue> = [],
   pub readonly planned: List<Issue> = [],
 }
+
+pub Schedule is Json
 
 pub fn Schedule.new() -> Schedule { Schedule {} }
 

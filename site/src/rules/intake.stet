@@ -1,0 +1,62 @@
+// Enters what the editor types about a packet or a piece, where people go by name.
+import time { Date }
+import unicode
+import ./packets { Packet, PacketId }
+import ./pieces { Genre, Pages, Piece, PieceId, Translation }
+import ./refusals { Refusal }
+import ./register { Register }
+
+// `translator` is blank for original work.
+pub data Entry { title: Text, genre: Genre, pages: Pages, writer: Text, translator: Text = "" }
+
+fn piece_from(edit register: Register, id: PieceId, entry: Entry) -> Piece {
+  var piece = Piece {
+    id,
+    title: unicode.trim(entry.title),
+    genre: entry.genre,
+    pages: entry.pages,
+    writer: register.enroll(entry.writer),
+  }
+
+  if not entry.translator.is_blank() {
+    piece.translation = Translation { translator: register.enroll(entry.translator) }
+  }
+
+  piece
+}
+
+fn new_piece(edit register: Register, entry: Entry) -> Piece {
+  id = PieceId(register.new_id())
+  piece_from(edit register, id, entry)
+}
+
+pub fn log_packet(
+  edit register: Register,
+  sender: Str,
+  received_on: Date,
+  entries: [Entry],
+) -> PacketId {
+  if entries.is_empty() { fail Refusal.last_piece }
+  id = PacketId(register.new_id())
+  pieces = entries.map(entry => new_piece(edit register, entry))
+  packet = Packet(id, register.enroll(sender), received_on, pieces)
+  register.packets.push(packet)
+  id
+}
+
+pub fn add_piece(edit register: Register, packet: PacketId, entry: Entry) {
+  piece = new_piece(edit register, entry)
+  register.packet(packet).add_piece(piece)
+}
+
+// Permission is given for one writer's work in one person's translation, so it lapses if either of
+// them is changed.
+pub fn correct_piece(edit register: Register, id: PieceId, entry: Entry) {
+  corrected = piece_from(edit register, id, entry)
+  register.amend(id, piece => {
+    has_same_people = piece.writer == corrected.writer
+      and piece.translation?.translator == corrected.translation?.translator
+    translation = if has_same_people { piece.translation } else { corrected.translation }
+    piece = Piece { ..corrected, translation, verdicts: piece.verdicts }
+  })
+}

@@ -1,0 +1,64 @@
+import json
+import ./fixtures { day, month, accepted }
+import ./packets { SentLetter }
+import ./people { Person }
+import ./pieces { Permission, Verdict }
+
+const entry = Entry { title: " Snow ", genre: :poetry, pages: 2, writer: "Vera", translator: "Lev" }
+const packet = PacketId(1)
+const piece = PieceId(2)
+
+fn with_one_translation() -> Register {
+  var register = Register()
+  _ = log_packet(edit register, "Lev", day("2027-01-05"), [entry])
+  permission = Permission { granted_by: "Vera", granted_on: day("2027-01-06") }
+  register.amend(piece, it => it.set_permission(permission))
+  register
+}
+
+test "a name in another case is the same person" {
+  var register = with_one_translation()
+  _ = log_packet(edit register, " vera ", day("2027-01-09"), [Entry { ..entry, translator: "" }])
+  expect register.people.map(person => person.name) == ["Vera", "Lev"]
+  expect register.packets[1].pieces[0].translation is none
+  renamed = Person { ..register.people[0], name: "LEV" }
+  expect register.update_person(renamed) fails Refusal.name_taken
+}
+
+test "a correction keeps the verdicts, and the permission unless the people change" {
+  var register = with_one_translation()
+  register.amend(piece, it => it.record(Verdict { reader: "Noa", vote: :no }))
+  register.amend(piece, it => it.record(Verdict { reader: "Noa", vote: :yes }))
+  correct_piece(edit register, piece, Entry { ..entry, pages: 3 })
+  expect not register.packets[0].pieces[0].lacks_permission()
+  expect register.packets[0].pieces[0].verdicts == [Verdict { reader: "Noa", vote: :yes }]
+
+  correct_piece(edit register, piece, Entry { ..entry, writer: "Olga" })
+  expect register.packets[0].pieces[0].lacks_permission()
+}
+
+test "a packet can't be emptied, or grow after its letter" {
+  var register = with_one_translation()
+  expect log_packet(edit register, "Lev", day("2027-01-05"), []) fails Refusal.last_piece
+  expect register.packet(packet).remove_piece(piece) fails Refusal.last_piece
+  register.set_status(piece, :declined)
+  register.packet(packet).mark_sent(SentLetter { sent_on: day("2027-02-01"), text: "Sorry" })
+  expect add_piece(edit register, packet, entry) fails Refusal.letter_sent
+}
+
+test "printed work and the people in it stay on record" {
+  var register = with_one_translation()
+  register.set_status(piece, accepted(0))
+  register.set_status(piece, :printed(month("2027-03")))
+  expect register.amend(piece, it => it.set_permission(none)) fails Refusal.in_print
+  expect register.remove_packet(packet) fails Refusal.in_print
+  for person in copy register.people {
+    expect register.remove_person(person.id) fails Refusal.has_work
+  }
+}
+
+test "a register reads back from JSON, and other JSON isn't taken for one" {
+  register = with_one_translation()
+  expect json.try_decode<Register>(json.encode(register)) == register
+  expect json.try_decode<Register>(`{"name": "something else"}`) is none
+}

@@ -1,0 +1,111 @@
+// Everything that the editor keeps, as the one value that's saved.
+import json { Json }
+import unicode
+import ./issues { WriterLimit }
+import ./letters
+import ./packets { Packet, PacketId }
+import ./people { Language, Person, PersonId }
+import ./pieces { Piece, PieceId, Status }
+import ./refusals { Refusal }
+import ./schedule { Schedule }
+import ./wording { Signature }
+
+pub data Masthead {
+  english: Signature = Signature { magazine: "The Magazine" },
+  hebrew: Signature = Signature {},
+}
+
+// A Hebrew letter uses the English names where no Hebrew ones have been given.
+pub fn Masthead.signature(self, language: Language) -> Signature {
+  if language == :english { return @english }
+  Signature {
+    magazine: if @hebrew.magazine.is_blank() { @english.magazine } else { @hebrew.magazine },
+    editor: if @hebrew.editor.is_blank() { @english.editor } else { @hebrew.editor },
+  }
+}
+
+pub data Register {
+  masthead: Masthead = Masthead {},
+  readers: List<Text> = [],
+  limit: WriterLimit = WriterLimit {},
+  schedule: Schedule = Schedule(),
+  people: List<Person> = [],
+  packets: List<Packet> = [],
+  is_sample: Bool = false,
+  // This has no default, so that some other JSON file can't be read as an empty register.
+  last_id: Int,
+}
+
+pub Register is Json
+
+pub fn Register.new() -> Register { Register { last_id: 0 } }
+
+// People, packets and pieces all take their ids from here, and none is used twice.
+pub fn Register.new_id(edit self) -> Int {
+  @last_id += 1
+  @last_id
+}
+
+pub fn Register.person(self, id: PersonId) -> read Person {
+  @people.first_where(person => person.id == id) else panic("nobody in a packet can be removed")
+}
+
+pub fn Register.person_named(self, name: Str) -> read Person? {
+  wanted = unicode.name_key(name)
+  @people.first_where(person => unicode.name_key(person.name) == wanted)
+}
+
+// Returns the person who has this name, and adds them first if they're new.
+pub fn Register.enroll(edit self, name: Str) -> PersonId {
+  if @person_named(name) is some(known) { return known.id }
+  id = PersonId(@new_id())
+  @people.push(Person { id, name: unicode.trim(name) })
+  id
+}
+
+pub fn Register.update_person(edit self, person: Person) {
+  if @person_named(person.name) is some(other) and other.id != person.id { fail Refusal.name_taken }
+  at = @people.find_where(it => it.id == person.id) else fail Refusal.gone
+  @people[at] = person
+}
+
+pub fn Register.has_work_by(self, id: PersonId) -> Bool {
+  @packets.any(packet => packet.sender == id or packet.pieces.any(piece => piece.involves(id)))
+}
+
+pub fn Register.remove_person(edit self, id: PersonId) {
+  if @has_work_by(id) { fail Refusal.has_work }
+  @people.retain(person => person.id != id)
+}
+
+pub fn Register.packet(self, id: PacketId) -> edit Packet fails Refusal {
+  @packets.first_where(packet => packet.id == id) else fail Refusal.gone
+}
+
+pub fn Register.packet_of(self, id: PieceId) -> edit Packet? {
+  @packets.first_where(packet => packet.pieces.any(piece => piece.id == id))
+}
+
+pub fn Register.remove_packet(edit self, id: PacketId) {
+  if @packet(id).pieces.any(piece => piece.status is :printed(_)) { fail Refusal.in_print }
+  @packets.retain(packet => packet.id != id)
+}
+
+pub fn Register.pieces_where(self, is_wanted: fn(Piece) -> Bool) -> List<Piece> {
+  @packets.flat_map(packet => packet.pieces.filter(is_wanted))
+}
+
+pub fn Register.set_status(edit self, id: PieceId, status: Status) {
+  edit packet = @packet_of(id) else fail Refusal.gone
+  packet.set_status(id, status)
+}
+
+pub fn Register.amend(edit self, id: PieceId, change: fn(edit Piece)) {
+  edit packet = @packet_of(id) else fail Refusal.gone
+  packet.amend(id, change)
+}
+
+pub fn Register.letter_for(self, packet: Packet) -> Text? {
+  recipient = @person(packet.sender)
+  letters.compose(packet, recipient, @masthead.signature(recipient.language))
+}
