@@ -4,6 +4,7 @@ import ./issues { Allowance, Issue, PageCount }
 import ./packets { Packet, PacketId }
 import ./people { PersonId }
 import ./pieces { Acceptance, Genre, Pages, Permission, Piece, PieceId, Status, Translation }
+import ./register { Register }
 
 pub fn day(text: Str) -> Date { Date.parse(text) else panic("a test has a bad date") }
 pub fn month(text: Str) -> YearMonth { YearMonth.parse(text) else panic("a test has a bad month") }
@@ -42,4 +43,11 @@ pub fn translated(piece: Piece, has_permission: Bool) -> Piece {
 
 pub fn an_issue(when: Str, poetry: PageCount = 4, fiction: PageCount = 10) -> Issue {
   Issue { month: month(when), allowance: Allowance { poetry, fiction, essay: 0, review: 0 } }
+}
+
+// Issues 1 to 3 are planned for March, June and September 2027, and all the pieces share a packet.
+pub fn a_register(pieces: [Piece]) -> Register {
+  var register = Register { packets: [a_packet(pieces)], last_id: 100 }
+  for when in ["2027-03", "2027-06", "2027-09"] { register.schedule.plan(an_issue(when)) }
+  register
 }

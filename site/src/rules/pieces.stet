@@ -50,6 +50,11 @@ pub fn Piece.promised_by(self) -> YearMonth? {
   acceptance.promised_by
 }
 
+pub fn Piece.rank(self) -> Int {
+  :accepted(acceptance) = @status else panic("only an accepted piece is in the queue")
+  acceptance.rank
+}
+
 pub fn Piece.involves(self, person: PersonId) -> Bool {
   @writer == person or @translation?.translator == person
 }

@@ -10,4 +10,5 @@ pub table Refusal | message: Str {
   has_work        | "Someone who's named in a packet can't be removed."
   month_taken     | "Another issue is already planned for that month."
   month_printed   | "Choose a month after the last printed issue."
+  lineup_changed  | "That issue has just changed. Look it over again before it goes to press."
 }

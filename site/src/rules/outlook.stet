@@ -1,0 +1,134 @@
+// Where the register's accepted pieces are likely to run, and which promises that would break.
+import time { YearMonth }
+import ./issues { WriterLimit }
+import ./pieces { Piece, PieceId }
+import ./projection { Appearance, Lineup, Projection, project }
+import ./refusals { Refusal }
+import ./register { Register }
+
+pub data Slot { number: Int, month: YearMonth }
+
+// Where a piece would run, or else why it wouldn't.
+pub type Prospect = runs(Slot) | needs_permission | too_long | writer_limit | no_room
+
+pub fn Prospect.slot(self) -> Slot? {
+  :runs(slot) = self else return none
+  slot
+}
+
+// A promise is threatened if its piece would run late, or isn't projected at all.
+pub fn Prospect.threatens(self, promised_by: YearMonth?) -> Bool {
+  promised = promised_by else return false
+  not (self is :runs(slot) and slot.month <= promised)
+}
+
+pub type Outlook {
+  pub readonly queue: List<Piece>,
+  pub readonly projection: Projection,
+  prospects: Map<PieceId, Prospect>,
+}
+
+pub fn backlog(register: Register) -> List<Piece> {
+  claim every piece in result { piece.status is :accepted(_) }
+  claim every packet in register.packets {
+    every piece in packet.pieces {
+      if piece.status is :accepted(_) { result.has(piece) }
+    }
+  }
+
+  register.pieces_where(piece => piece.status is :accepted(_))
+}
+
+pub fn Outlook.new(register: Register, this_month: YearMonth) -> Outlook {
+  lineups = empty_lineups(register, this_month)
+  outlook_of(backlog(register), lineups, appearances(register), register.limit)
+}
+
+// Returns the outlook if this piece joined the backlog, in place of any version that's there.
+pub fn Outlook.supposing(self, piece: Piece) -> Outlook {
+  pieces = @queue.filter(other => other.id != piece.id) + [piece]
+  lineups = @projection.lineups.map(lineup => Lineup { ..lineup, pieces: [] })
+  outlook_of(pieces, lineups, @projection.past, @projection.limit)
+}
+
+// Returns none for a piece that isn't in the backlog.
+pub fn Outlook.find(self, id: PieceId) -> Prospect? { @prospects.get(id) }
+
+pub fn Outlook.prospect(self, piece: Piece) -> Prospect {
+  @find(piece.id) else panic("every piece in the backlog is projected or left out")
+}
+
+pub fn Outlook.threatened(self) -> List<Piece> {
+  @queue.filter(piece => @prospect(piece).threatens(piece.promised_by()))
+}
+
+// Prints the next issue with the pieces that are projected into it. The caller names the lineup
+// that it showed, so that nothing else is printed if the register has changed since.
+pub fn go_to_press(edit register: Register, shown: Lineup, this_month: YearMonth) {
+  if Outlook(register, this_month).projection.lineups.first() != shown {
+    fail Refusal.lineup_changed
+  }
+
+  for piece in shown.pieces { register.set_status(piece.id, :printed(shown.issue.month)) }
+  register.schedule.close_next()
+}
+
+fn outlook_of(
+  pieces: [Piece],
+  lineups: [Lineup],
+  past: [Appearance],
+  limit: WriterLimit,
+) -> Outlook {
+  // Promised pieces choose first, beginning with the most urgent.
+  queue = pieces.sorted_by(piece => (deadline(piece), piece.rank()))
+  projection = project(queue, lineups, past, limit)
+  var prospects = Map<PieceId, Prospect>()
+  for lineup in projection.lineups {
+    slot = Slot { number: lineup.number, month: lineup.expected }
+    for piece in lineup.pieces { prospects[piece.id] = :runs(slot) }
+  }
+
+  for piece in projection.left_out { prospects[piece.id] = obstacle(piece, projection.lineups) }
+
+  Outlook { queue, projection, prospects }
+}
+
+fn deadline(piece: Piece) -> Int {
+  promised = piece.promised_by() else return Int.max_value()
+  promised.year * 12 + promised.month
+}
+
+fn obstacle(piece: Piece, lineups: [Lineup]) -> Prospect {
+  if piece.lacks_permission() { return :needs_permission }
+  if lineups.any(lineup => lineup.has_room_for(piece)) { return :writer_limit }
+  widest = lineups.map(lineup => lineup.issue.allowance.pages_for(piece.genre)).max()
+  if widest is some(pages) and pages < piece.pages { :too_long } else { :no_room }
+}
+
+fn empty_lineups(register: Register, this_month: YearMonth) -> List<Lineup> {
+  claim result.map(lineup => lineup.issue) == register.schedule.planned
+
+  var lineups = List<Lineup>()
+  for at, issue in register.schedule.planned {
+    number = register.schedule.next_number() + at
+    lineups.push(Lineup { number, issue, expected: max(issue.month, this_month) })
+  }
+
+  lineups
+}
+
+fn appearances(register: Register) -> List<Appearance> {
+  printed = register.schedule.printed
+  var found = List<Appearance>()
+  for packet in register.packets {
+    for piece in packet.pieces {
+      :printed(month) = piece.status else continue
+      issues_ago = printed.count(issue => issue.month >= month)
+      if issues_ago <= register.limit.issues_off {
+        found.push(Appearance { writer: piece.writer, issues_ago })
+      }
+    }
+  }
+
+  found
+}

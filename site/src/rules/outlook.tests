@@ -1,0 +1,63 @@
+import ./fixtures { a_piece, a_register, accepted, month, translated }
+
+const now = month("2027-01")
+
+fn in_issue(number: Int, when: Str) -> Prospect { :runs(Slot { number, month: month(when) }) }
+
+test "promises come first, the most urgent ahead, and then the queue in its order" {
+  pieces = [
+    a_piece(1, status: accepted(2), pages: 4),
+    a_piece(2, status: accepted(1), pages: 4),
+    a_piece(3, status: accepted(3, by: "2027-07"), pages: 4),
+    a_piece(4, status: accepted(4, by: "2027-03"), pages: 4),
+    a_piece(5, status: :withdrawn),
+  ]
+  outlook = Outlook(a_register(pieces), now)
+  expect outlook.queue.map(piece => Int(piece.id)) == [4, 3, 2, 1]
+  expect outlook.queue.map(piece => outlook.prospect(piece))
+    == [in_issue(1, "2027-03"), in_issue(2, "2027-06"), in_issue(3, "2027-09"), :no_room]
+  expect outlook.threatened().is_empty()
+}
+
+test "a piece that's left out has a reason, and its promise is threatened" {
+  pieces = [
+    translated(a_piece(1, status: accepted(1, by: "2027-09")), false),
+    a_piece(2, status: accepted(2), pages: 5),
+    a_piece(3, status: accepted(3), pages: 4, writer: 7),
+    a_piece(4, status: accepted(4), writer: 7),
+  ]
+  outlook = Outlook(a_register(pieces), now)
+  expect pieces.map(piece => outlook.prospect(piece))
+    == [:needs_permission, :too_long, in_issue(1, "2027-03"), :writer_limit]
+  expect outlook.threatened() == [pieces[0]]
+}
+
+test "an overdue issue can't keep a promise for a month that has passed" {
+  piece = a_piece(1, status: accepted(1, by: "2027-03"))
+  expect Outlook(a_register([piece]), month("2027-03")).threatened().is_empty()
+  late = Outlook(a_register([piece]), month("2027-04"))
+  expect late.prospect(piece) == in_issue(1, "2027-04") and late.threatened() == [piece]
+}
+
+type Few = Int where 1 <= it <= 4
+
+test "printing an issue leaves the later ones as they were, and can't be done twice" (
+  shapes: List<(Few, Few, Few?)>,
+  issues_off: Few,
+) {
+  var pieces: List<Piece> = [a_piece(0)]
+  for (pages, writer, quarter) in shapes {
+    by = quarter.map(it => "2027-{(it * 3).zero_pad(2)}") else ""
+    pieces.push(
+      a_piece(pieces.size, status: accepted(pieces.size, by), pages: pages, writer: writer)
+    )
+  }
+
+  var register = a_register(pieces)
+  register.limit.issues_off = issues_off - 1
+  before = Outlook(register, now).projection.lineups
+  go_to_press(edit register, before[0], now)
+  expect Outlook(register, now).projection.lineups == before[1..]
+  expect backlog(register).size == shapes.size - before[0].pieces.size
+  expect go_to_press(edit register, before[0], now) fails Refusal.lineup_changed
+}
