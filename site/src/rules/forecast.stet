@@ -1,0 +1,50 @@
+// What would happen if a piece were accepted, and then accepting it on the same terms.
+import time { YearMonth }
+import ./outlook { Outlook, Prospect, backlog }
+import ./people { PersonId }
+import ./pieces { Acceptance, Genre, Permission, Piece, PieceId }
+import ./register { Register }
+
+// How an acceptance would move a piece that's already in the backlog.
+pub data Shift { piece: Piece, from: Prospect, to: Prospect }
+
+pub fn Shift.breaks_promise(self) -> Bool {
+  promised_by = @piece.promised_by()
+  @to.threatens(promised_by) and not @from.threatens(promised_by)
+}
+
+pub data Forecast { key promised_by: YearMonth?, prospect: Prospect, shifts: List<Shift> }
+
+// A promise takes its pages ahead of any other for the same month, which is how it can threaten
+// them. Without one, a piece joins the back of the queue.
+fn terms_for(queue: [Piece], promised_by: YearMonth?) -> Acceptance {
+  ranks = queue.map(piece => piece.rank())
+  rank = if promised_by is none { (ranks.max() else 0) + 1 } else { (ranks.min() else 0) - 1 }
+  Acceptance { rank, promised_by }
+}
+
+// This also changes the promise for a piece that's already accepted.
+pub fn accept(edit register: Register, id: PieceId, promised_by: YearMonth?) {
+  terms = terms_for(backlog(register), promised_by)
+  register.set_status(id, :accepted(terms))
+}
+
+// A translation is forecast as if it had its permission. Otherwise it would seem to threaten
+// nothing, right up to the day that the permission came.
+pub fn Forecast.new(now: Outlook, piece: Piece, promised_by: YearMonth?) -> Forecast {
+  terms = terms_for(now.queue, promised_by)
+  then = now.supposing(Piece { ..piece, status: :accepted(terms), translation: none })
+  shifts = now.queue
+    .filter(
+      other => other.id != piece.id and now.prospect(other).slot() != then.prospect(other).slot()
+    )
+    .map(other => Shift { piece: other, from: now.prospect(other), to: then.prospect(other) })
+  Forecast { promised_by, prospect: then.prospect(piece), shifts }
+}
+
+// Where a piece of the usual length would run, if it came from a new writer and waited its turn.
+pub fn newcomer_prospect(now: Outlook, genre: Genre) -> Prospect {
+  // The register's ids begin at 1.
+  piece = Piece { id: PieceId(0), title: "", genre, pages: genre.usual_pages, writer: PersonId(0) }
+  Forecast(now, piece, none).prospect
+}
