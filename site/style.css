@@ -15,7 +15,9 @@ body, .shell { background: var(--desk) }
 .shell > header { background: light-dark(#f2ede2, #11100e) }
 .brand { font: 700 1.45rem var(--font-heading) }
 h1 { font-size: 2.1rem }
-h2 { font-size: 1.35rem }
+h2 { font: 700 1.35rem/1.25 var(--font-heading) }
+.list small { white-space: normal }
+small.danger { color: var(--destructive) }
 .card { background: var(--paper) }
 
 /* Whatever is inside one of these draws in that genre's color. */

@@ -1,20 +1,37 @@
-// The page's state: the register, which is saved in the browser, and today's date.
+// The page's state: the register, which is saved in the browser, its history and today's date.
 import locale
 import storage
 import time { Date }
+import extra/undo
+import widgets/toasts
 import ./rules/outlook { Outlook }
 import ./rules/packets { Packet, Stage }
 import ./rules/people { PersonId }
+import ./rules/refusals { Refusal }
+import ./rules/register { Register }
 import ./sample
+
+// The register as it stood after the change that `notice` describes.
+data Version { register: Register, notice: Text }
+
+var history = undo.History<Version>.new(max_steps: 50)
+var last_notice = ""
 
 pub var today = local_today()
 
-live saved = storage.slot("register", sample.magazine(@today), area: :unsent)
+live saved = storage.slot(
+  "register",
+  sample.magazine(@today),
+  area: :unsent,
+  on.outside_change: @history.clear(),
+)
 
 pub live register = @saved.value
 pub live this_month = @today.year_month()
 pub live outlook = Outlook(@register, @this_month)
 pub live letters_owed = packets_at(:letter_owed)
+pub live can_undo = @history.can_undo()
+pub live can_redo = @history.can_redo()
 
 fn local_today() -> Date {
   locale.local_date(Clock.now()) else panic("the device's date is in the calendar")
@@ -35,4 +52,45 @@ pub fn packets_at(stage: Stage) -> List<Packet> {
   @register.packets
     .filter(packet => packet.stage() == stage)
     .sorted_by(packet => packet.received_on)
+}
+
+// Makes a change as one step that can be undone, and announces it. If the change is refused, this
+// says why, leaves the register as it was and returns false.
+pub fn change(notice: Str, make_change: pure fn(edit Register) fails Refusal) -> ignorable Bool {
+  before = Version { register: @register, notice: @last_notice }
+  already_threatened = @outlook.threatened().map(piece => piece.id)
+  @saved.change(make_change) catch refusal {
+    toasts.show(refusal.message, kind: :error)
+    return false
+  }
+
+  if @register == before.register { return true }
+  @history.record(before)
+  @last_notice = notice
+  toasts.show(notice)
+  for piece in @outlook.threatened() {
+    if already_threatened.has(piece.id) { continue }
+    toasts.show("The date promised for “{piece.title}” is now threatened.", kind: :warning)
+  }
+
+  true
+}
+
+pub fn step_back() {
+  var version = Version { register: @register, notice: @last_notice }
+  if not @history.undo(edit version) { return }
+  toasts.show("Undone: {@last_notice}")
+  return_to(version)
+}
+
+pub fn step_forward() {
+  var version = Version { register: @register, notice: @last_notice }
+  if not @history.redo(edit version) { return }
+  toasts.show("Redone: {version.notice}")
+  return_to(version)
+}
+
+fn return_to(version: Version) {
+  @saved.set(version.register)
+  @last_notice = version.notice
 }

@@ -7,4 +7,3 @@
 .trays h2 { display: flex; justify-content: space-between; margin-bottom: .4rem; font-size: 1.2rem }
 .count { color: var(--primary-text) }
 .age { white-space: nowrap }
-small.danger { color: var(--destructive) }

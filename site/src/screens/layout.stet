@@ -1,6 +1,7 @@
 // The frame around every screen.
 import icons { Icon }
 import router
+import widgets/toasts
 import ../store
 
 pub view Layout(children: view()) {
@@ -12,8 +13,27 @@ pub view Layout(children: view()) {
       <nav>
         <NavLink section="" href="/"><Icon name={icons.lamp_desk}/>"Desk"</NavLink>
       </nav>
+      <div class="row">
+        <button
+          class="ghost small"
+          aria-label="Undo"
+          disabled={not store.can_undo}
+          on.click={store.step_back()}
+        >
+          <Icon name={icons.undo_2}/><span class="wide-only">"Undo"</span>
+        </button>
+        <button
+          class="ghost small"
+          aria-label="Redo"
+          disabled={not store.can_redo}
+          on.click={store.step_forward()}
+        >
+          <Icon name={icons.redo_2}/><span class="wide-only">"Redo"</span>
+        </button>
+      </div>
     </header>
     <main class="flow">children()</main>
+    <toasts.ToastList/>
   </div>
 }
 

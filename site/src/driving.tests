@@ -1,0 +1,19 @@
+// Steps that the page tests share.
+import test_tabs { BrowserTab, css, open_tab }
+
+// Opens the sample's packet from someone who's listed on the desk.
+pub fn open_packet(sender: Str) -> BrowserTab {
+  tab = open_tab("/")
+  tab.click(sender)
+  tab
+}
+
+pub fn pick_for(tab: BrowserTab, subject: Str, item: Str) {
+  tab.click("More for {subject}")
+  tab.click(item)
+}
+
+// Returns the texts that a selector finds in one piece's card.
+pub fn on_card(tab: BrowserTab, title: Str, selector: Str) -> List<Text> {
+  tab.texts(css("article[aria-label=\"{title}\"] {selector}"))
+}

@@ -1,0 +1,82 @@
+// One piece of a packet, with all that can be done to it.
+import icons { Icon }
+import widgets/menus { Menu, MenuItem }
+import ../rules/dates { month_text }
+import ../rules/packets { Packet, can_move }
+import ../rules/pieces { Piece, Status }
+import ../store
+import ../words
+import ./links { Byline }
+
+pub view PieceCard(piece: Piece, packet: Packet) {
+  fn move_to(status: Status, verb: Str) {
+    id = piece.id
+    store.change("{verb} “{piece.title}”.", it => it.set_status(id, status))
+  }
+
+  is_answered = packet.letter is not none
+
+  <article
+    class="card piece genre-{piece.genre.name}"
+    class.closed={piece.status is :declined | :withdrawn}
+    aria-label={piece.title}
+    tabindex="-1"
+  >
+    <header>
+      <div>
+        <h2><bdi>{piece.title}</bdi></h2>
+        <small class="muted">"{words.kind(piece)} by " <Byline piece={piece}/></small>
+      </div>
+      <StatusBadge status={piece.status}/>
+      if piece.status is not :printed(_) {
+        <Menu class="ghost icon small" aria-label="More for {piece.title}">
+          view label() { <Icon name={icons.ellipsis}/> }
+          if can_move(piece.status, :withdrawn, is_answered) {
+            <MenuItem on.click={move_to(:withdrawn, "Withdrew")}>"The writer withdrew it"</MenuItem>
+          }
+          if can_move(piece.status, :reading, is_answered) {
+            <MenuItem on.click={move_to(:reading, "Reopened")}>"Reopen the decision"</MenuItem>
+          }
+        </Menu>
+      }
+    </header>
+    <Placement piece={piece}/>
+    if piece.status == :reading {
+      <footer class="row">
+        <button
+          class="small"
+          aria-label="Decline {piece.title}"
+          on.click={move_to(:declined, "Declined")}
+        >
+          "Decline"
+        </button>
+      </footer>
+    }
+  </article>
+}
+
+pub view StatusBadge(status: Status) {
+  <span
+    class="badge"
+    class.success={status is :accepted(_) | :printed(_)}
+    class.warning={status == :reading}
+  >
+    {words.status_label(status)}
+  </span>
+}
+
+// Says where a piece ran or is likely to run, if it's been accepted.
+pub view Placement(piece: Piece) {
+  if piece.status is :printed(month) { <p class="placement">"Ran in {month_text(month)}"</p> }
+  if store.outlook.find(piece.id) is some(prospect) {
+    is_threatened = prospect.threatens(piece.promised_by())
+    <p class="placement" class.danger={is_threatened}>
+      if prospect is :runs(_) { "Projected for " }
+      {words.placement(prospect)}
+      if piece.promised_by() is some(month) {
+        if is_threatened { ", but" } else { " ·" }
+        " promised by {month_text(month)}"
+      }
+    </p>
+  }
+}
