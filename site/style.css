@@ -37,3 +37,5 @@ a.title:hover, a.quiet:hover { text-decoration: underline }
   gap: 1rem;
   align-items: start;
 }
+
+dialog.roomy { width: min(52rem, 100vw - 2rem); max-width: none }

@@ -6,9 +6,14 @@ import ../rules/packets { Packet, can_move }
 import ../rules/pieces { Piece, Status }
 import ../store
 import ../words
+import ./accept_dialog { AcceptDialog }
 import ./links { Byline }
 
+type Asking = nothing | terms
+
 pub view PieceCard(piece: Piece, packet: Packet) {
+  var asking = Asking.nothing
+
   fn move_to(status: Status, verb: Str) {
     id = piece.id
     store.change("{verb} “{piece.title}”.", it => it.set_status(id, status))
@@ -31,6 +36,9 @@ pub view PieceCard(piece: Piece, packet: Packet) {
       if piece.status is not :printed(_) {
         <Menu class="ghost icon small" aria-label="More for {piece.title}">
           view label() { <Icon name={icons.ellipsis}/> }
+          if piece.status is :accepted(_) {
+            <MenuItem on.click={@asking = :terms}>"Change the promise…"</MenuItem>
+          }
           if can_move(piece.status, :withdrawn, is_answered) {
             <MenuItem on.click={move_to(:withdrawn, "Withdrew")}>"The writer withdrew it"</MenuItem>
           }
@@ -43,6 +51,9 @@ pub view PieceCard(piece: Piece, packet: Packet) {
     <Placement piece={piece}/>
     if piece.status == :reading {
       <footer class="row">
+        <button class="small primary" aria-label="Accept {piece.title}" on.click={@asking = :terms}>
+          "Accept…"
+        </button>
         <button
           class="small"
           aria-label="Decline {piece.title}"
@@ -53,6 +64,10 @@ pub view PieceCard(piece: Piece, packet: Packet) {
       </footer>
     }
   </article>
+  match @asking {
+    :nothing => {}
+    :terms => <AcceptDialog piece={piece} is_answered={is_answered} on.close={@asking = :nothing}/>
+  }
 }
 
 pub view StatusBadge(status: Status) {

@@ -15,9 +15,14 @@ pub fn Shift.breaks_promise(self) -> Bool {
 
 pub data Forecast { key promised_by: YearMonth?, prospect: Prospect, shifts: List<Shift> }
 
+pub fn Forecast.breaks_own_promise(self) -> Bool { @prospect.threatens(@promised_by) }
+
 // A promise takes its pages ahead of any other for the same month, which is how it can threaten
-// them. Without one, a piece joins the back of the queue.
-fn terms_for(queue: [Piece], promised_by: YearMonth?) -> Acceptance {
+// them. Without one, a piece joins the back of the queue, or keeps its place if it has one.
+fn terms_for(queue: [Piece], id: PieceId, promised_by: YearMonth?) -> Acceptance {
+  waiting = queue.first_where(piece => piece.id == id and piece.promised_by() is none)
+  if promised_by is none and waiting is some(piece) { return Acceptance { rank: piece.rank() } }
+
   ranks = queue.map(piece => piece.rank())
   rank = if promised_by is none { (ranks.max() else 0) + 1 } else { (ranks.min() else 0) - 1 }
   Acceptance { rank, promised_by }
@@ -25,14 +30,14 @@ fn terms_for(queue: [Piece], promised_by: YearMonth?) -> Acceptance {
 
 // This also changes the promise for a piece that's already accepted.
 pub fn accept(edit register: Register, id: PieceId, promised_by: YearMonth?) {
-  terms = terms_for(backlog(register), promised_by)
+  terms = terms_for(backlog(register), id, promised_by)
   register.set_status(id, :accepted(terms))
 }
 
 // A translation is forecast as if it had its permission. Otherwise it would seem to threaten
 // nothing, right up to the day that the permission came.
 pub fn Forecast.new(now: Outlook, piece: Piece, promised_by: YearMonth?) -> Forecast {
-  terms = terms_for(now.queue, promised_by)
+  terms = terms_for(now.queue, piece.id, promised_by)
   then = now.supposing(Piece { ..piece, status: :accepted(terms), translation: none })
   shifts = now.queue
     .filter(
@@ -40,6 +45,16 @@ pub fn Forecast.new(now: Outlook, piece: Piece, promised_by: YearMonth?) -> Fore
     )
     .map(other => Shift { piece: other, from: now.prospect(other), to: then.prospect(other) })
   Forecast { promised_by, prospect: then.prospect(piece), shifts }
+}
+
+// A forecast for making no promise, and one for each month that could be promised.
+pub fn choices(now: Outlook, piece: Piece) -> List<Forecast> {
+  var months = Set.of(now.projection.lineups.map(lineup => lineup.expected))
+  if piece.promised_by() is some(month) { months.add(month) }
+  var forecasts: List<Forecast> = [Forecast(now, piece, none)]
+  for month in months.keys().sorted() { forecasts.push(Forecast(now, piece, month)) }
+
+  forecasts
 }
 
 // Where a piece of the usual length would run, if it came from a new writer and waited its turn.
