@@ -8,8 +8,10 @@ import ../store
 import ../words
 import ./accept_dialog { AcceptDialog }
 import ./links { Byline }
+import ./permission { PermissionDialog, PermissionLine, set_permission }
+import ./verdicts { VerdictDialog, Verdicts }
 
-type Asking = nothing | terms
+type Asking = nothing | terms | verdicts | permission
 
 pub view PieceCard(piece: Piece, packet: Packet) {
   var asking = Asking.nothing
@@ -45,12 +47,25 @@ pub view PieceCard(piece: Piece, packet: Packet) {
           if can_move(piece.status, :reading, is_answered) {
             <MenuItem on.click={move_to(:reading, "Reopened")}>"Reopen the decision"</MenuItem>
           }
+          if piece.translation?.permission is not none {
+            <MenuItem on.click={set_permission(piece, none)}>"Remove the permission"</MenuItem>
+          }
         </Menu>
       }
     </header>
+    <Verdicts piece={piece}/>
     <Placement piece={piece}/>
+    <PermissionLine piece={piece} on.record={@asking = :permission}/>
     if piece.status == :reading {
       <footer class="row">
+        <small class="opinion muted">{piece.opinion().label}</small>
+        <button
+          class="small ghost"
+          aria-label="Verdicts on {piece.title}"
+          on.click={@asking = :verdicts}
+        >
+          "Verdicts…"
+        </button>
         <button class="small primary" aria-label="Accept {piece.title}" on.click={@asking = :terms}>
           "Accept…"
         </button>
@@ -66,6 +81,8 @@ pub view PieceCard(piece: Piece, packet: Packet) {
   </article>
   match @asking {
     :nothing => {}
+    :verdicts => <VerdictDialog piece={piece} on.close={@asking = :nothing}/>
+    :permission => <PermissionDialog piece={piece} on.close={@asking = :nothing}/>
     :terms => <AcceptDialog piece={piece} is_answered={is_answered} on.close={@asking = :nothing}/>
   }
 }

@@ -20,7 +20,7 @@ pub fn Forecast.breaks_own_promise(self) -> Bool { @prospect.threatens(@promised
 // A promise takes its pages ahead of any other for the same month, which is how it can threaten
 // them. Without one, a piece joins the back of the queue, or keeps its place if it has one.
 fn terms_for(queue: [Piece], id: PieceId, promised_by: YearMonth?) -> Acceptance {
-  waiting = queue.first_where(piece => piece.id == id and piece.promised_by() is none)
+  waiting: read Piece? = queue.first_where(piece => piece.id == id and piece.promised_by() is none)
   if promised_by is none and waiting is some(piece) { return Acceptance { rank: piece.rank() } }
 
   ranks = queue.map(piece => piece.rank())

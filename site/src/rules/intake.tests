@@ -27,8 +27,7 @@ test "a name in another case is the same person" {
 
 test "a correction keeps the verdicts, and the permission unless the people change" {
   var register = with_one_translation()
-  register.amend(piece, it => it.record(Verdict { reader: "Noa", vote: :no }))
-  register.amend(piece, it => it.record(Verdict { reader: "Noa", vote: :yes }))
+  register.amend(piece, it => it.verdicts.push(Verdict { reader: "Noa", vote: :yes }))
   correct_piece(edit register, piece, Entry { ..entry, pages: 3 })
   expect not register.packets[0].pieces[0].lacks_permission()
   expect register.packets[0].pieces[0].verdicts == [Verdict { reader: "Noa", vote: :yes }]

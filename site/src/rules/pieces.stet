@@ -63,12 +63,6 @@ pub fn Piece.set_permission(edit self, take permission: Permission?) {
   if edit @translation is some(translation) { translation.permission = permission }
 }
 
-// A reader who changes their mind replaces their earlier verdict.
-pub fn Piece.record(edit self, take verdict: Verdict) {
-  @verdicts.retain(other => other.reader != verdict.reader)
-  @verdicts.push(verdict)
-}
-
 pub table Opinion | label: Str {
   unread          | "Unread"
   in_favor        | "Readers in favor"

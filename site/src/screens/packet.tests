@@ -28,3 +28,41 @@ test "withdrawing an accepted poem frees its pages" {
 test "a packet that isn't there says so" {
   expect open_tab("/packets/9999").is_visible("There's no such packet")
 }
+
+test "readers can change their minds, and a comment isn't lost for want of a verdict" {
+  tab = open_packet("Miriam Azoulay")
+  expect on_card(tab, "Salt", ".opinion") == ["Readers split"]
+  tab.click("Verdicts on Salt")
+  tab.type("Yoav's verdict", "Not read")
+  expect tab.is_disabled("Save") and tab.is_visible("Yoav's comment needs a verdict.")
+  tab.type("Yoav's verdict", "Yes")
+  tab.type("Yoav's comment", "Persuaded.")
+  tab.type("Dafna's verdict", "Not read")
+  tab.click("Save")
+  expect on_card(tab, "Salt", ".verdicts li")
+    == ["Yes Yoav Persuaded.", "Yes Nasreen The last stanza is the whole point."]
+  expect on_card(tab, "Salt", ".opinion") == ["Readers in favor"]
+}
+
+test "a translation is projected only while its permission is on record" {
+  snow = "Snow in Ashdod"
+  tab = open_tab("/")
+  tab.click(css("#permissions a"))
+  held: List<Text> = ["Held for permission, but promised by August 2027"]
+  expect on_card(tab, snow, ".placement") == held
+
+  tab.click("Record permission for {snow}")
+  expect tab.is_disabled("Save")
+  tab.type("Granted by", "her estate")
+  tab.type("Granted on", "2027-03-02")
+  tab.click("Save")
+  expect tab.is_visible(css("dialog"))
+  tab.type("Granted on", "2027-02-20")
+  tab.click("Save")
+  expect on_card(tab, snow, ".permission") == ["Permission from her estate, 20 February 2027"]
+  expect on_card(tab, snow, ".placement")
+    == ["Projected for No. 44, August 2027 · promised by August 2027"]
+
+  pick_for(tab, snow, "Remove the permission")
+  expect on_card(tab, snow, ".placement") == held
+}
