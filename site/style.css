@@ -39,3 +39,12 @@ a.title:hover, a.quiet:hover { text-decoration: underline }
 }
 
 dialog.roomy { width: min(52rem, 100vw - 2rem); max-width: none }
+
+/* Two columns that become one on a narrow screen. */
+.spread {
+  display: grid;
+  grid-template-columns: repeat(auto-fill, minmax(min(max(24rem, 40%), 100%), 1fr));
+  gap: 2.5rem 2rem;
+  align-items: start;
+  outline: none;
+}

@@ -2,6 +2,7 @@
 import calls { CallError }
 import ./screens/desk
 import ./screens/layout { Layout, NotFound }
+import ./screens/outbox
 import ./screens/packet
 
 view Lost(error: CallError) at else in Layout {

@@ -12,6 +12,9 @@ pub view Layout(children: view()) {
       </a>
       <nav>
         <NavLink section="" href="/"><Icon name={icons.lamp_desk}/>"Desk"</NavLink>
+        <NavLink section="letters" href="/letters">
+          <Icon name={icons.mail}/>"Letters"
+        </NavLink>
       </nav>
       <div class="row">
         <button

@@ -1,4 +1,5 @@
 // One packet, where its pieces are decided and its letter is sent.
+import ../parts/letter { Letter }
 import ../parts/piece_card { PieceCard }
 import ../rules/dates { day_text }
 import ../rules/packets { Packet, PacketId }
@@ -8,7 +9,7 @@ import ./layout { Layout, NotFound }
 
 view PacketScreen(id: Int) at "/packets/{id}" in Layout {
   if store.register.packets.first_where(it => it.id == PacketId(id)) is some(packet) {
-    <OpenPacket packet={packet}/>
+    <OpenPacket key={packet.id} packet={packet}/>
   } else {
     <NotFound what="packet"/>
   }
@@ -28,5 +29,6 @@ view OpenPacket(packet: Packet) {
     <div class="stack">
       for piece in packet.pieces { <PieceCard piece={piece} packet={packet}/> }
     </div>
+    <Letter packet={packet}/>
   </div>
 }

@@ -1,6 +1,0 @@
-.spread {
-  display: grid;
-  grid-template-columns: repeat(auto-fit, minmax(min(24rem, 100%), 1fr));
-  gap: 1.75rem;
-  align-items: start;
-}
