@@ -2,8 +2,10 @@
 import calls { CallError }
 import ./screens/desk
 import ./screens/layout { Layout, NotFound }
+import ./screens/new_packet
 import ./screens/outbox
 import ./screens/packet
+import ./screens/packet_list
 
 view Lost(error: CallError) at else in Layout {
   <title>{error.message}</title>

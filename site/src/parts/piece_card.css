@@ -6,3 +6,4 @@ header { display: flex; flex-wrap: nowrap; gap: .5rem; align-items: center }
 header > div { flex: 1; min-width: 0; overflow-wrap: anywhere }
 footer { --gap: .5rem }
 .opinion { margin-inline-end: auto }
+h2 { margin: 0 }

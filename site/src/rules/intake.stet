@@ -30,6 +30,13 @@ fn new_piece(edit register: Register, entry: Entry) -> Piece {
   piece_from(edit register, id, entry)
 }
 
+// A letter that accepted "Untitled" and declined "Untitled" would account for neither.
+fn check_titles(titles: [Text]) {
+  if Set.of(titles.map(title => unicode.name_key(title))).size < titles.size {
+    fail Refusal.same_title
+  }
+}
+
 pub fn log_packet(
   edit register: Register,
   sender: Str,
@@ -37,6 +44,7 @@ pub fn log_packet(
   entries: [Entry],
 ) -> PacketId {
   if entries.is_empty() { fail Refusal.last_piece }
+  check_titles(entries.map(entry => entry.title))
   id = PacketId(register.new_id())
   pieces = entries.map(entry => new_piece(edit register, entry))
   packet = Packet(id, register.enroll(sender), received_on, pieces)
@@ -45,6 +53,7 @@ pub fn log_packet(
 }
 
 pub fn add_piece(edit register: Register, packet: PacketId, entry: Entry) {
+  check_titles(register.packet(packet).pieces.map(it => it.title) + [entry.title])
   piece = new_piece(edit register, entry)
   register.packet(packet).add_piece(piece)
 }
@@ -52,6 +61,8 @@ pub fn add_piece(edit register: Register, packet: PacketId, entry: Entry) {
 // Permission is given for one writer's work in one person's translation, so it lapses if either of
 // them is changed.
 pub fn correct_piece(edit register: Register, id: PieceId, entry: Entry) {
+  packet = register.packet_of(id) else fail Refusal.gone
+  check_titles(packet.pieces.map(it => if it.id == id { entry.title } else { it.title }))
   corrected = piece_from(edit register, id, entry)
   register.amend(id, piece => {
     has_same_people = piece.writer == corrected.writer

@@ -36,13 +36,17 @@ test "a correction keeps the verdicts, and the permission unless the people chan
   expect register.packets[0].pieces[0].lacks_permission()
 }
 
-test "a packet can't be emptied, or grow after its letter" {
+test "a packet can't be emptied, repeat a title, or grow after its letter" {
   var register = with_one_translation()
   expect log_packet(edit register, "Lev", day("2027-01-05"), []) fails Refusal.last_piece
   expect register.packet(packet).remove_piece(piece) fails Refusal.last_piece
+  expect add_piece(edit register, packet, entry) fails Refusal.same_title
   register.set_status(piece, :declined)
   register.packet(packet).mark_sent(SentLetter { sent_on: day("2027-02-01"), text: "Sorry" })
-  expect add_piece(edit register, packet, entry) fails Refusal.letter_sent
+  expect add_piece(edit register, packet, Entry {
+    ..entry,
+    title: "Rain",
+  }) fails Refusal.letter_sent
 }
 
 test "printed work and the people in it stay on record" {

@@ -6,6 +6,7 @@ import ../rules/packets { Packet }
 import ../store
 import ../words
 import ./layout { Layout }
+import ./packet_list { LogPacketLink }
 
 view Desk() at "/" in Layout {
   live backlog = store.outlook.queue
@@ -19,6 +20,7 @@ view Desk() at "/" in Layout {
         " waiting, {words.pages(@backlog.sum(piece => Int(piece.pages)))} in all"
       </p>
     </hgroup>
+    <LogPacketLink/>
   </header>
   <div class="card">
     <h2>"How long a piece accepted today would wait"</h2>

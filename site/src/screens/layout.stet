@@ -12,6 +12,7 @@ pub view Layout(children: view()) {
       </a>
       <nav>
         <NavLink section="" href="/"><Icon name={icons.lamp_desk}/>"Desk"</NavLink>
+        <NavLink section="packets" href="/packets"><Icon name={icons.inbox}/>"Packets"</NavLink>
         <NavLink section="letters" href="/letters">
           <Icon name={icons.mail}/>"Letters"
         </NavLink>

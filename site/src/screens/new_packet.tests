@@ -1,0 +1,51 @@
+import test_tabs { css, open_tab }
+import ../driving { on_card }
+
+with test_tabs
+
+test "a translator's packet is logged, and answered in their language" {
+  tab = open_tab("/packets/new")
+  tab.type("Writer", "Olga Lind")
+  tab.type("Translator", "Maya Tal")
+  tab.type("Language of letters", "Hebrew")
+  tab.type("Title 1", "Birches")
+  tab.type("Title 2", "A mistake")
+  tab.type("Title 3", "The Dacha")
+  tab.type("Genre 3", "Fiction")
+  tab.type("Pages 3", "9")
+  tab.type("Title 2", "")
+  tab.click("Log 2 pieces")
+  expect tab.texts(css("h1")) == ["From Maya Tal"]
+  expect on_card(tab, "The Dacha", "header small") == ["9-page story by Olga Lind, tr. Maya Tal"]
+  tab.click("Decline Birches")
+  tab.click("Decline The Dacha")
+  expect tab.has_text(css(".sheet"), "שלום Maya Tal,")
+}
+
+test "a known writer is suggested, and their last appearance counts" {
+  tab = open_tab("/packets/new")
+  tab.type("Writer", "weis")
+  tab.click("Daniel Weisz")
+  tab.type("Title 1", "Three Debuts")
+  tab.type("Genre 1", "Reviews")
+  tab.click("Log 1 piece")
+  tab.click("Accept Three Debuts")
+  expect tab.texts(css("#likely strong")) == ["No. 45, November 2027"]
+}
+
+test "a form with a mistake logs nothing, and keeps what was typed" {
+  tab = open_tab("/packets/new")
+  tab.type("Title 1", "Untitled")
+  expect tab.is_disabled("Log 1 piece")
+  tab.type("Writer", "Olga Lind")
+  for pages in ["", "0", "two"] {
+    tab.type("Pages 1", pages)
+    tab.click("Log 1 piece")
+  }
+
+  tab.type("Pages 1", "1")
+  tab.type("Title 2", "untitled")
+  tab.click("Log 2 pieces")
+  expect tab.has_text(css(".toast"), "Give each piece its own title")
+  expect tab.is_disabled("Undo") and tab.is_visible("New to the register")
+}
