@@ -1,4 +1,4 @@
-import test_tabs { BrowserTab, css, open_tab }
+import test_tabs { BrowserTab, browser_only, css, open_tab }
 import ../driving { open_packet, pick_for }
 
 with test_tabs
@@ -83,4 +83,11 @@ test "each letter is in its recipient's language, and the list empties as they'r
   expect tab.texts(css(".sheet"))[1].ends_with("בברכה, דפנה אורן מרפסת")
   for name in tab.texts(css("h2")) { tab.click("Mark as sent to {name}") }
   expect tab.is_visible("Nobody is waiting for a letter.")
+}
+
+test "a double click doesn't also send the letter that moves into the first one's place" {
+  browser_only()
+  tab = open_tab("/letters")
+  tab.double_click("Mark as sent to Almaz Tadesse")
+  expect tab.texts(css("h2")) == ["נועם שגיא", "Michael Stern"]
 }

@@ -7,21 +7,21 @@ import ../rules/pieces { Piece, Status }
 import ../store
 import ../words
 import ./accept_dialog { AcceptDialog }
+import ./corrections { CorrectPieceDialog }
 import ./links { Byline }
+import ./once_button { OnceButton }
 import ./permission { PermissionDialog, PermissionLine, set_permission }
 import ./verdicts { VerdictDialog, Verdicts }
 
-type Asking = nothing | terms | verdicts | permission
+type Question = terms | verdicts | permission | correction
+
+fn move_to(piece: Piece, status: Status, verb: Str) {
+  id = piece.id
+  store.change("{verb} “{piece.title}”.", it => it.set_status(id, status))
+}
 
 pub view PieceCard(piece: Piece, packet: Packet) {
-  var asking = Asking.nothing
-
-  fn move_to(status: Status, verb: Str) {
-    id = piece.id
-    store.change("{verb} “{piece.title}”.", it => it.set_status(id, status))
-  }
-
-  is_answered = packet.letter is not none
+  var asking: Question? = none
 
   <article
     class="card piece genre-{piece.genre.name}"
@@ -36,55 +36,76 @@ pub view PieceCard(piece: Piece, packet: Packet) {
       </div>
       <StatusBadge status={piece.status}/>
       if piece.status is not :printed(_) {
-        <Menu class="ghost icon small" aria-label="More for {piece.title}">
-          view label() { <Icon name={icons.ellipsis}/> }
-          if piece.status is :accepted(_) {
-            <MenuItem on.click={@asking = :terms}>"Change the promise…"</MenuItem>
-          }
-          if can_move(piece.status, :withdrawn, is_answered) {
-            <MenuItem on.click={move_to(:withdrawn, "Withdrew")}>"The writer withdrew it"</MenuItem>
-          }
-          if can_move(piece.status, :reading, is_answered) {
-            <MenuItem on.click={move_to(:reading, "Reopened")}>"Reopen the decision"</MenuItem>
-          }
-          if piece.translation?.permission is not none {
-            <MenuItem on.click={set_permission(piece, none)}>"Remove the permission"</MenuItem>
-          }
-        </Menu>
+        <PieceMenu piece={piece} packet={packet} on.ask={@asking = value}/>
       }
     </header>
     <Verdicts piece={piece}/>
     <Placement piece={piece}/>
     <PermissionLine piece={piece} on.record={@asking = :permission}/>
-    if piece.status == :reading {
-      <footer class="row">
-        <small class="opinion muted">{piece.opinion().label}</small>
-        <button
-          class="small ghost"
-          aria-label="Verdicts on {piece.title}"
-          on.click={@asking = :verdicts}
-        >
-          "Verdicts…"
-        </button>
-        <button class="small primary" aria-label="Accept {piece.title}" on.click={@asking = :terms}>
-          "Accept…"
-        </button>
-        <button
-          class="small"
-          aria-label="Decline {piece.title}"
-          on.click={move_to(:declined, "Declined")}
-        >
-          "Decline"
-        </button>
-      </footer>
-    }
+    if piece.status == :reading { <Decision piece={piece} on.ask={@asking = value}/> }
   </article>
-  match @asking {
-    :nothing => {}
-    :verdicts => <VerdictDialog piece={piece} on.close={@asking = :nothing}/>
-    :permission => <PermissionDialog piece={piece} on.close={@asking = :nothing}/>
-    :terms => <AcceptDialog piece={piece} is_answered={is_answered} on.close={@asking = :nothing}/>
+  if @asking is some(question) {
+    match question {
+      :terms => <AcceptDialog
+        piece={piece}
+        is_answered={packet.letter is not none}
+        on.close={@asking = none}
+      />
+      :verdicts => <VerdictDialog piece={piece} on.close={@asking = none}/>
+      :permission => <PermissionDialog piece={piece} on.close={@asking = none}/>
+      :correction => <CorrectPieceDialog piece={piece} on.close={@asking = none}/>
+    }
   }
+}
+
+view Decision(piece: Piece, on.ask: Question) {
+  <footer class="row">
+    <small class="opinion muted">{piece.opinion().label}</small>
+    <button class="small ghost" aria-label="Verdicts on {piece.title}" on.click={on.ask(:verdicts)}>
+      "Verdicts…"
+    </button>
+    <button class="small primary" aria-label="Accept {piece.title}" on.click={on.ask(:terms)}>
+      "Accept…"
+    </button>
+    <OnceButton
+      class="small"
+      aria-label="Decline {piece.title}"
+      on.press={move_to(piece, :declined, "Declined")}
+    >
+      "Decline"
+    </OnceButton>
+  </footer>
+}
+
+view PieceMenu(piece: Piece, packet: Packet, on.ask: Question) {
+  fn remove() {
+    (from, id) = (packet.id, piece.id)
+    store.change("Removed “{piece.title}”.", it => it.packet(from).remove_piece(id))
+  }
+
+  is_answered = packet.letter is not none
+
+  <Menu class="ghost icon small" aria-label="More for {piece.title}">
+    view label() { <Icon name={icons.ellipsis}/> }
+    if piece.status is :accepted(_) {
+      <MenuItem on.click={on.ask(:terms)}>"Change the promise…"</MenuItem>
+    }
+    if can_move(piece.status, :withdrawn, is_answered) {
+      <MenuItem on.click={move_to(piece, :withdrawn, "Withdrew")}>
+        "The writer withdrew it"
+      </MenuItem>
+    }
+    if can_move(piece.status, :reading, is_answered) {
+      <MenuItem on.click={move_to(piece, :reading, "Reopened")}>"Reopen the decision"</MenuItem>
+    }
+    <MenuItem on.click={on.ask(:correction)}>"Correct the details…"</MenuItem>
+    if piece.translation?.permission is not none {
+      <MenuItem on.click={set_permission(piece, none)}>"Remove the permission"</MenuItem>
+    }
+    if not is_answered and packet.pieces.size > 1 {
+      <MenuItem on.click={remove()}>"Remove from the packet"</MenuItem>
+    }
+  </Menu>
 }
 
 pub view StatusBadge(status: Status) {

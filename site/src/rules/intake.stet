@@ -71,3 +71,10 @@ pub fn correct_piece(edit register: Register, id: PieceId, entry: Entry) {
     piece = Piece { ..corrected, translation, verdicts: piece.verdicts }
   })
 }
+
+pub fn correct_packet(edit register: Register, id: PacketId, sender: Str, received_on: Date) {
+  person = register.enroll(sender)
+  edit packet = register.packet(id)
+  packet.sender = person
+  packet.received_on = received_on
+}

@@ -1,4 +1,8 @@
 // One packet, where its pieces are decided and its letter is sent.
+import icons { Icon }
+import router
+import widgets/menus { Menu, MenuItem }
+import ../parts/corrections { AddPieceDialog, CorrectPacketDialog }
 import ../parts/letter { Letter }
 import ../parts/piece_card { PieceCard }
 import ../rules/dates { day_text }
@@ -16,7 +20,16 @@ view PacketScreen(id: Int) at "/packets/{id}" in Layout {
 }
 
 view OpenPacket(packet: Packet) {
+  var is_adding = false
+  var is_correcting = false
   live sender = store.name_of(packet.sender)
+
+  fn delete() {
+    id = packet.id
+    if store.change("Deleted the packet from {@sender}.", it => it.remove_packet(id)) {
+      router.replace("/packets")
+    }
+  }
 
   <title>"Packet from {@sender}"</title>
   <header>
@@ -24,6 +37,14 @@ view OpenPacket(packet: Packet) {
       <h1>"From " <bdi>{@sender}</bdi></h1>
       <p id="tally">"Received {day_text(packet.received_on)} · {words.tally(packet)}"</p>
     </hgroup>
+    <Menu class="ghost icon" aria-label="More for this packet">
+      view label() { <Icon name={icons.ellipsis}/> }
+      if packet.letter is none {
+        <MenuItem on.click={@is_adding = true}>"Add a piece…"</MenuItem>
+      }
+      <MenuItem on.click={@is_correcting = true}>"Correct the sender or date…"</MenuItem>
+      <MenuItem on.click={delete()}>"Delete the packet"</MenuItem>
+    </Menu>
   </header>
   <div class="spread">
     <div class="stack">
@@ -31,4 +52,10 @@ view OpenPacket(packet: Packet) {
     </div>
     <Letter packet={packet}/>
   </div>
+  if @is_adding {
+    <AddPieceDialog packet={packet} on.close={@is_adding = false}/>
+  }
+  if @is_correcting {
+    <CorrectPacketDialog packet={packet} on.close={@is_correcting = false}/>
+  }
 }

@@ -1,0 +1,92 @@
+// Forms for putting right what was logged.
+import time { Date }
+import ../rules/intake
+import ../rules/packets { Packet }
+import ../rules/pieces { Piece }
+import ../store
+import ./entry_fields { AuthorFields, NameField, PieceDraft, PieceFields }
+import ./form_dialog { FormDialog }
+
+pub view CorrectPieceDialog(piece: Piece, on.close) {
+  fn save(entry: intake.Entry) {
+    id = piece.id
+    if store.change("Corrected “{entry.title}”.", it => intake.correct_piece(edit it, id, entry)) {
+      on.close()
+    }
+  }
+
+  start = PieceDraft { title: piece.title, genre: piece.genre, pages: piece.pages }
+
+  <EntryDialog
+    key={piece.id}
+    heading="Correct the piece"
+    start={start}
+    people_of={piece}
+    on.save={save(value)}
+    on.close={on.close()}
+  />
+}
+
+pub view AddPieceDialog(packet: Packet, on.close) {
+  fn save(entry: intake.Entry) {
+    id = packet.id
+    if store.change("Added “{entry.title}”.", it => intake.add_piece(edit it, id, entry)) {
+      on.close()
+    }
+  }
+
+  <EntryDialog
+    key={packet.id}
+    heading="Add a piece"
+    start={PieceDraft {}}
+    people_of={packet.pieces[0]}
+    on.save={save(value)}
+    on.close={on.close()}
+  />
+}
+
+view EntryDialog(
+  heading: Str,
+  start: PieceDraft,
+  people_of: Piece,
+  on.save: intake.Entry,
+  on.close,
+) {
+  var draft = start
+  var writer = store.name_of(people_of.writer)
+  var translator = people_of.translation.map(it => store.name_of(it.translator)) else ""
+  live entry = @draft.entry(@writer, @translator)
+
+  <FormDialog
+    heading={heading}
+    can_submit={@entry is not none}
+    on.submit={on.save(@entry else return)}
+    on.close={on.close()}
+  >
+    <PieceFields draft={edit @draft}/>
+    <AuthorFields writer={edit @writer} translator={edit @translator}/>
+  </FormDialog>
+}
+
+pub view CorrectPacketDialog(packet: Packet, on.close) {
+  var sender = store.name_of(packet.sender)
+  var received_on: Date? = packet.received_on
+
+  fn save() {
+    (id, name, day) = (packet.id, @sender, @received_on else return)
+    store.change("Corrected the packet.", it => intake.correct_packet(edit it, id, name, day))
+    on.close()
+  }
+
+  <FormDialog
+    heading="Correct the packet"
+    can_submit={not @sender.is_blank()}
+    on.submit={save()}
+    on.close={on.close()}
+  >
+    <NameField label="From" name={edit @sender} hint="Whoever gets the letter"/>
+    <label>
+      "Received on" <input type="date" required max="{store.today}" value={edit @received_on}/>
+    </label>
+  </FormDialog>
+}
