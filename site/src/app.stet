@@ -1,6 +1,7 @@
 // The rules are in rules/, the state is in store.stet, and the views are in screens/ and parts/.
 import calls { CallError }
 import ./screens/desk
+import ./screens/flatplan
 import ./screens/layout { Layout, NotFound }
 import ./screens/new_packet
 import ./screens/outbox

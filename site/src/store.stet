@@ -7,6 +7,7 @@ import widgets/toasts
 import ./rules/outlook { Outlook }
 import ./rules/packets { Packet, Stage }
 import ./rules/people { PersonId }
+import ./rules/pieces { Piece }
 import ./rules/refusals { Refusal }
 import ./rules/register { Register }
 import ./sample
@@ -68,12 +69,18 @@ pub fn change(notice: Str, make_change: pure fn(edit Register) fails Refusal) ->
   @history.record(before)
   @last_notice = notice
   toasts.show(notice)
-  for piece in @outlook.threatened() {
-    if already_threatened.has(piece.id) { continue }
-    toasts.show("The date promised for “{piece.title}” is now threatened.", kind: :warning)
+  warn_of(@outlook.threatened().filter(piece => not already_threatened.has(piece.id)))
+  true
+}
+
+fn warn_of(threatened: [Piece]) {
+  warning = match threatened {
+    [] => return
+    [piece] => "The date promised for “{piece.title}” is now threatened."
+    else => "The dates promised for {threatened.size} pieces are now threatened."
   }
 
-  true
+  toasts.show(warning, kind: :warning)
 }
 
 pub fn step_back() {

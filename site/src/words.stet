@@ -1,6 +1,7 @@
 // Phrases that several screens share.
 import time { Date, YearMonth }
 import ./rules/dates { month_name, month_text }
+import ./rules/issues { WriterLimit }
 import ./rules/outlook { Prospect }
 import ./rules/packets { Packet }
 import ./rules/pieces { Piece, Status }
@@ -46,4 +47,10 @@ pub fn tally(packet: Packet) -> Text {
   for piece in packet.pieces { counts.get_or_insert(status_label(piece.status), 0) += 1 }
 
   counts.map((label, count) => "{count} {label.lower_ascii()}").join(", ")
+}
+
+pub fn limit(rule: WriterLimit) -> Text {
+  most = "A writer has at most {rule.pieces_per_issue.with_noun("piece", "pieces")} in an issue"
+  if rule.issues_off == 0 { return "{most}, and may be in every issue." }
+  "{most}, and then sits out {rule.issues_off.with_noun("issue", "issues")}."
 }

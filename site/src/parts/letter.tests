@@ -1,4 +1,4 @@
-import test_tabs { BrowserTab, browser_only, css, open_tab }
+import test_tabs { BrowserTab, css, open_tab }
 import ../driving { open_packet, pick_for }
 
 with test_tabs
@@ -86,8 +86,9 @@ test "each letter is in its recipient's language, and the list empties as they'r
 }
 
 test "a double click doesn't also send the letter that moves into the first one's place" {
-  browser_only()
   tab = open_tab("/letters")
+  place = tab.bounding_box("Mark as sent to Almaz Tadesse")
   tab.double_click("Mark as sent to Almaz Tadesse")
+  expect tab.bounding_box("Mark as sent to נועם שגיא").overlaps(place)
   expect tab.texts(css("h2")) == ["נועם שגיא", "Michael Stern"]
 }

@@ -2,6 +2,7 @@
 import icons { Icon }
 import router
 import widgets/toasts
+import widgets/tooltips
 import ../store
 
 pub view Layout(children: view()) {
@@ -16,6 +17,7 @@ pub view Layout(children: view()) {
         <NavLink section="letters" href="/letters">
           <Icon name={icons.mail}/>"Letters"
         </NavLink>
+        <NavLink section="issues" href="/issues"><Icon name={icons.book_open}/>"Issues"</NavLink>
       </nav>
       <div class="row">
         <button
@@ -38,6 +40,7 @@ pub view Layout(children: view()) {
     </header>
     <main class="flow">children()</main>
     <toasts.ToastList/>
+    <tooltips.Tooltips/>
   </div>
 }
 

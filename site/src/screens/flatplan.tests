@@ -1,0 +1,59 @@
+import test_tabs { BrowserTab, css, open_tab }
+import ../driving { pick_for }
+
+with test_tabs
+
+fn titles_in(tab: BrowserTab, number: Int) -> Text {
+  tab.texts(css("#issue-{number} .title")).join(" | ")
+}
+
+test "each issue shows its pieces, and a leaf for each page" {
+  tab = open_tab("/issues")
+  expect tab.texts(css("#issue-43 h3")) == [
+    "Poetry 8 of 8 pages",
+    "Fiction 14 of 18 pages",
+    "Essays 10 of 12 pages",
+    "Reviews 3 of 6 pages",
+  ]
+  expect tab.count(css("#issue-43 .leaf")) == 44
+  expect tab.count(css("#issue-43 .set")) == 35 and tab.count(css("#issue-43 .opening")) == 6
+
+  // Two of these writers were in No. 42, so they sit out the two issues before this one.
+  expect titles_in(tab, 45)
+    == "Late Figs | Psalm for a Water Heater | A History of the Stairwell | Reading on the Coastal Train"
+  expect tab.texts(css("#left-out .title")) == ["Snow in Ashdod"]
+}
+
+test "cutting an allowance makes a promised story late" {
+  tab = open_tab("/issues")
+  pick_for(tab, "No. 43", "Change its pages or month…")
+  tab.type("Pages of fiction", "")
+  tab.click("Save")
+  tab.type("Pages of fiction", "13")
+  tab.click("Save")
+  expect tab.texts(css("#issue-43 .genre-fiction .title")) == ["The Last Projectionist"]
+  expect tab.texts(css("#issue-44 .genre-fiction .promise")) == ["Late: promised by May 2027"]
+}
+
+test "postponing an issue threatens all that was promised for it" {
+  tab = open_tab("/issues")
+  pick_for(tab, "No. 43", "Change its pages or month…")
+  tab.type("Month", "August")
+  tab.click("Save")
+  expect tab.is_visible("Another issue is already planned for that month.")
+  tab.type("Month", "June")
+  tab.click("Save")
+  expect tab.is_visible("The dates promised for 4 pieces are now threatened.")
+  tab.click("Desk")
+  expect tab.count(css("#threatened li")) == 5
+}
+
+test "a story that loses its issue finds a place in a new one" {
+  tab = open_tab("/issues")
+  for number in [47, 46] { pick_for(tab, "No. {number}", "Cancel the issue") }
+  expect tab.texts(css("#left-out .placement")).last() == "No room in the planned issues"
+  tab.click("Plan an issue")
+  tab.click("Save")
+  expect tab.texts(css("#issue-46 .month")) == ["February 2028"]
+  expect titles_in(tab, 46) == "The Last Projectionist"
+}
