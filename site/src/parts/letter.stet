@@ -5,7 +5,6 @@ import ../rules/dates { day_text }
 import ../rules/packets { Packet, SentLetter }
 import ../store
 import ./form_dialog { FormDialog }
-import ./once_button { OnceButton }
 
 pub view Letter(packet: Packet) {
   <div class="stack letter" tabindex="-1">
@@ -49,13 +48,13 @@ view Owed(packet: Packet, text: Text) {
       </a>
     }
     <button class="small ghost" on.click={@is_writing_note = true}>"Personal note…"</button>
-    <OnceButton
+    <button
       class="small primary end"
       aria-label="Mark as sent to {@recipient.name}"
-      on.press={mark_sent()}
+      on.click={mark_sent()}
     >
       "Mark as sent"
-    </OnceButton>
+    </button>
   </div>
   for piece in store.outlook.threatened() if packet.pieces.has(piece) {
     <p class="alert warning">

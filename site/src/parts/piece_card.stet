@@ -9,7 +9,6 @@ import ../words
 import ./accept_dialog { AcceptDialog }
 import ./corrections { CorrectPieceDialog }
 import ./links { Byline }
-import ./once_button { OnceButton }
 import ./permission { PermissionDialog, PermissionLine, set_permission }
 import ./verdicts { VerdictDialog, Verdicts }
 
@@ -67,13 +66,13 @@ view Decision(piece: Piece, on.ask: Question) {
     <button class="small primary" aria-label="Accept {piece.title}" on.click={on.ask(:terms)}>
       "Accept…"
     </button>
-    <OnceButton
+    <button
       class="small"
       aria-label="Decline {piece.title}"
-      on.press={move_to(piece, :declined, "Declined")}
+      on.click={move_to(piece, :declined, "Declined")}
     >
       "Decline"
-    </OnceButton>
+    </button>
   </footer>
 }
 
