@@ -14,6 +14,8 @@ pub fn pages(count: Int) -> Text { count.with_noun("page", "pages") }
 
 pub fn kind(piece: Piece) -> Text { "{piece.pages}-page {piece.genre.noun}" }
 
+pub fn titles(pieces: [Piece]) -> Text { pieces.map(piece => "“{piece.title}”").join(", ") }
+
 pub fn days_between(from: Date, to: Date) -> Text {
   (to.day_number() - from.day_number()).with_noun("day", "days")
 }

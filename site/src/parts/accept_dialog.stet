@@ -108,9 +108,9 @@ view Outcome(forecast: Forecast) {
     if not others.is_empty() {
       <Shifts id="moves" heading="Other pieces that would move" shifts={others}/>
     }
-    standing = store.outlook.threatened().map(piece => "“{piece.title}”")
+    standing = store.outlook.threatened()
     if not standing.is_empty() {
-      <p id="standing" class="muted">"Already threatened: {standing.join(", ")}"</p>
+      <p id="standing" class="muted">"Already threatened: {words.titles(standing)}"</p>
     }
   </div>
 }

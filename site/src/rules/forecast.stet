@@ -34,6 +34,15 @@ pub fn accept(edit register: Register, id: PieceId, promised_by: YearMonth?) {
   register.set_status(id, :accepted(terms))
 }
 
+// Puts pieces that have no promised date in a new order.
+pub fn reorder(edit register: Register, order: [PieceId]) {
+  for piece in backlog(register) {
+    if piece.promised_by() is none and order.find(piece.id) is some(rank) {
+      register.set_status(piece.id, :accepted(Acceptance { rank }))
+    }
+  }
+}
+
 // A translation is forecast as if it had its permission. Otherwise it would seem to threaten
 // nothing, right up to the day that the permission came.
 pub fn Forecast.new(now: Outlook, piece: Piece, promised_by: YearMonth?) -> Forecast {

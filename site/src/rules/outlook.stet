@@ -73,6 +73,18 @@ pub fn go_to_press(edit register: Register, shown: Lineup, this_month: YearMonth
   register.schedule.close_next()
 }
 
+// The issues that have gone to press, with what ran in each.
+pub fn printed_lineups(register: Register) -> List<Lineup> {
+  var lineups = List<Lineup>()
+  for at, issue in register.schedule.printed {
+    pieces = register.pieces_where(piece => piece.status == :printed(issue.month))
+    number = register.schedule.first_number + at
+    lineups.push(Lineup { number, issue, expected: issue.month, pieces })
+  }
+
+  lineups
+}
+
 fn outlook_of(
   pieces: [Piece],
   lineups: [Lineup],

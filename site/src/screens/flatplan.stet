@@ -1,17 +1,27 @@
 // The backlog as it's projected into the planned issues.
 import icons { Icon }
+import widgets/dialog
 import widgets/menus { Menu, MenuItem }
+import widgets/tabs
 import ../parts/issue_card { IssueCard }
 import ../parts/issue_dialog { IssueDialog }
 import ../parts/links { Byline, PieceLink }
 import ../parts/piece_card { Placement }
+import ../parts/queue { Queue }
 import ../rules/dates { month_text }
+import ../rules/outlook { go_to_press, printed_lineups }
 import ../rules/projection { Lineup }
 import ../store
 import ../words
 import ./layout { Layout }
 
-view Flatplan() at "/issues" in Layout {
+table Tab | label: Str {
+  planned | "Planned"
+  queue   | "Queue"
+  printed | "Printed"
+}
+
+view Flatplan(edit show: Tab = :planned) at "/issues" in Layout {
   var is_adding = false
 
   <title>"Issues"</title>
@@ -21,7 +31,22 @@ view Flatplan() at "/issues" in Layout {
       <Icon name={icons.plus}/>"Plan an issue"
     </button>
   </header>
-  <Planned/>
+  <tabs.Tabs
+    id="issues"
+    aria-label="Views of the issues"
+    items={Tab.all}
+    selected={@show}
+    on.select={@show = value}
+  >
+    view label(tab) { {tab.label} }
+  </tabs.Tabs>
+  <tabs.Panel id="issues" class="stack">
+    match @show {
+      :planned => <Planned/>
+      :queue => <Queue/>
+      :printed => <Printed/>
+    }
+  </tabs.Panel>
   if @is_adding {
     <IssueDialog
       key="new"
@@ -67,6 +92,9 @@ view PlannedIssue(lineup: Lineup) {
 
   <IssueCard lineup={lineup}>
     if lineup.issue.month < store.this_month { <span class="badge danger">"Overdue"</span> }
+    if lineup.number == store.register.schedule.next_number() {
+      <button class="small" on.click={ask_to_print(lineup)}>"Send to press…"</button>
+    }
     <Menu class="ghost icon small" aria-label="More for No. {lineup.number}">
       view label() { <Icon name={icons.ellipsis}/> }
       <MenuItem on.click={@is_editing = true}>"Change its pages or month…"</MenuItem>
@@ -80,5 +108,31 @@ view PlannedIssue(lineup: Lineup) {
       is_new={false}
       on.close={@is_editing = false}
     />
+  }
+}
+
+action ask_to_print(lineup: Lineup) {
+  skip if running
+
+  question =
+    "Send No. {lineup.number} to press with {lineup.pieces.size.with_noun("piece", "pieces")}?"
+  var detail = "What runs in it leaves the backlog, and counts toward its writer's limit."
+  untold = lineup.pieces.filter(piece => store.register.packet_of(piece.id)?.letter is none)
+  if not untold.is_empty() {
+    detail += " No letter has gone out yet about {words.titles(untold)}."
+  }
+
+  if not await dialog.confirm(question, detail, accept: "Send to press") { return }
+
+  this_month = store.this_month
+  store.change("Sent No. {lineup.number} to press.", it => go_to_press(edit it, lineup, this_month))
+}
+
+view Printed() {
+  live lineups = printed_lineups(store.register).reversed()
+
+  if @lineups.is_empty() { <p class="empty">"No issue has gone to press yet."</p> }
+  for lineup in @lineups {
+    <IssueCard lineup={lineup}><span class="badge">"In print"</span></IssueCard>
   }
 }

@@ -1,4 +1,4 @@
-import test_tabs { BrowserTab, css, open_tab }
+import test_tabs { BrowserTab, css, in_row, open_tab }
 import ../driving { pick_for }
 
 with test_tabs
@@ -56,4 +56,31 @@ test "a story that loses its issue finds a place in a new one" {
   tab.click("Save")
   expect tab.texts(css("#issue-46 .month")) == ["February 2028"]
   expect titles_in(tab, 46) == "The Last Projectionist"
+}
+
+test "an issue goes to press as it was shown, with a warning about letters still owed" {
+  tab = open_tab("/issues")
+  planned = titles_in(tab, 43)
+  tab.click("Send to press…")
+  expect tab.is_visible("Send No. 43 to press with 6 pieces?")
+  tab.click("Send to press")
+  tab.click("Send to press…")
+  expect tab.has_text(css("dialog"), "No letter has gone out yet about “מרפסת בחיפה”, “Grandmother")
+  tab.click("Cancel")
+
+  tab.click("Printed")
+  expect tab.texts(css(".issue h2")) == ["No. 43", "No. 42", "No. 41"]
+  expect titles_in(tab, 43).split_text(" | ").sorted() == planned.split_text(" | ").sorted()
+  tab.click("Desk")
+  expect tab.has_text(css("#backlog"), "· 10 accepted pieces waiting, 68 pages in all")
+}
+
+test "moving a story up the queue gives it the earlier issue" {
+  tab = open_tab("/issues?show=queue")
+  expect tab.texts(css(".queued"))[0]
+    == "Reserve Duty 12-page story by Yonatan Peled No. 44, August 2027"
+  tab.focus(in_row("A History of the Stairwell", css("button")))
+  for key in ["space", "up", "up", "up", "up", "space"] { tab.press(key) }
+  expect tab.texts(css(".queued .title"))[..2] == ["A History of the Stairwell", "Reserve Duty"]
+  expect tab.texts(css(".queued .slot"))[..2] == ["No. 44, August 2027", "No. 45, November 2027"]
 }
