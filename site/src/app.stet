@@ -7,6 +7,8 @@ import ./screens/new_packet
 import ./screens/outbox
 import ./screens/packet
 import ./screens/packet_list
+import ./screens/people_list
+import ./screens/person
 
 view Lost(error: CallError) at else in Layout {
   <title>{error.message}</title>

@@ -55,8 +55,10 @@ pub fn Piece.rank(self) -> Int {
   acceptance.rank
 }
 
-pub fn Piece.involves(self, person: PersonId) -> Bool {
-  @writer == person or @translation?.translator == person
+// Someone who translates their own work is listed once.
+pub fn Piece.people(self) -> List<PersonId> {
+  translator = @translation?.translator else @writer
+  if translator == @writer { [@writer] } else { [@writer, translator] }
 }
 
 pub fn Piece.set_permission(edit self, take permission: Permission?) {

@@ -70,7 +70,7 @@ pub fn Register.update_person(edit self, person: Person) {
 }
 
 pub fn Register.has_work_by(self, id: PersonId) -> Bool {
-  @packets.any(packet => packet.sender == id or packet.pieces.any(piece => piece.involves(id)))
+  @packets.any(packet => packet.sender == id or packet.pieces.any(piece => piece.people().has(id)))
 }
 
 pub fn Register.remove_person(edit self, id: PersonId) {

@@ -19,6 +19,7 @@ pub view Layout(children: view()) {
           <Icon name={icons.mail}/>"Letters"
         </NavLink>
         <NavLink section="issues" href="/issues"><Icon name={icons.book_open}/>"Issues"</NavLink>
+        <NavLink section="people" href="/people"><Icon name={icons.users}/>"People"</NavLink>
       </nav>
       <div class="row">
         <button

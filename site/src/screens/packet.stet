@@ -34,7 +34,7 @@ view OpenPacket(packet: Packet) {
   <title>"Packet from {@sender}"</title>
   <header>
     <hgroup>
-      <h1>"From " <bdi>{@sender}</bdi></h1>
+      <h1>"From " <a class="quiet" href="/people/{Int(packet.sender)}"><bdi>{@sender}</bdi></a></h1>
       <p id="tally">"Received {day_text(packet.received_on)} · {words.tally(packet)}"</p>
     </hgroup>
     <Menu class="ghost icon" aria-label="More for this packet">
