@@ -9,6 +9,7 @@ import ./screens/packet
 import ./screens/packet_list
 import ./screens/people_list
 import ./screens/person
+import ./screens/settings_screen
 
 view Lost(error: CallError) at else in Layout {
   <title>{error.message}</title>

@@ -20,6 +20,9 @@ pub view Layout(children: view()) {
         </NavLink>
         <NavLink section="issues" href="/issues"><Icon name={icons.book_open}/>"Issues"</NavLink>
         <NavLink section="people" href="/people"><Icon name={icons.users}/>"People"</NavLink>
+        <NavLink section="settings" href="/settings">
+          <Icon name={icons.settings}/>"Settings"
+        </NavLink>
       </nav>
       <div class="row">
         <button

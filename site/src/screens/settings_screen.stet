@@ -1,0 +1,94 @@
+// The magazine's names, its readers and its limit on appearances.
+import widgets/combobox { MultiSelect, Option }
+import ../rules/issues { WriterLimit }
+import ../rules/register { Masthead }
+import ../rules/schedule { IssueNumber }
+import ../store
+import ../words
+import ./layout { Layout }
+
+data Settings {
+  masthead: Masthead,
+  readers: List<Text>,
+  limit: WriterLimit,
+  first_number: IssueNumber,
+}
+
+view SettingsScreen() at "/settings" in Layout {
+  live saved = Settings {
+    masthead: store.register.masthead,
+    readers: store.register.readers,
+    limit: store.register.limit,
+    first_number: store.register.schedule.first_number,
+  }
+
+  <title>"Settings"</title>
+  <h1>"Settings"</h1>
+  <div class="spread">
+    // The key starts the form over when Undo or another tab changes what's saved.
+    <SettingsForm key={@saved} saved={@saved}/>
+  </div>
+}
+
+fn save(settings: Settings) {
+  store.change("Saved the settings.", it => {
+    it.masthead = settings.masthead
+    it.readers = settings.readers
+    it.limit = settings.limit
+    it.schedule.first_number = settings.first_number
+  })
+}
+
+view SettingsForm(saved: Settings) {
+  var draft = saved
+
+  <form class="card" on.submit={save(@draft)}>
+    <h2>"The magazine"</h2>
+    <MastheadFields masthead={edit @draft.masthead}/>
+    <div>
+      <label for="readers">"Readers"</label>
+      <MultiSelect
+        id="readers"
+        allows_custom={true}
+        options={[]}
+        chosen={@draft.readers.map(name => Option { value: name, label: name })}
+        on.change={@draft.readers = value.map(option => option.value)}
+      />
+    </div>
+    <label>
+      "Number of the first issue on record"
+      <input type="number" required min="0" value={edit @draft.first_number}/>
+    </label>
+    <h2>"How often one writer appears"</h2>
+    <div class="fields">
+      <label>
+        "Most pieces in one issue"
+        <input type="number" required min="1" value={edit @draft.limit.pieces_per_issue}/>
+      </label>
+      <label>
+        "Issues to sit out afterward"
+        <input type="number" required min="0" value={edit @draft.limit.issues_off}/>
+      </label>
+    </div>
+    <p class="muted">{words.limit(@draft.limit)}</p>
+    <footer>
+      <button
+        class="primary"
+        disabled={@draft == saved or @draft.masthead.english.magazine.is_blank()}
+      >
+        "Save"
+      </button>
+    </footer>
+  </form>
+}
+
+view MastheadFields(edit masthead: Masthead) {
+  <div class="fields">
+    <label>"Name" <input dir="auto" value={edit @masthead.english.magazine}/></label>
+    <label>"Name in Hebrew" <input dir="rtl" value={edit @masthead.hebrew.magazine}/></label>
+  </div>
+  <div class="fields">
+    <label>"Editor" <input dir="auto" value={edit @masthead.english.editor}/></label>
+    <label>"Editor in Hebrew" <input dir="rtl" value={edit @masthead.hebrew.editor}/></label>
+  </div>
+}

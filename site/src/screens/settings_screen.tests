@@ -1,0 +1,32 @@
+import test_tabs { css, open_tab }
+
+with test_tabs
+
+test "a longer gap moves a writer's poems later, and Undo puts the form back" {
+  tab = open_tab("/settings")
+  tab.type("Issues to sit out afterward", "3")
+  tab.click("Save")
+  tab.click("Issues")
+  expect tab.texts(css("#limit"))
+    == ["A writer has at most 3 pieces in an issue, and then sits out 3 issues."]
+  expect tab.texts(css("#issue-46 .genre-poetry .title"))
+    == ["Late Figs", "Psalm for a Water Heater"]
+  tab.back()
+  tab.click("Undo")
+  expect tab.value("Issues to sit out afterward") == "2"
+}
+
+test "a new editor signs the letters, and a new reader gets a verdict" {
+  tab = open_tab("/settings")
+  tab.type("Editor", "Noa Bar")
+  tab.type("Editor in Hebrew", "")
+  tab.type("Readers", "Amos")
+  tab.press("enter")
+  tab.click("Save")
+  tab.click("Letters")
+  expect tab.texts(css(".sheet")).count(letter => letter.contains("Noa Bar")) == 3
+  tab.click("Desk")
+  tab.click("Shira Dagan")
+  tab.click("Verdicts on Jellyfish Season")
+  expect tab.is_visible("Amos's verdict")
+}
