@@ -4,6 +4,7 @@ import storage
 import time { Date }
 import extra/undo
 import widgets/toasts
+import ./rules/backup
 import ./rules/outlook { Outlook }
 import ./rules/packets { Packet, Stage }
 import ./rules/people { PersonId }
@@ -23,7 +24,9 @@ pub var today = local_today()
 live saved = storage.slot(
   "register",
   sample.magazine(@today),
+  from_text: backup.read_register,
   area: :unsent,
+  shows_notice: false,
   on.outside_change: @history.clear(),
 )
 
@@ -31,6 +34,8 @@ pub live register = @saved.value
 pub live this_month = @today.year_month()
 pub live outlook = Outlook(@register, @this_month)
 pub live letters_owed = packets_at(:letter_owed)
+pub live has_save_failed = @saved.has_failed
+pub live is_unreadable = @saved.is_unreadable
 pub live can_undo = @history.can_undo()
 pub live can_redo = @history.can_redo()
 

@@ -24,10 +24,14 @@ view Desk() at "/" in Layout {
   </header>
   <div class="card">
     <h2>"How long a piece accepted today would wait"</h2>
-    <p class="muted">
-      "For a new writer who's promised no date. Each bar is an issue's pages for the genre."
-    </p>
-    <WaitChart/>
+    if store.register.schedule.planned.is_empty() {
+      <p>"There's nowhere for one to run yet. " <a href="/issues">"Plan the next issues"</a> "."</p>
+    } else {
+      <p class="muted">
+        "For a new writer who's promised no date. Each bar is an issue's pages for the genre."
+      </p>
+      <WaitChart/>
+    }
   </div>
   <div class="trays">
     <PacketTray

@@ -4,6 +4,7 @@ import router
 import widgets/dialog
 import widgets/toasts
 import widgets/tooltips
+import ../parts/safekeeping { RegisterNotice }
 import ../store
 
 pub view Layout(children: view()) {
@@ -43,7 +44,7 @@ pub view Layout(children: view()) {
         </button>
       </div>
     </header>
-    <main class="flow">children()</main>
+    <main class="flow"><RegisterNotice/> children()</main>
     <dialog.ConfirmDialog/>
     <toasts.ToastList/>
     <tooltips.Tooltips/>

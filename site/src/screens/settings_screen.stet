@@ -1,5 +1,6 @@
 // The magazine's names, its readers and its limit on appearances.
 import widgets/combobox { MultiSelect, Option }
+import ../parts/safekeeping { Safekeeping }
 import ../rules/issues { WriterLimit }
 import ../rules/register { Masthead }
 import ../rules/schedule { IssueNumber }
@@ -27,6 +28,7 @@ view SettingsScreen() at "/settings" in Layout {
   <div class="spread">
     // The key starts the form over when Undo or another tab changes what's saved.
     <SettingsForm key={@saved} saved={@saved}/>
+    <Safekeeping/>
   </div>
 }
 

@@ -1,0 +1,46 @@
+import test_tabs { BrowserTab, css, open_tab }
+import ../driving { open_packet }
+
+with test_tabs
+
+fn choose_file(tab: BrowserTab, contents: [u8]) {
+  tab.add_file("backup.json", "application/json", contents)
+  tab.type(css("input[type=file]"), "backup.json")
+}
+
+test "a backup brings back a register that was erased" {
+  tab = open_packet("Shira Dagan")
+  tab.click("Decline Jellyfish Season")
+  tab.click("Settings")
+  tab.click("Download a backup")
+  tab.click("Start an empty register…")
+  tab.click("Erase and start")
+  expect tab.value("Name") == "The Magazine"
+  choose_file(tab, tab.downloads()[0].body)
+  expect tab.is_visible("The backup has 19 packets.")
+  tab.click("Restore")
+  tab.click("Letters")
+  expect tab.count(css(".sheet")) == 4
+}
+
+test "some other file changes nothing" {
+  tab = open_tab("/settings")
+  choose_file(tab, each(`{}`, "", "Dear editor"))
+  expect tab.is_visible("That file isn't a sound backup, so nothing was changed.")
+  expect tab.is_disabled("Undo")
+}
+
+test "changes that can't be saved can still be downloaded" {
+  tab = open_packet("Michael Stern")
+  tab.set_storage_full(true)
+  tab.click("Mark as sent to Michael Stern")
+  tab.click("Download them")
+  expect tab.downloads()[0].text().contains("Dear Michael Stern")
+}
+
+test "the page says so if what's saved can't be read" {
+  tab = open_tab("/")
+  tab.store(:unsent, "register", "damaged")
+  tab.reload()
+  expect tab.has_text(css(".alert"), "couldn't be read")
+}

@@ -1,0 +1,43 @@
+// Reads a saved register, which may have been damaged or changed by hand. Its types check each
+// part, and this checks that the parts agree with each other.
+import json
+import ./pieces { Piece }
+import ./register { Register }
+
+pub fn read_register(text: Str) -> Register? {
+  register = try json.try_decode<Register>(text)
+  pieces = register.pieces_where(_ => true)
+  is_sound = has_sound_ids(register, pieces)
+    and has_everyone(register, pieces)
+    and has_sound_issues(register, pieces)
+  if is_sound and pieces.all(has_one_verdict_each) { register } else { none }
+}
+
+fn has_sound_ids(register: Register, pieces: [Piece]) -> Bool {
+  var ids = register.people.map(person => Int(person.id))
+  ids += register.packets.map(packet => Int(packet.id))
+  ids += pieces.map(piece => Int(piece.id))
+  register.last_id >= 0
+    and Set.of(ids).size == ids.size
+    and ids.all(id => 1 <= id <= register.last_id)
+}
+
+fn has_everyone(register: Register, pieces: [Piece]) -> Bool {
+  known = Set.of(register.people.map(person => person.id))
+  named = register.packets.map(packet => packet.sender) + pieces.flat_map(piece => piece.people())
+  named.all(id => known.has(id))
+}
+
+fn has_sound_issues(register: Register, pieces: [Piece]) -> Bool {
+  printed = register.schedule.printed.map(issue => issue.month)
+  months = printed + register.schedule.planned.map(issue => issue.month)
+  for at in 1..months.size {
+    if months[at - 1] >= months[at] { return false }
+  }
+
+  not pieces.any(piece => piece.status is :printed(month) and not printed.has(month))
+}
+
+fn has_one_verdict_each(piece: Piece) -> Bool {
+  Set.of(piece.verdicts.map(verdict => verdict.reader)).size == piece.verdicts.size
+}

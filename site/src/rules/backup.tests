@@ -1,0 +1,31 @@
+import ../sample
+import ./fixtures { day }
+
+type Damage =
+  | lost_person
+  | repeated_packet
+  | reused_ids
+  | repeated_month
+  | unknown_issue
+  | undecided_after_letter
+
+fn damaged(take register: Register, damage: Damage) -> Text {
+  text = json.encode(register)
+  match damage {
+    :lost_person => _ = register.people.remove(0)
+    :repeated_packet => register.packets.push(copy register.packets[0])
+    :reused_ids => register.last_id -= 1
+    :repeated_month => return text.replace(`"2027-08"`, `"2027-05"`)
+    :unknown_issue => return text.replace(`"month":"2026-11"`, `"month":"2026-10"`)
+    :undecided_after_letter => return text.replace(`"declined"`, `"reading"`)
+  }
+
+  json.encode(register)
+}
+
+test "a sound register is read, and a damaged one isn't" {
+  register = sample.magazine(day("2027-03-01"))
+  expect read_register(json.encode(register)) == register
+  expect read_register(json.encode(Register())) == Register()
+  for damage in Damage.all { expect read_register(damaged(register, damage)) is none }
+}
