@@ -1,4 +1,4 @@
-import test_tabs { css, open_tab }
+import test_tabs { css, open_tab, wait }
 
 test "an unknown address leads back to the desk" with test_tabs {
   tab = open_tab("/nowhere")
@@ -30,4 +30,24 @@ test "a new magazine goes from an empty register to its first letter" with test_
   tab.click("Accept")
   expect tab.texts(css(".sheet"))[0]
     .ends_with("• “Birches”, to appear by April 2027 With best wishes, Gag")
+}
+
+test "clicking and typing at random breaks nothing" with test_tabs {
+  set_time_limit(120s)
+  open_tab(each("/", "/packets/new", "/packets/1", "/letters", "/issues", "/settings"))
+    .run_random_steps(40)
+}
+
+test "every screen fits a phone" with test_tabs {
+  set_time_limit(120s)
+  tab = open_tab("/")
+  tab.resize(375, 740)
+  for link in [
+    "Miriam Azoulay", "Packets", "Log a packet", "Letters", "Issues", "Queue", "People", "Settings",
+    "Desk",
+  ] {
+    wait(1s)
+    tab.click(link)
+    expect not tab.overflows_horizontally(css("html"))
+  }
 }
