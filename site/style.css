@@ -6,12 +6,11 @@
   --font-heading: "Iowan Old Style", "Palatino Linotype", Palatino, Georgia, "Liberation Serif", serif;
   --font-size: 15px;
   --radius: 6px;
-  --desk: light-dark(#faf7f0, #171513);
+  --background: light-dark(#faf7f0, #171513);
   --paper: light-dark(#fffefb, #211f1c);
   --blank-page: light-dark(#e9e3d6, #38342f);
 }
 
-body, .shell { background: var(--desk) }
 .shell > header { background: light-dark(#f2ede2, #11100e) }
 .brand { font: 700 1.45rem var(--font-heading) }
 h1 { font-size: 2.1rem }
@@ -19,6 +18,7 @@ h2 { font: 700 1.35rem/1.25 var(--font-heading) }
 .list small { white-space: normal }
 small.danger { color: var(--destructive) }
 .card { background: var(--paper) }
+.alert { max-width: none }
 
 /* Whatever is inside one of these draws in that genre's color. */
 .genre-poetry { --genre: light-dark(#86407f, #d49bce) }

@@ -42,7 +42,9 @@ view GenrePages(lineup: Lineup, genre: Genre) {
 view Item(piece: Piece) {
   <div class="item">
     <PieceLink piece={piece}/>
-    <small class="muted"><Byline piece={piece}/> " · {words.pages(piece.pages)}"</small>
+    <small class="muted">
+      <Byline piece={piece}/> " · " <span class="length">{words.pages(piece.pages)}</span>
+    </small>
     if piece.promised_by() is some(month) and store.outlook.find(piece.id) is some(prospect) {
       if prospect.threatens(month) {
         <small class="promise danger">"Late: promised by {words.short_month(month)}"</small>

@@ -7,3 +7,7 @@ header > div { flex: 1; min-width: 0; overflow-wrap: anywhere }
 footer { --gap: .5rem }
 .opinion { margin-inline-end: auto }
 h2 { margin: 0 }
+
+@media (max-width: 30rem) {
+  .opinion { flex-basis: 100% }
+}

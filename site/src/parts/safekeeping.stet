@@ -41,7 +41,7 @@ pub view RegisterNotice() {
       "You can restore a backup in Settings."
     </p>
   } else if store.register.is_sample and router.segments().is_empty() {
-    <p class="alert">
+    <p class="alert primary">
       <span>
         "This magazine is invented. Open a packet that's being read and try accepting a piece, or "
         <button class="link" on.click={start_afresh()}>"start your own register"</button>

@@ -2,14 +2,14 @@
 import fields
 import icons { Icon }
 import time { Date }
-import extra/data_table { DataTable, column }
+import extra/data_table { DataTable, FilterOption, column }
 import ../rules/dates { day_text }
-import ../rules/packets { Packet }
+import ../rules/packets { Packet, Stage }
 import ../store
 import ../words
 import ./layout { Layout }
 
-data Row { id: Int, sender: Text, titles: Text, tally: Text, received_on: Date, stage: Text }
+data Row { id: Int, sender: Text, titles: Text, tally: Text, received_on: Date, stage: Stage }
 
 pub Row is fields.Fields
 
@@ -20,8 +20,14 @@ fn row_for(packet: Packet) -> Row {
     titles: packet.pieces.map(piece => piece.title).join(" · "),
     tally: words.tally(packet),
     received_on: packet.received_on,
-    stage: packet.stage().label,
+    stage: packet.stage(),
   }
+}
+
+table tone(stage: Stage) -> Literal {
+  :reading     => "warning"
+  :letter_owed => "primary"
+  :answered    => "muted"
 }
 
 view PacketList() at "/packets" in Layout {
@@ -29,7 +35,10 @@ view PacketList() at "/packets" in Layout {
     column("sender", "From"),
     column("titles", "Pieces", sortable: false, cell_class: "wrap"),
     column("received_on", "Received"),
-    column("stage", "Stage", filter: true),
+    column("stage", "Stage", options: Stage.all.map(it => FilterOption {
+      value: it.name,
+      label: it.label,
+    })),
   ]
   live rows = store.register.packets.map(packet => row_for(packet))
   live table = data_table.table(@rows, row => "{row.id}", @columns, default_sort: "-received_on")
@@ -42,7 +51,7 @@ view PacketList() at "/packets" in Layout {
         "sender" => <a class="row-link title" href="/packets/{row.id}"><bdi>{row.sender}</bdi></a>
         "titles" => <div><bdi>{row.titles}</bdi><br/><small class="muted">{row.tally}</small></div>
         "received_on" => "{day_text(row.received_on)}"
-        else => <span class="badge">{row.stage}</span>
+        else => <span class="badge {tone(row.stage)}">{row.stage.label}</span>
       }
     }
   </DataTable>
