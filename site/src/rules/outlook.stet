@@ -40,6 +40,13 @@ pub fn backlog(register: Register) -> List<Piece> {
 }
 
 pub fn Outlook.new(register: Register, this_month: YearMonth) -> Outlook {
+  // The projection goes by the editor's own limit and page allowances.
+  claim result.projection.limit == register.limit
+  claim result.projection.lineups.size == register.schedule.planned.size
+  claim every at, issue in register.schedule.planned {
+    result.projection.lineups[at].issue == issue
+  }
+
   lineups = empty_lineups(register, this_month)
   outlook_of(backlog(register), lineups, appearances(register), register.limit)
 }
@@ -130,6 +137,17 @@ fn empty_lineups(register: Register, this_month: YearMonth) -> List<Lineup> {
 }
 
 fn appearances(register: Register) -> List<Appearance> {
+  // No printed piece that's recent enough to matter is forgotten.
+  claim every packet in register.packets {
+    every piece in packet.pieces {
+      if piece.status is :printed(month) {
+        ago = register.schedule.printed.count(issue => issue.month >= month)
+        ago > register.limit.issues_off
+          or any seen in result { seen.writer == piece.writer and seen.issues_ago == ago }
+      }
+    }
+  }
+
   printed = register.schedule.printed
   var found = List<Appearance>()
   for packet in register.packets {
