@@ -2,6 +2,7 @@
 import router
 import time { Date }
 import ../parts/entry_fields { AuthorFields, ContactFields, PieceDraft, PieceFields }
+import ../parts/unsaved { UnsavedGuard }
 import ../rules/intake
 import ../rules/people { Language, Person }
 import ../store
@@ -73,4 +74,5 @@ view NewPacket() at "/packets/new" in Layout {
       </button>
     </footer>
   </form>
+  <UnsavedGuard is_on={not @titled.is_empty()}/>
 }

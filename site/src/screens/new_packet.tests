@@ -49,3 +49,14 @@ test "a form with a mistake logs nothing, and keeps what was typed" {
   expect tab.has_text(css(".toast"), "Give each piece its own title")
   expect tab.is_disabled("Undo") and tab.is_visible("New to the register")
 }
+
+test "a half-filled form isn't left by accident" {
+  tab = open_tab("/packets/new")
+  tab.type("Title 1", "Birches")
+  tab.click("Desk")
+  tab.click("Stay")
+  expect tab.value("Title 1") == "Birches"
+  tab.click("Desk")
+  tab.click("Leave")
+  expect tab.is_visible("The desk")
+}

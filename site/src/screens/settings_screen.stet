@@ -1,6 +1,7 @@
 // The magazine's names, its readers and its limit on appearances.
 import widgets/combobox { MultiSelect, Option }
 import ../parts/safekeeping { Safekeeping }
+import ../parts/unsaved { UnsavedGuard }
 import ../rules/issues { WriterLimit }
 import ../rules/register { Masthead }
 import ../rules/schedule { IssueNumber }
@@ -82,6 +83,7 @@ view SettingsForm(saved: Settings) {
       </button>
     </footer>
   </form>
+  <UnsavedGuard is_on={@draft != saved}/>
 }
 
 view MastheadFields(edit masthead: Masthead) {
