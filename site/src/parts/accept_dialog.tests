@@ -18,6 +18,7 @@ test "each choice says what it would cost" {
   tab.click("Promise by May 2027")
   expect tab.texts(css("#likely"))
     == ["No. 44, August 2027 A wait of 5 months, which is later than promised"]
+  expect tab.is_visible("Accept anyway")
   tab.click("Promise by August 2027")
 
   // The displaced poem's writer stays in No. 44 with another, and so sits out the next two.
@@ -32,6 +33,7 @@ test "each choice says what it would cost" {
 test "a threatened promise is named before accepting, and is on the desk afterward" {
   tab = open_packet("Shira Dagan")
   tab.click("Accept Jellyfish Season")
+  expect tab.texts(css(".choice"))[1] == "Promise by May 2027 Threatens 1 promise"
   tab.click("Promise by May 2027")
   expect tab.texts(css("#threats .title")) == ["The Locksmith's Widow"]
   expect tab.texts(css("#threats small"))

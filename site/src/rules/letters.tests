@@ -77,3 +77,15 @@ test "the words name each piece exactly once" (
     expect entries.count(line => line.contains("{piece.title}”")) == 1
   }
 }
+
+test "a Hebrew letter gives each piece its own answer" {
+  pieces = [
+    translated(a_piece(1, status: accepted(0)), false),
+    a_piece(2, status: :declined),
+    a_piece(3, status: :withdrawn),
+  ]
+  letter = letter_for(pieces, language: :hebrew) else panic("the packet is decided")
+  expect letter.contains("„Piece 1”, בכפוף לקבלת אישור")
+  expect letter.contains("לא נוכל לפרסם את:\n• „Piece 2”")
+  expect letter.contains("הסרנו מהדיון את:\n• „Piece 3”")
+}

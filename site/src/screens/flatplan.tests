@@ -1,4 +1,4 @@
-import test_tabs { BrowserTab, css, in_row, open_tab }
+import test_tabs { BrowserTab, css, in_row, open_tab, wait }
 import ../driving { pick_for }
 
 with test_tabs
@@ -83,4 +83,28 @@ test "moving a story up the queue gives it the earlier issue" {
   for key in ["space", "up", "up", "up", "up", "space"] { tab.press(key) }
   expect tab.texts(css(".queued .title"))[..2] == ["A History of the Stairwell", "Reserve Duty"]
   expect tab.texts(css(".queued .slot"))[..2] == ["No. 44, August 2027", "No. 45, November 2027"]
+}
+
+test "each genre gets the pages that were typed for it" {
+  tab = open_tab("/issues")
+  tab.click("Plan an issue")
+  for at, genre in ["poetry", "fiction", "essays", "reviews"] {
+    tab.type("Pages of {genre}", "{at}")
+  }
+
+  tab.click("Save")
+  expect tab.texts(css("#issue-48 h3"))
+    == ["Poetry 0 of 0 pages", "Fiction 0 of 1 page", "Essays 0 of 2 pages", "Reviews 0 of 3 pages"]
+  tab.click("Desk")
+  expect tab.texts(css(".genre-poetry .issue")).last() == "0 of 0"
+}
+
+test "an issue that misses its month is overdue, and its promises are late" {
+  in_march = open_tab("/letters")
+  in_march.click("Mark as sent to Michael Stern")
+  in_march.close()
+  wait(24h * 95)
+  in_june = open_tab("/issues")
+  expect in_june.texts(css(".issue:has(.badge.danger) h2")) == ["No. 43"]
+  expect in_june.count(css(".promise"), showing: "Late") == 4
 }

@@ -60,3 +60,14 @@ test "a half-filled form isn't left by accident" {
   tab.click("Leave")
   expect tab.is_visible("The desk")
 }
+
+test "a poet who sends a translation gets the letter, at the address on record" {
+  tab = open_tab("/packets/new")
+  tab.type("Writer", "Samira Haddad")
+  tab.type("Translator", "Maya Tal")
+  tab.click("The letter goes to the translator")
+  tab.type("Title 1", "Thyme")
+  tab.click("Log 1 piece")
+  tab.click(css("h1 a"))
+  expect tab.is_visible("samira@example.org · Letters in English")
+}

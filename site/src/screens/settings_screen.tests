@@ -30,3 +30,11 @@ test "a new editor signs the letters, and a new reader gets a verdict" {
   tab.click("Verdicts on Jellyfish Season")
   expect tab.is_visible("Amos's verdict")
 }
+
+test "the issues are numbered from the first on record" {
+  tab = open_tab("/settings")
+  tab.type("Number of the first issue on record", "7")
+  tab.click("Save")
+  tab.click("Issues")
+  expect tab.texts(css("#issue-9 .month")) == ["May 2027"]
+}
