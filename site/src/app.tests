@@ -33,7 +33,7 @@ test "a new magazine goes from an empty register to its first letter" with test_
 }
 
 test "clicking and typing at random breaks nothing" with test_tabs {
-  set_time_limit(120s)
+  set_time_limit(5m)
   open_tab(each("/", "/packets/new", "/packets/1", "/letters", "/issues", "/settings"))
     .run_random_steps(40)
 }

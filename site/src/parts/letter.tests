@@ -76,6 +76,8 @@ test "a letter warns of a promise that's already threatened" {
   expect tab.is_visible(
     "The date that this letter promises for “Snow in Ashdod” is already threatened."
   )
+  tab.click("Letters")
+  expect tab.count(css(".letter .alert")) == 1
 }
 
 test "each letter is in its recipient's language, and the list empties as they're sent" {
