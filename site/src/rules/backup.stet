@@ -30,11 +30,6 @@ fn has_everyone(register: Register, pieces: [Piece]) -> Bool {
 
 fn has_sound_issues(register: Register, pieces: [Piece]) -> Bool {
   printed = register.schedule.printed.map(issue => issue.month)
-  months = printed + register.schedule.planned.map(issue => issue.month)
-  for at in 1..months.size {
-    if months[at - 1] >= months[at] { return false }
-  }
-
   not pieces.any(piece => piece.status is :printed(month) and not printed.has(month))
 }
 

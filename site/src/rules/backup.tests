@@ -6,6 +6,8 @@ type Damage =
   | repeated_packet
   | reused_ids
   | repeated_month
+  | planned_before_printed
+  | printed_out_of_order
   | unknown_issue
   | undecided_after_letter
 
@@ -16,6 +18,8 @@ fn damaged(take register: Register, damage: Damage) -> Text {
     :repeated_packet => register.packets.push(copy register.packets[0])
     :reused_ids => register.last_id -= 1
     :repeated_month => return text.replace(`"2027-08"`, `"2027-05"`)
+    :planned_before_printed => return text.replace(`"month":"2027-05"`, `"month":"2027-01"`)
+    :printed_out_of_order => return text.replace(`"2026-11"`, `"2027-03"`)
     :unknown_issue => return text.replace(`"month":"2026-11"`, `"month":"2026-10"`)
     :undecided_after_letter => return text.replace(`"declined"`, `"reading"`)
   }

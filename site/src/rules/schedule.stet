@@ -11,6 +11,21 @@ pub type Schedule {
   pub readonly printed: List<Issue> = [],
   pub readonly planned: List<Issue> = [],
 }
+  // The limit on a writer counts issues by their positions, so it relies on this order.
+  claim is_in_order(@printed) and is_in_order(@planned)
+  claim if @printed.last() is some(latest) and @planned.first() is some(next) {
+    latest.month < next.month
+  }
+
+fn is_in_order(issues: [Issue]) -> Bool {
+  every at in 1..issues.size { issues[at - 1].month < issues[at].month }
+}
+
+// Of the issues from some month onward, at most one is in that month itself.
+pub proof fn Schedule.prints_once_a_month(self, month: YearMonth) {
+  claim @printed.count(issue => issue.month >= month)
+    <= @printed.count(issue => issue.month > month) + 1
+}
 
 pub Schedule is Json
 
@@ -24,7 +39,18 @@ pub fn Schedule.plan(edit self, issue: Issue, replacing: YearMonth? = none) {
   if replacing is not none and others.size == @planned.size { fail Refusal.gone }
   if others.any(other => other.month == issue.month) { fail Refusal.month_taken }
   if @printed.any(other => other.month >= issue.month) { fail Refusal.month_printed }
+  prove every later in 0..@planned.size {
+    every earlier in 0..later { @planned[earlier].month < @planned[later].month }
+  }
+
+  prove every later in 0..others.size {
+    every earlier in 0..later { others[earlier].month < others[later].month }
+  }
+
   @planned = (others + [issue]).sorted_by(it => it.month)
+  prove every later in 0..@planned.size {
+    every earlier in 0..later { @planned[earlier].month != @planned[later].month }
+  }
 }
 
 pub fn Schedule.cancel(edit self, month: YearMonth) {
