@@ -36,7 +36,30 @@ pub fn backlog(register: Register) -> List<Piece> {
     }
   }
 
+  claim every piece: Piece {
+    if piece.status is :accepted(_) {
+      result.count_of(piece) == register.packets.sum(packet => packet.pieces.count_of(piece))
+    }
+  }
+
   register.pieces_where(piece => piece.status is :accepted(_))
+}
+
+// Whether no writer is projected too soon after one of the register's printed pieces. They've sat
+// out the issues printed since, and go on to sit out the planned ones before this lineup.
+pub spec fn Outlook.rests_printed_writers(self, register: Register) -> Bool {
+  every packet in register.packets {
+    every printed in packet.pieces {
+      if printed.status is :printed(month) {
+        since = register.schedule.printed.count(issue => issue.month > month)
+        every at, lineup in @projection.lineups {
+          every piece in lineup.pieces {
+            piece.writer != printed.writer or since + at >= register.limit.issues_off
+          }
+        }
+      }
+    }
+  }
 }
 
 pub fn Outlook.new(register: Register, this_month: YearMonth) -> Outlook {
@@ -44,7 +67,26 @@ pub fn Outlook.new(register: Register, this_month: YearMonth) -> Outlook {
   claim result.projection.limit == register.limit
   claim result.projection.lineups.size == register.schedule.planned.size
   claim every at, issue in register.schedule.planned {
-    result.projection.lineups[at].issue == issue
+    lineup = result.projection.lineups[at]
+    lineup.issue == issue
+      and lineup.number == register.schedule.first_number + register.schedule.printed.size + at
+      and lineup.expected == if issue.month < this_month { this_month } else { issue.month }
+  }
+
+  claim result.rests_printed_writers(register)
+
+  // It lists each of the register's accepted pieces once, and no other piece.
+  claim every piece: Piece {
+    times_entered = register.packets.sum(packet => packet.pieces.count_of(piece))
+    result.projection.times_listed(piece)
+      == if piece.status is :accepted(_) { times_entered } else { 0 }
+  }
+
+  prove every month: YearMonth {
+    register.schedule.printed.count(issue => issue.month >= month)
+      <= register.schedule.printed.count(issue => issue.month > month) + 1
+  } by {
+    register.schedule.prints_once_a_month(month)
   }
 
   lineups = empty_lineups(register, this_month)
@@ -125,7 +167,12 @@ fn obstacle(piece: Piece, lineups: [Lineup]) -> Prospect {
 }
 
 fn empty_lineups(register: Register, this_month: YearMonth) -> List<Lineup> {
-  claim result.map(lineup => lineup.issue) == register.schedule.planned
+  claim result.size == register.schedule.planned.size
+  claim every at, issue in register.schedule.planned {
+    result[at].issue == issue
+      and result[at].number == register.schedule.first_number + register.schedule.printed.size + at
+      and result[at].expected == if issue.month < this_month { this_month } else { issue.month }
+  }
 
   var lineups = List<Lineup>()
   for at, issue in register.schedule.planned {

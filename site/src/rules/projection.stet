@@ -101,7 +101,7 @@ fn Projection.best_issue(self, piece: Piece) -> Size? {
   best
 }
 
-spec fn Projection.times_listed(self, piece: Piece) -> Int {
+pub spec fn Projection.times_listed(self, piece: Piece) -> Int {
   @lineups.sum(lineup => lineup.pieces.count_of(piece)) + @left_out.count_of(piece)
 }
 
@@ -124,7 +124,7 @@ pub fn project(
 
   // The rules are kept for the issues, the history and the limit that were given.
   claim result.limit == limit and result.past == past and result.lineups.size == lineups.size
-  claim every at, lineup in lineups { result.lineups[at].issue == lineup.issue }
+  claim every at, lineup in lineups { Lineup { ..result.lineups[at], pieces: [] } == lineup }
 
   // No piece is lost, run twice or made up.
   claim every piece: Piece { result.times_listed(piece) == queue.count_of(piece) }
