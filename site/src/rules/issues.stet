@@ -15,6 +15,12 @@ pub fn Allowance.pages_for(self, genre: Genre) -> PageCount {
   }
 }
 
+// The claims about pages call `pages_for` too, so they wouldn't notice if it mixed two genres up.
+pub proof fn each_genre_has_its_own_pages(allowance: Allowance) {
+  claim Genre.all.map(genre => allowance.pages_for(genre))
+    == [allowance.poetry, allowance.fiction, allowance.essay, allowance.review]
+}
+
 pub data Issue { key month: YearMonth, theme: Text = "", allowance: Allowance }
 
 pub type IssueCount = Int where 0 <= it <= 99, "Give from 0 to 99 issues."

@@ -62,6 +62,16 @@ pub spec fn Outlook.rests_printed_writers(self, register: Register) -> Bool {
   }
 }
 
+spec fn is_on_record(seen: Appearance, register: Register) -> Bool {
+  any packet in register.packets {
+    any piece in packet.pieces {
+      piece.writer == seen.writer
+        and piece.status is :printed(month)
+        and seen.issues_ago == register.schedule.printed.count(issue => issue.month >= month)
+    }
+  }
+}
+
 pub fn Outlook.new(register: Register, this_month: YearMonth) -> Outlook {
   // The projection goes by the editor's own limit and page allowances.
   claim result.projection.limit == register.limit
@@ -74,6 +84,14 @@ pub fn Outlook.new(register: Register, this_month: YearMonth) -> Outlook {
   }
 
   claim result.rests_printed_writers(register)
+
+  // Nobody is made to sit out for work that wasn't printed.
+  claim every seen in result.projection.past { is_on_record(seen, register) }
+
+  // A piece is left out only if it would break a rule in every issue.
+  claim every piece in result.projection.left_out {
+    every at in 0..result.projection.lineups.size { result.projection.rules_out(piece, at) }
+  }
 
   // It lists each of the register's accepted pieces once, and no other piece.
   claim every piece: Piece {
@@ -194,6 +212,8 @@ fn appearances(register: Register) -> List<Appearance> {
       }
     }
   }
+
+  claim every seen in result { is_on_record(seen, register) }
 
   printed = register.schedule.printed
   var found = List<Appearance>()

@@ -64,6 +64,29 @@ pub type Projection {
     }
   }
 
+// Whether one of those rules would be broken if this piece joined the lineup at this position.
+pub spec fn Projection.rules_out(self, piece: Piece, at: Size) -> Bool {
+  require at < @lineups.size
+
+  joined = @lineups[at].pieces + [piece]
+  pages = joined.sum(it => if it.genre == piece.genre { Int(it.pages) } else { 0 })
+  is_too_close = any other, lineup in @lineups {
+    other != at
+      and max(other, at) - min(other, at) - 1 < @limit.issues_off
+      and any it in lineup.pieces { it.writer == piece.writer }
+  }
+
+  is_too_soon = any seen in @past {
+    seen.writer == piece.writer and seen.issues_ago - 1 + at < @limit.issues_off
+  }
+
+  pages > @lineups[at].issue.allowance.pages_for(piece.genre)
+    or (piece.translation is some(translation) and translation.permission is none)
+    or joined.count(it => it.writer == piece.writer) > @limit.pieces_per_issue
+    or is_too_close
+    or is_too_soon
+}
+
 // Whether the limit lets this writer have one more piece in the lineup at this position.
 fn Projection.admits(self, writer: PersonId, at: Size) -> Bool {
   require at < @lineups.size
@@ -80,8 +103,13 @@ fn Projection.admits(self, writer: PersonId, at: Size) -> Bool {
 
 fn Projection.can_take(self, piece: Piece, at: Size) -> Bool {
   require at < @lineups.size
+  claim result == not @rules_out(piece, at)
 
   not piece.lacks_permission() and @lineups[at].has_room_for(piece) and @admits(piece.writer, at)
+}
+
+spec fn keeps_promise(lineup: Lineup, piece: Piece) -> Bool {
+  piece.status is :accepted(terms) and terms.promised_by is some(month) and lineup.expected <= month
 }
 
 // A piece takes the first issue that's open to it. But a promised piece takes the last one that
@@ -90,6 +118,19 @@ fn Projection.best_issue(self, piece: Piece) -> Size? {
   claim if result is some(at) { at < @lineups.size and @can_take(piece, at) }
   claim if result is none {
     every at in 0..@lineups.size { not @can_take(piece, at) }
+  }
+
+  // It's never given a late issue while one that's in time is open, and never waits needlessly.
+  claim if result is some(chosen) {
+    every at, lineup in @lineups {
+      if @can_take(piece, at) {
+        if keeps_promise(lineup, piece) {
+          keeps_promise(@lineups[chosen], piece) and chosen >= at
+        } else {
+          keeps_promise(@lineups[chosen], piece) or chosen <= at
+        }
+      }
+    }
   }
 
   var best: Size? = none
@@ -129,9 +170,9 @@ pub fn project(
   // No piece is lost, run twice or made up.
   claim every piece: Piece { result.times_listed(piece) == queue.count_of(piece) }
 
-  // A piece is left out only if no issue could take it as well.
+  // A piece is left out only if it would break a rule in every issue.
   claim every piece in result.left_out {
-    every at in 0..lineups.size { not result.can_take(piece, at) }
+    every at in 0..lineups.size { result.rules_out(piece, at) }
   }
 
   var projection = Projection { limit, past, lineups }
