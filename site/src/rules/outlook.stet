@@ -27,6 +27,21 @@ pub type Outlook {
   pub readonly projection: Projection,
   prospects: Map<PieceId, Prospect>,
 }
+  claim every piece: Piece { @projection.times_listed(piece) == @queue.count_of(piece) }
+  // What the screens say about a piece is what the projection did with it.
+  claim every piece in @queue { @prospects.has(piece.id) }
+  claim every id, prospect in @prospects { is_borne_out(@projection, id, prospect) }
+
+spec fn lists(pieces: [Piece], id: PieceId) -> Bool {
+  any piece in pieces { piece.id == id }
+}
+
+pub spec fn is_borne_out(projection: Projection, id: PieceId, prospect: Prospect) -> Bool {
+  :runs(slot) = prospect else return lists(projection.left_out, id)
+  any lineup in projection.lineups {
+    lineup.number == slot.number and lineup.expected == slot.month and lists(lineup.pieces, id)
+  }
+}
 
 pub fn backlog(register: Register) -> List<Piece> {
   claim every piece in result { piece.status is :accepted(_) }
@@ -119,13 +134,41 @@ pub fn Outlook.supposing(self, piece: Piece) -> Outlook {
 }
 
 // Returns none for a piece that isn't in the backlog.
-pub fn Outlook.find(self, id: PieceId) -> Prospect? { @prospects.get(id) }
+pub fn Outlook.find(self, id: PieceId) -> Prospect? {
+  claim if result is some(prospect) {
+    is_borne_out(@projection, id, prospect)
+  } else {
+    not lists(@queue, id)
+  }
+
+  @prospects.get(id)
+}
 
 pub fn Outlook.prospect(self, piece: Piece) -> Prospect {
+  claim is_borne_out(@projection, piece.id, result)
+
   @find(piece.id) else panic("every piece in the backlog is projected or left out")
 }
 
 pub fn Outlook.threatened(self) -> List<Piece> {
+  // No promise is broken without a warning.
+  claim every piece in @queue {
+    if piece.status is :accepted(terms) and terms.promised_by is some(month) {
+      result.has(piece)
+        or any it in @projection.lineups { it.expected <= month and lists(it.pieces, piece.id) }
+    }
+  }
+
+  // Each warning is about a promised piece that's late or left out.
+  claim every piece in result {
+    if piece.status is :accepted(terms) and terms.promised_by is some(month) {
+      lists(@projection.left_out, piece.id)
+        or any it in @projection.lineups { it.expected > month and lists(it.pieces, piece.id) }
+    } else {
+      false
+    }
+  }
+
   @queue.filter(piece => @prospect(piece).threatens(piece.promised_by()))
 }
 
@@ -168,6 +211,16 @@ fn outlook_of(
   }
 
   for piece in projection.left_out { prospects[piece.id] = obstacle(piece, projection.lineups) }
+
+  prove every lineup in projection.lineups {
+    every piece in lineup.pieces { prospects.has(piece.id) }
+  }
+
+  prove every piece in projection.left_out { prospects.has(piece.id) }
+  prove every piece in queue { projection.times_listed(piece) > 0 }
+  prove every piece in queue {
+    projection.left_out.has(piece) or any lineup in projection.lineups { lineup.pieces.has(piece) }
+  }
 
   Outlook { queue, projection, prospects }
 }
