@@ -1,4 +1,7 @@
-import ./fixtures { a_piece, a_register, accepted, month, translated }
+import ./fixtures { a_piece, a_register, accepted, day, month, translated }
+import ./issues { WriterLimit }
+import ./office { Office, Story }
+import ./outlook { go_to_press }
 
 const today = month("2027-01")
 
@@ -51,5 +54,72 @@ test "a forecast is what then happens, and waiting one's turn moves nobody" (
     expect forecast.shifts.filter(it => it.breaks_promise()).map(it => it.piece)
       == after.threatened().filter(it => it.id != piece.id and not before.threatened().has(it))
     if promised_by is none { expect forecast.shifts.is_empty() }
+  }
+}
+
+test "a forecast goes by the editor's own limit, and by what's already printed" {
+  var register = a_register([
+    a_piece(1, status: accepted(1), writer: 7),
+    a_piece(2, status: accepted(2, by: "2027-06"), writer: 8),
+  ])
+  register.limit = WriterLimit { issues_off: 1, pieces_per_issue: 1 }
+  go_to_press(edit register, Outlook(register, today).projection.lineups[0], today)
+  now = Outlook(register, today)
+
+  // Writer 7 sits out June only. The usual limit would bar September too, and no history neither.
+  expect number_of(Forecast(now, a_piece(3, writer: 7), none).prospect) == 3
+
+  // Writer 8's one place in June is taken, and they sit out September.
+  expect Forecast(now, a_piece(3, writer: 8), none).prospect == :writer_limit
+}
+
+// Accepts the piece on a forecast's terms, with the permission that a forecast supposes, and
+// compares all that then happens with what was foretold.
+fn expect_to_come_true(forecast: Forecast, piece: Piece, take office: Office) {
+  before = office.outlook()
+  permission = Permission { granted_by: "The estate", granted_on: day("2027-01-06") }
+  office.register.amend(piece.id, it => it.set_permission(permission))
+  accept(edit office.register, piece.id, forecast.promised_by)
+
+  after = office.outlook()
+  expect after.prospect(piece) == forecast.prospect
+  expect forecast.breaks_own_promise() == after.threatened().any(it => it.id == piece.id)
+
+  var shifts = List<Shift>()
+  for other in before.queue {
+    shift = Shift { piece: other, from: before.prospect(other), to: after.prospect(other) }
+    if other.id != piece.id and shift.from.slot() != shift.to.slot() { shifts.push(shift) }
+  }
+
+  expect forecast.shifts == shifts
+  expect shifts.filter(it => it.breaks_promise()).map(it => it.piece)
+    == after.threatened().filter(it => it.id != piece.id and not before.threatened().has(it))
+  if piece.status == :reading and forecast.promised_by is none { expect shifts.is_empty() }
+}
+
+test "whatever the editor has done, every choice that she's offered comes true" (story: Story) {
+  var office = Office {}
+  for step in story.all_steps() { office.attempt(step) }
+
+  now = office.outlook()
+  for piece in office.pieces() {
+    if piece.status is not (:reading | :accepted(_)) { continue }
+    offered = choices(now, piece)
+    months = now.projection.lineups.map(it => some(it.expected)) + [none, piece.promised_by()]
+    expect Set.of(offered.map(it => it.promised_by)) == Set.of(months)
+    for forecast in offered { expect_to_come_true(forecast, piece, office) }
+  }
+}
+
+test "a forecast comes true for pieces that share a rank" {
+  // A reorder that hadn't heard of the second piece leaves it tied with the first.
+  var register = a_register([
+    a_piece(1, status: accepted(5), pages: 4),
+    a_piece(2, status: accepted(0), pages: 4),
+  ])
+  reorder(edit register, [PieceId(1)])
+  office = Office { register, this_month: today }
+  for piece in office.pieces() {
+    expect_to_come_true(Forecast(office.outlook(), piece, none), piece, office)
   }
 }

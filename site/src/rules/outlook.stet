@@ -201,8 +201,9 @@ fn outlook_of(
   past: [Appearance],
   limit: WriterLimit,
 ) -> Outlook {
-  // Promised pieces choose first, beginning with the most urgent.
-  queue = pieces.sorted_by(piece => (deadline(piece), piece.rank()))
+  // Promised pieces choose first, beginning with the most urgent. The id settles a tie, since a
+  // forecast doesn't list the pieces in the register's order.
+  queue = pieces.sorted_by(piece => (deadline(piece), piece.rank(), Int(piece.id)))
   projection = project(queue, lineups, past, limit)
   var prospects = Map<PieceId, Prospect>()
   for lineup in projection.lineups {
