@@ -78,3 +78,17 @@ test "a poem that's withdrawn while the dialog is open isn't accepted" {
   expect tab.is_visible("That piece's status has changed, so this no longer applies.")
   expect on_card(tab, "Salt", "header .badge") == ["Withdrawn"]
 }
+
+test "the forecast follows a limit that the editor has changed" {
+  tab = open_packet("Miriam Azoulay")
+  tab.click("Settings")
+  tab.type("Issues to sit out afterward", "4")
+  tab.click("Save")
+  tab.back()
+  tab.click("Accept {ferry}")
+
+  // She was in No. 41, so now she sits out Nos. 42 to 45.
+  expect tab.texts(css("#likely")) == ["No. 46, February 2028 A wait of 11 months"]
+  tab.click("Accept")
+  expect on_card(tab, ferry, ".placement") == ["Projected for No. 46, February 2028"]
+}

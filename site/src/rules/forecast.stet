@@ -1,6 +1,7 @@
 // What would happen if a piece were accepted, and then accepting it on the same terms.
 import time { YearMonth }
-import ./outlook { Outlook, Prospect, backlog }
+import ./fidelity { goes_by }
+import ./outlook { Outlook, Prospect, backlog, is_borne_out }
 import ./people { PersonId }
 import ./pieces { Acceptance, Genre, Permission, Piece, PieceId }
 import ./register { Register }
@@ -45,9 +46,45 @@ pub fn reorder(edit register: Register, order: [PieceId]) {
 
 // A translation is forecast as if it had its permission. Otherwise it would seem to threaten
 // nothing, right up to the day that the permission came.
-pub fn Forecast.new(now: Outlook, piece: Piece, promised_by: YearMonth?) -> Forecast {
+fn if_accepted(now: Outlook, piece: Piece, promised_by: YearMonth?) -> Outlook {
+  // A forecast goes by the editor's own limit, her issues and all that she has printed.
+  claim every register: Register {
+    every month: YearMonth {
+      if goes_by(now.projection, register, month) { goes_by(result.projection, register, month) }
+    }
+  }
+
+  // It has the rest of the backlog as it is, and this piece at its own length, with this promise.
+  claim every other: Piece {
+    other.id == piece.id or result.queue.count_of(other) == now.queue.count_of(other)
+  }
+
+  claim result.queue.count(it => it.id == piece.id) == 1
+  claim every it in result.queue {
+    if it.id == piece.id {
+      (it.writer, it.genre, it.pages) == (piece.writer, piece.genre, piece.pages)
+        and it.promised_by() == promised_by
+    }
+  }
+
   terms = terms_for(now.queue, piece.id, promised_by)
-  then = now.supposing(Piece { ..piece, status: :accepted(terms), translation: none })
+  now.supposing(Piece { ..piece, status: :accepted(terms), translation: none })
+}
+
+pub fn Forecast.new(now: Outlook, piece: Piece, promised_by: YearMonth?) -> Forecast {
+  spec supposed = if_accepted(now, piece, promised_by)
+  claim result.promised_by == promised_by
+  claim is_borne_out(supposed.projection, piece.id, result.prospect)
+
+  // The editor is warned of each promise that the acceptance would newly threaten, and of no other.
+  claim every other in now.queue {
+    is_harmed = supposed.prospect(other).threatens(other.promised_by())
+      and not now.prospect(other).threatens(other.promised_by())
+    is_named = any shift in result.shifts { shift.piece == other and shift.breaks_promise() }
+    other.id == piece.id or is_named == is_harmed
+  }
+
+  then = if_accepted(now, piece, promised_by)
   shifts = now.queue
     .filter(
       other => other.id != piece.id and now.prospect(other).slot() != then.prospect(other).slot()
@@ -58,6 +95,8 @@ pub fn Forecast.new(now: Outlook, piece: Piece, promised_by: YearMonth?) -> Fore
 
 // A forecast for making no promise, and one for each month that could be promised.
 pub fn choices(now: Outlook, piece: Piece) -> List<Forecast> {
+  claim every forecast in result { forecast == Forecast(now, piece, forecast.promised_by) }
+
   var months = Set.of(now.projection.lineups.map(lineup => lineup.expected))
   if piece.promised_by() is some(month) { months.add(month) }
   var forecasts: List<Forecast> = [Forecast(now, piece, none)]

@@ -1,5 +1,6 @@
 // Where the register's accepted pieces are likely to run, and which promises that would break.
 import time { YearMonth }
+import ./fidelity { are_planned_in, goes_by, is_history_of }
 import ./issues { WriterLimit }
 import ./pieces { Piece, PieceId }
 import ./projection { Appearance, Lineup, Projection, project }
@@ -28,6 +29,10 @@ pub type Outlook {
   prospects: Map<PieceId, Prospect>,
 }
   claim every piece: Piece { @projection.times_listed(piece) == @queue.count_of(piece) }
+  // A piece is left out only if it would break a rule in every issue.
+  claim every piece in @projection.left_out {
+    every at in 0..@projection.lineups.size { @projection.rules_out(piece, at) }
+  }
   // What the screens say about a piece is what the projection did with it.
   claim every piece in @queue { @prospects.has(piece.id) }
   claim every id, prospect in @prospects { is_borne_out(@projection, id, prospect) }
@@ -60,53 +65,8 @@ pub fn backlog(register: Register) -> List<Piece> {
   register.pieces_where(piece => piece.status is :accepted(_))
 }
 
-// Whether no writer is projected too soon after one of the register's printed pieces. They've sat
-// out the issues printed since, and go on to sit out the planned ones before this lineup.
-pub spec fn Outlook.rests_printed_writers(self, register: Register) -> Bool {
-  every packet in register.packets {
-    every printed in packet.pieces {
-      if printed.status is :printed(month) {
-        since = register.schedule.printed.count(issue => issue.month > month)
-        every at, lineup in @projection.lineups {
-          every piece in lineup.pieces {
-            piece.writer != printed.writer or since + at >= register.limit.issues_off
-          }
-        }
-      }
-    }
-  }
-}
-
-spec fn is_on_record(seen: Appearance, register: Register) -> Bool {
-  any packet in register.packets {
-    any piece in packet.pieces {
-      piece.writer == seen.writer
-        and piece.status is :printed(month)
-        and seen.issues_ago == register.schedule.printed.count(issue => issue.month >= month)
-    }
-  }
-}
-
 pub fn Outlook.new(register: Register, this_month: YearMonth) -> Outlook {
-  // The projection goes by the editor's own limit and page allowances.
-  claim result.projection.limit == register.limit
-  claim result.projection.lineups.size == register.schedule.planned.size
-  claim every at, issue in register.schedule.planned {
-    lineup = result.projection.lineups[at]
-    lineup.issue == issue
-      and lineup.number == register.schedule.first_number + register.schedule.printed.size + at
-      and lineup.expected == if issue.month < this_month { this_month } else { issue.month }
-  }
-
-  claim result.rests_printed_writers(register)
-
-  // Nobody is made to sit out for work that wasn't printed.
-  claim every seen in result.projection.past { is_on_record(seen, register) }
-
-  // A piece is left out only if it would break a rule in every issue.
-  claim every piece in result.projection.left_out {
-    every at in 0..result.projection.lineups.size { result.projection.rules_out(piece, at) }
-  }
+  claim goes_by(result.projection, register, this_month)
 
   // It lists each of the register's accepted pieces once, and no other piece.
   claim every piece: Piece {
@@ -115,19 +75,20 @@ pub fn Outlook.new(register: Register, this_month: YearMonth) -> Outlook {
       == if piece.status is :accepted(_) { times_entered } else { 0 }
   }
 
-  prove every month: YearMonth {
-    register.schedule.printed.count(issue => issue.month >= month)
-      <= register.schedule.printed.count(issue => issue.month > month) + 1
-  } by {
-    register.schedule.prints_once_a_month(month)
-  }
-
   lineups = empty_lineups(register, this_month)
   outlook_of(backlog(register), lineups, appearances(register), register.limit)
 }
 
 // Returns the outlook if this piece joined the backlog, in place of any version that's there.
 pub fn Outlook.supposing(self, piece: Piece) -> Outlook {
+  // Nothing else is supposed, about the other pieces or about the register.
+  claim is_permutation(result.queue, @queue.filter(other => other.id != piece.id) + [piece])
+  claim every register: Register {
+    every month: YearMonth {
+      if goes_by(@projection, register, month) { goes_by(result.projection, register, month) }
+    }
+  }
+
   pieces = @queue.filter(other => other.id != piece.id) + [piece]
   lineups = @projection.lineups.map(lineup => Lineup { ..lineup, pieces: [] })
   outlook_of(pieces, lineups, @projection.past, @projection.limit)
@@ -239,12 +200,7 @@ fn obstacle(piece: Piece, lineups: [Lineup]) -> Prospect {
 }
 
 fn empty_lineups(register: Register, this_month: YearMonth) -> List<Lineup> {
-  claim result.size == register.schedule.planned.size
-  claim every at, issue in register.schedule.planned {
-    result[at].issue == issue
-      and result[at].number == register.schedule.first_number + register.schedule.printed.size + at
-      and result[at].expected == if issue.month < this_month { this_month } else { issue.month }
-  }
+  claim are_planned_in(result, register, this_month)
 
   var lineups = List<Lineup>()
   for at, issue in register.schedule.planned {
@@ -256,18 +212,7 @@ fn empty_lineups(register: Register, this_month: YearMonth) -> List<Lineup> {
 }
 
 fn appearances(register: Register) -> List<Appearance> {
-  // No printed piece that's recent enough to matter is forgotten.
-  claim every packet in register.packets {
-    every piece in packet.pieces {
-      if piece.status is :printed(month) {
-        ago = register.schedule.printed.count(issue => issue.month >= month)
-        ago > register.limit.issues_off
-          or any seen in result { seen.writer == piece.writer and seen.issues_ago == ago }
-      }
-    }
-  }
-
-  claim every seen in result { is_on_record(seen, register) }
+  claim is_history_of(result, register)
 
   printed = register.schedule.printed
   var found = List<Appearance>()
