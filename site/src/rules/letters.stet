@@ -1,7 +1,7 @@
 // Composes the one letter that answers a packet. What it has to say is settled here, and
 // wording.stet has the sentences.
 import ./packets { Packet }
-import ./people { Person }
+import ./people { Language, Person }
 import ./pieces { Piece, Status }
 import ./wording { Signature }
 
@@ -48,20 +48,55 @@ fn sections_of(packet: Packet) -> List<Section>? {
   [section_of(packet, :accepted), section_of(packet, :declined), section_of(packet, :withdrawn)]
 }
 
+// A paragraph with an answer's heading and a line for each of these pieces, if there are any.
+spec fn listing(language: Language, answer: Answer, pieces: [Piece]) -> [u8] {
+  if pieces.size == 0 { [] } else { "\n\n".bytes + wording.headed_list(language, answer, pieces) }
+}
+
+// The whole text of a packet's letter. Each piece has one line, under the heading for its answer.
+pub spec fn letter_text(packet: Packet, recipient: Person, signature: Signature) -> [u8] {
+  language = recipient.language
+  note = if packet.note.is_blank() { [] } else { "\n\n".bytes + packet.note.trim() }
+  "{wording.greeting(language, recipient.name)}\n\n".bytes
+    + wording.thanks(language, signature.magazine, packet.received_on).bytes
+    + listing(
+      language,
+      :accepted,
+      packet.pieces.filter(it => it.status is :accepted(_) | :printed(_)),
+    )
+    + listing(language, :declined, packet.pieces.filter(it => it.status == :declined))
+    + listing(language, :withdrawn, packet.pieces.filter(it => it.status == :withdrawn))
+    + note
+    + "\n\n{wording.farewell(language, signature)}".bytes
+}
+
 // Returns none while any piece is undecided.
 pub fn compose(packet: Packet, recipient: Person, signature: Signature) -> Text? {
   claim (result is none) == any piece in packet.pieces { piece.status == :reading }
+  claim if result is some(text) { text.bytes == letter_text(packet, recipient, signature) }
 
   language = recipient.language
-  var paragraphs: List<Text> = [
-    wording.greeting(language, recipient.name),
-    wording.thanks(language, signature.magazine, packet.received_on),
-  ]
-  for section in try sections_of(packet) {
-    if not section.pieces.is_empty() { paragraphs.push(wording.section(language, section)) }
+  var text = wording.greeting(language, recipient.name)
+  text.add("\n\n{wording.thanks(language, signature.magazine, packet.received_on)}")
+  sections = try sections_of(packet)
+  spec opening = text.bytes
+  for at, section in sections {
+    invariant text.bytes
+      == opening + sections[..at].flat_map(it => listing(language, it.answer, it.pieces))
+
+    if not section.pieces.is_empty() { text.add("\n\n{wording.section(language, section)}") }
   }
 
-  if not packet.note.is_blank() { paragraphs.push(packet.note.trim()) }
-  paragraphs.push(wording.farewell(language, signature))
-  paragraphs.join("\n\n")
+  prove sections.size == 3
+  prove text.bytes
+    == opening
+      + listing(language, :accepted, sections[0].pieces)
+      + listing(language, :declined, sections[1].pieces)
+      + listing(language, :withdrawn, sections[2].pieces)
+  prove sections[0].pieces == packet.pieces.filter(it => it.status is :accepted(_) | :printed(_))
+  prove sections[1].pieces == packet.pieces.filter(it => it.status == :declined)
+  prove sections[2].pieces == packet.pieces.filter(it => it.status == :withdrawn)
+  if not packet.note.is_blank() { text.add("\n\n{packet.note.trim()}") }
+  text.add("\n\n{wording.farewell(language, signature)}")
+  text
 }

@@ -1,5 +1,7 @@
+import time { YearMonth }
+import ./dates { month_text }
 import ./fixtures { a_packet, a_piece, accepted, month, translated }
-import ./people { Language, PersonId }
+import ./people { PersonId }
 
 fn letter_for(pieces: [Piece], language: Language = :english, note: Str = "") -> Text? {
   var packet = a_packet(pieces)
@@ -75,6 +77,64 @@ test "the words name each piece exactly once" (
   expect entries.size == pieces.size
   for piece in pieces {
     expect entries.count(line => line.contains("{piece.title}”")) == 1
+  }
+}
+
+// The headings are written out again here, so that two can't be swapped unnoticed.
+table heading_for(language: Language, status: Status) -> Str {
+  _        | :reading                    => "No letter has an undecided piece."
+  :english | :accepted(_) or :printed(_) => "We are delighted to accept:"
+  :english | :declined                   => "We read with care, but are unable to find a place for:"
+  :english | :withdrawn                  => "As you asked, we have withdrawn:"
+  :hebrew  | :accepted(_) or :printed(_) => "אנו שמחים לקבל לפרסום את:"
+  :hebrew  | :declined                   => "קראנו בעיון, אך לצערנו לא נוכל לפרסם את:"
+  :hebrew  | :withdrawn                  => "לבקשתך, הסרנו מהדיון את:"
+}
+
+// Reads a letter as its recipient would, and returns each mention of a title: the heading that it's
+// under, and the rest of its line.
+fn mentions(letter: Str, title: Str) -> List<(Text, Text)> {
+  var found = List<(Text, Text)>()
+  for paragraph in letter.split_text("\n\n") {
+    lines = paragraph.lines()
+    for line in lines {
+      if line.cut_text("{title}”").1 is some(rest) { found.push((lines[0], rest)) }
+    }
+  }
+
+  found
+}
+
+test "each piece is under its own answer's heading, with its own date and condition" (
+  drawn: List<(Status, Bool?)>,
+  language: Language,
+) {
+  var pieces = List<Piece>()
+  for (status, has_permission) in drawn {
+    piece = a_piece(pieces.size, status)
+    if status != :reading {
+      pieces.push(has_permission.map(it => translated(piece, it)) else piece)
+    }
+  }
+
+  if pieces.is_empty() { return }
+  letter = letter_for(pieces, language) else panic("the packet is decided")
+  for piece in pieces {
+    found = mentions(letter, piece.title)
+    expect found.map(it => it.0) == [heading_for(language, piece.status)]
+
+    remarks = found[0].1.split_text(", ").list()[1..]
+    date: YearMonth? = match piece.status {
+      :accepted(terms) => terms.promised_by
+      :printed(when) => when
+      else => none
+    }
+
+    is_held =
+      piece.status is :accepted(_) and piece.translation is some(it) and it.permission is none
+    expect remarks.size == [date is not none, is_held].count(it => it)
+    if date is some(when) { expect remarks[0].ends_with(" {month_text(when, language)}") }
+    expect remarks.any(it => it.contains("permission") or it.contains("אישור")) == is_held
   }
 }
 

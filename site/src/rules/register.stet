@@ -106,6 +106,14 @@ pub fn Register.amend(edit self, id: PieceId, change: fn(edit Piece)) {
 }
 
 pub fn Register.letter_for(self, packet: Packet) -> Text? {
+  claim (result is none) == any piece in packet.pieces { piece.status == :reading }
+  claim if result is some(text) {
+    any sender in @people {
+      sender.id == packet.sender
+        and text.bytes == letters.letter_text(packet, sender, @masthead.signature(sender.language))
+    }
+  }
+
   recipient = @person(packet.sender)
   letters.compose(packet, recipient, @masthead.signature(recipient.language))
 }

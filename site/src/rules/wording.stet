@@ -23,9 +23,17 @@ pub fn thanks(language: Language, magazine: Str, received_on: Date) -> Text {
   }
 }
 
+pub spec fn headed_list(language: Language, answer: Answer, pieces: [Piece]) -> [u8] {
+  lead(language, answer).bytes + pieces.flat_map(piece => "\n{entry(language, piece)}".bytes)
+}
+
 pub fn section(language: Language, part: Section) -> Text {
-  lines = part.pieces.map(piece => entry(language, piece))
-  "{lead(language, part.answer)}\n{lines.join("\n")}"
+  claim result.bytes == headed_list(language, part.answer, part.pieces)
+
+  var text: Text = lead(language, part.answer)
+  for piece in part.pieces { text.add("\n{entry(language, piece)}") }
+
+  text
 }
 
 pub fn farewell(language: Language, signature: Signature) -> Text {
@@ -35,6 +43,8 @@ pub fn farewell(language: Language, signature: Signature) -> Text {
 
 // A projected date is only a guess, so a letter names no date but one that the editor has promised.
 fn entry(language: Language, piece: Piece) -> Text {
+  claim result.starts_with("• “{piece.title}”") or result.starts_with("• „{piece.title}”")
+
   var parts: List<Text> = [quoted(language, piece.title)]
   if piece.promised_by() is some(month) { parts.push(promise(language, month)) }
   match piece.status {
