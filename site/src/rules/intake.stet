@@ -61,6 +61,15 @@ pub fn add_piece(edit register: Register, packet: PacketId, entry: Entry) {
 // Permission is given for one writer's work in one person's translation, so it lapses if either of
 // them is changed.
 pub fn correct_piece(edit register: Register, id: PieceId, entry: Entry) {
+  claim every i, packet in register.packets {
+    every j, piece in packet.pieces {
+      if piece.translation?.permission is not none {
+        was = (old register).packets[i].pieces[j]
+        piece.writer == was.writer and piece.translation == was.translation
+      }
+    }
+  }
+
   packet = register.packet_of(id) else fail Refusal.gone
   check_titles(packet.pieces.map(it => if it.id == id { entry.title } else { it.title }))
   corrected = piece_from(edit register, id, entry)

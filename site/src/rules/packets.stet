@@ -23,8 +23,25 @@ pub type Packet {
   claim not @pieces.is_empty()
   // No piece is ever left undecided behind a letter that has gone.
   claim @letter is none or every piece in @pieces { piece.status != :reading }
+  // A sent letter keeps its words, and its decisions stand, whatever method is added later.
+  claim every method except [mark_unsent] {
+    old @letter is none or (@letter == old @letter and decisions_stand(old @pieces, @pieces))
+  }
+  // A printed piece is never changed or removed.
+  claim every method {
+    every piece in old @pieces { piece.status is not :printed(_) or @pieces.has(piece) }
+  }
 
 pub Packet is Json
+
+// No piece comes or goes. An accepted one may get another date, or be withdrawn or printed.
+spec fn decisions_stand(before: [Piece], after: [Piece]) -> Bool {
+  after.size == before.size and every at, was in before {
+    now = after[at]
+    may_move = was.status is :accepted(_) and now.status is :accepted(_) | :withdrawn | :printed(_)
+    now.id == was.id and (now.status == was.status or may_move)
+  }
+}
 
 pub fn Packet.new(
   id: PacketId,
@@ -79,6 +96,15 @@ pub fn Packet.set_status(edit self, id: PieceId, status: Status) {
   claim every i, piece in old @pieces { piece.id == id or @pieces[i] == piece }
   claim if fails { identical(self, old self) }
 
+  // The piece changes in nothing but its status, and only as the table allows.
+  claim if succeeds {
+    any i, piece in old @pieces {
+      piece.id == id
+        and @pieces[i] == Piece { ..piece, status }
+        and can_move(piece.status, status, @letter is not none)
+    }
+  }
+
   at = @position_of(id)
   if not can_move(@pieces[at].status, status, @letter is not none) { fail Refusal.wrong_status }
   @pieces[at].status = copy status
@@ -86,6 +112,15 @@ pub fn Packet.set_status(edit self, id: PieceId, status: Status) {
 
 // Changes anything about a piece but its id and its status.
 pub fn Packet.amend(edit self, id: PieceId, change: fn(edit Piece)) {
+  claim @pieces.size == old @pieces.size
+  claim every i, piece in old @pieces {
+    if piece.id == id {
+      (@pieces[i].id, @pieces[i].status) == (id, piece.status)
+    } else {
+      @pieces[i] == piece
+    }
+  }
+
   at = @position_of(id)
   if @pieces[at].status is :printed(_) { fail Refusal.in_print }
   var piece = copy @pieces[at]
@@ -113,6 +148,7 @@ pub fn Packet.remove_piece(edit self, id: PieceId) {
 
 pub fn Packet.mark_sent(edit self, take letter: SentLetter) {
   claim succeeds == (old @stage() == :letter_owed)
+  claim if succeeds { @letter == letter and @pieces == old @pieces }
   claim if succeeds { @stage() == :answered } else { identical(self, old self) }
 
   match @stage() {
@@ -122,4 +158,8 @@ pub fn Packet.mark_sent(edit self, take letter: SentLetter) {
   }
 }
 
-pub fn Packet.mark_unsent(edit self) { @letter = none }
+pub fn Packet.mark_unsent(edit self) {
+  claim @letter is none and @pieces == old @pieces
+
+  @letter = none
+}
