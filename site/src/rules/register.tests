@@ -1,0 +1,74 @@
+// Rules about the register as a whole, which are checked after each step of a drawn story.
+import ./backup { read_register }
+import ./office { Office, Step, Story }
+import ./outlook { printed_lineups }
+
+// Calls `check` for each step that isn't refused, with the office before and after it.
+fn for_each_change(story: Story, check: fn(Office, Step, Office)) {
+  var office = Office {}
+  for step in story.all_steps() {
+    before = copy office
+    if office.attempt(step) { check(before, step, office) }
+  }
+}
+
+// If one didn't, the next visit would open the sample in its place.
+test "every register that the editor can make reads back as it was saved" (story: Story) {
+  for_each_change(story, (_, _, after) => {
+    expect read_register(json.encode(after.register)) == after.register
+  })
+}
+
+test "no two people come to share a name, and no two pieces in a packet a title" (story: Story) {
+  for_each_change(story, (_, _, after) => {
+    people = after.register.people
+    expect Set.of(people.map(it => it.name.lower_ascii())).size == people.size
+    for packet in after.register.packets {
+      expect Set.of(packet.pieces.map(it => it.title)).size == packet.pieces.size
+    }
+  })
+}
+
+test "the press prints just what was projected, and nothing else alters what's in print" (
+  story: Story,
+) {
+  for_each_change(story, (before, step, after) => {
+    (was, now) = (printed_lineups(before.register), printed_lineups(after.register))
+    if step != :press {
+      expect now == was
+      return
+    }
+
+    shown = before.outlook().projection.lineups[0]
+    expect now[..was.size] == was and now.size == was.size + 1
+    expect (now[was.size].number, now[was.size].issue) == (shown.number, shown.issue)
+    expect after.pieces() == before.pieces().map(it => if shown.pieces.has(it) {
+      Piece { ..it, status: :printed(shown.issue.month) }
+    } else {
+      it
+    })
+
+    expect after.outlook().projection.lineups == before.outlook().projection.lineups[1..]
+  })
+}
+
+test "a permission lasts until it's removed, or the piece's people change" (story: Story) {
+  for_each_change(story, (before, step, after) => {
+    for now in after.pieces() {
+      permission = now.translation?.permission
+      was = before.pieces().first_where(it => it.id == now.id) else {
+        expect permission is none
+        continue
+      }
+
+      if step is :permit(pick, is_granted) and before.piece(pick) == now.id {
+        expect (permission is not none) == (is_granted and now.translation is not none)
+      } else if (now.writer, now.translation?.translator)
+          == (was.writer, was.translation?.translator) {
+        expect permission == was.translation?.permission
+      } else {
+        expect permission is none
+      }
+    }
+  })
+}
