@@ -59,7 +59,7 @@ action restore(file: File) {
   skip if running
 
   text = await Files.read_text(file) else ""
-  restored = backup.read_register(text) else {
+  restored = backup.read_backup(text) else {
     toasts.show("That file isn't a sound backup, so nothing was changed.", kind: :error)
     return
   }

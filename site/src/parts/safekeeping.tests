@@ -30,6 +30,13 @@ test "some other file changes nothing" {
   expect tab.is_disabled("Undo")
 }
 
+test "a backup whose letter would name two pieces alike is refused" {
+  tab = open_tab("/settings")
+  tab.click("Download a backup")
+  choose_file(tab, tab.downloads()[0].text().replace("Small Hours", "Salt"))
+  expect tab.is_visible("That file isn't a sound backup, so nothing was changed.")
+}
+
 test "changes that can't be saved can still be downloaded" {
   tab = open_packet("Michael Stern")
   tab.set_storage_full(true)

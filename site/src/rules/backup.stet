@@ -1,6 +1,7 @@
 // Reads a saved register, which may have been damaged or changed by hand. Its types check each
 // part, and this checks that the parts agree with each other.
 import json
+import ./intake { are_distinct }
 import ./pieces { Piece }
 import ./register { Register }
 
@@ -11,6 +12,15 @@ pub fn read_register(text: Str) -> Register? {
     and has_everyone(register, pieces)
     and has_sound_issues(register, pieces)
   if is_sound and pieces.all(has_one_verdict_each) { register } else { none }
+}
+
+// A file also has to keep the forms' rules about names and titles. What this browser has saved
+// isn't held to those, since it's better to show a repeated name than to hide the whole register.
+pub fn read_backup(text: Str) -> Register? {
+  register = try read_register(text)
+  is_clear = are_distinct(register.people.map(person => person.name))
+    and register.packets.all(packet => are_distinct(packet.pieces.map(piece => piece.title)))
+  if is_clear { register } else { none }
 }
 
 fn has_sound_ids(register: Register, pieces: [Piece]) -> Bool {

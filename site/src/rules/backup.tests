@@ -33,3 +33,18 @@ test "a sound register is read, and a damaged one isn't" {
   expect read_register(json.encode(Register())) == Register()
   for damage in Damage.all { expect read_register(damaged(register, damage)) is none }
 }
+
+test "a backup is held to the same, and can't repeat a name or a packet's title" {
+  register = sample.magazine(day("2027-03-01"))
+  text = json.encode(register)
+  expect read_backup(text) == register
+  for damage in Damage.all { expect read_backup(damaged(register, damage)) is none }
+
+  for repeat in [text.replace("Small Hours", "SALT"), text.replace("Shira Dagan", "avner kedem")] {
+    expect read_backup(repeat) is none
+    expect read_register(repeat) is not none
+  }
+
+  // Different packets may use the same title.
+  expect read_backup(text.replace("Jellyfish Season", "Salt")) is not none
+}

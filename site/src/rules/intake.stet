@@ -30,11 +30,14 @@ fn new_piece(edit register: Register, entry: Entry) -> Piece {
   piece_from(edit register, id, entry)
 }
 
+// Whether no two names or titles are the same, apart from their case and any spaces around them.
+pub fn are_distinct(names: [Text]) -> Bool {
+  Set.of(names.map(name => unicode.name_key(name))).size == names.size
+}
+
 // A letter that accepted "Untitled" and declined "Untitled" would account for neither.
 fn check_titles(titles: [Text]) {
-  if Set.of(titles.map(title => unicode.name_key(title))).size < titles.size {
-    fail Refusal.same_title
-  }
+  if not are_distinct(titles) { fail Refusal.same_title }
 }
 
 pub fn log_packet(

@@ -1,5 +1,5 @@
 // Rules about the register as a whole, which are checked after each step of a drawn story.
-import ./backup { read_register }
+import ./backup { read_backup }
 import ./office { Office, Step, Story }
 import ./outlook { printed_lineups }
 
@@ -12,10 +12,10 @@ fn for_each_change(story: Story, check: fn(Office, Step, Office)) {
   }
 }
 
-// If one didn't, the next visit would open the sample in its place.
+// If one didn't, its backup would be refused, or the next visit would open the sample instead.
 test "every register that the editor can make reads back as it was saved" (story: Story) {
   for_each_change(story, (_, _, after) => {
-    expect read_register(json.encode(after.register)) == after.register
+    expect read_backup(json.encode(after.register)) == after.register
   })
 }
 
