@@ -9,6 +9,7 @@ type Damage =
   | planned_before_printed
   | printed_out_of_order
   | unknown_issue
+  | repeated_verdict
   | undecided_after_letter
 
 fn damaged(take register: Register, damage: Damage) -> Text {
@@ -21,6 +22,7 @@ fn damaged(take register: Register, damage: Damage) -> Text {
     :planned_before_printed => return text.replace(`"month":"2027-05"`, `"month":"2027-01"`)
     :printed_out_of_order => return text.replace(`"2026-11"`, `"2027-03"`)
     :unknown_issue => return text.replace(`"month":"2026-11"`, `"month":"2026-10"`)
+    :repeated_verdict => return text.replace(`"reader":"Nasreen"`, `"reader":"Dafna"`)
     :undecided_after_letter => return text.replace(`"declined"`, `"reading"`)
   }
 

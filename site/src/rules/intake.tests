@@ -36,6 +36,29 @@ test "a correction keeps the verdicts, and the permission unless the people chan
   expect register.packets[0].pieces[0].lacks_permission()
 }
 
+test "a new translator is recorded, and needs a permission of their own" {
+  var register = with_one_translation()
+  correct_piece(edit register, piece, Entry { ..entry, translator: "Eli" })
+  translation = register.packets[0].pieces[0].translation else panic("it's still a translation")
+  expect register.person(translation.translator).name == "Eli" and translation.permission is none
+}
+
+test "a packet can't be logged with one title twice" {
+  var register = Register()
+  twice = [entry, Entry { ..entry, title: "SNOW" }]
+  expect log_packet(edit register, "Lev", day("2027-01-05"), twice) fails Refusal.same_title
+}
+
+test "someone who only sent a packet can be removed once it's readdressed" {
+  var register = with_one_translation()
+  correct_packet(edit register, packet, "An agent", day("2027-01-05"))
+  agent = register.packets[0].sender
+  expect register.remove_person(agent) fails Refusal.has_work
+  correct_packet(edit register, packet, "Lev", day("2027-01-05"))
+  register.remove_person(agent)
+  expect register.people.map(person => person.name) == ["Vera", "Lev"]
+}
+
 test "a packet can't be emptied, repeat a title, or grow after its letter" {
   var register = with_one_translation()
   expect log_packet(edit register, "Lev", day("2027-01-05"), []) fails Refusal.last_piece

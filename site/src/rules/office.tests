@@ -33,6 +33,7 @@ pub type Step =
   | withdraw(Pick)
   | reopen(Pick)
   | permit(Pick, Bool)
+  | readdress(Pick, Name)
   | remove_piece(Pick)
   | remove_packet(Pick)
   | send_letter(Pick)
@@ -123,6 +124,8 @@ fn Office.carry_out(edit self, step: Step) {
         it => it.set_permission(if is_granted { granted } else { none }),
       )
     }
+    :readdress(pick, name) =>
+      intake.correct_packet(edit @register, @packet(pick).id, name.name, today)
     :remove_piece(pick) => {
       id = @piece(pick)
       edit packet = @register.packet_of(id) else panic("each piece is in a packet")

@@ -61,3 +61,10 @@ test "printing an issue leaves the later ones as they were, and can't be done tw
   expect backlog(register).size == shapes.size - before[0].pieces.size
   expect go_to_press(edit register, before[0], now) fails Refusal.lineup_changed
 }
+
+test "a lineup that was shown isn't printed once a translation in it has lost its permission" {
+  var register = a_register([translated(a_piece(1, status: accepted(1)), true)])
+  shown = Outlook(register, now).projection.lineups[0]
+  register.amend(PieceId(1), it => it.set_permission(none))
+  expect go_to_press(edit register, shown, now) fails Refusal.lineup_changed
+}

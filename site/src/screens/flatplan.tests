@@ -108,3 +108,14 @@ test "an issue that misses its month is overdue, and its promises are late" {
   expect in_june.texts(css(".issue:has(.badge.danger) h2")) == ["No. 43"]
   expect in_june.count(css(".promise"), showing: "Late") == 4
 }
+
+test "an issue isn't printed if another tab withdraws one of its pieces in the meantime" {
+  (tab, other) = (open_tab("/issues"), open_tab("/issues"))
+  tab.click("Send to press…")
+  other.click("Hamsin")
+  pick_for(other, "Hamsin", "The writer withdrew it")
+  tab.click("Send to press")
+  expect tab.is_visible("That issue has just changed. Look it over again before it goes to press.")
+  tab.click("Printed")
+  expect tab.texts(css(".issue h2")) == ["No. 42", "No. 41"]
+}
