@@ -68,10 +68,9 @@ pub proof fn printed_writers_sit_out(
     }
   }
 
+  // No two printed issues share a month.
   prove every month: YearMonth {
     register.schedule.printed.count(issue => issue.month >= month)
       <= register.schedule.printed.count(issue => issue.month > month) + 1
-  } by {
-    register.schedule.prints_once_a_month(month)
   }
 }

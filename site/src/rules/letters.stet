@@ -87,6 +87,7 @@ pub fn compose(packet: Packet, recipient: Person, signature: Signature) -> Text?
     if not section.pieces.is_empty() { text.add("\n\n{wording.section(language, section)}") }
   }
 
+  // The three sections are the three listings in `letter_text`.
   prove sections.size == 3
   prove text.bytes
     == opening

@@ -174,6 +174,7 @@ fn outlook_of(
 
   for piece in projection.left_out { prospects[piece.id] = obstacle(piece, projection.lineups) }
 
+  // Each piece in the queue is in a lineup or left out, and so has a prospect.
   prove every lineup in projection.lineups {
     every piece in lineup.pieces { prospects.has(piece.id) }
   }

@@ -21,12 +21,6 @@ fn is_in_order(issues: [Issue]) -> Bool {
   every at in 1..issues.size { issues[at - 1].month < issues[at].month }
 }
 
-// Of the issues from some month onward, at most one is in that month itself.
-pub proof fn Schedule.prints_once_a_month(self, month: YearMonth) {
-  claim @printed.count(issue => issue.month >= month)
-    <= @printed.count(issue => issue.month > month) + 1
-}
-
 pub Schedule is Json
 
 pub fn Schedule.new() -> Schedule { Schedule {} }
@@ -39,6 +33,8 @@ pub fn Schedule.plan(edit self, issue: Issue, replacing: YearMonth? = none) {
   if replacing is not none and others.size == @planned.size { fail Refusal.gone }
   if others.any(other => other.month == issue.month) { fail Refusal.month_taken }
   if @printed.any(other => other.month >= issue.month) { fail Refusal.month_printed }
+
+  // The months all differ, so sorting leaves them strictly in order.
   prove every later in 0..@planned.size {
     every earlier in 0..later { @planned[earlier].month < @planned[later].month }
   }
