@@ -147,6 +147,10 @@ pub spec fn Projection.times_listed(self, piece: Piece) -> Int {
 }
 
 fn Projection.place(edit self, piece: Piece) {
+  claim if (old self).best_issue(piece) is some(at) {
+    @lineups[at].pieces == (old @lineups)[at].pieces + [piece]
+  }
+
   if @best_issue(piece) is some(at) {
     @lineups[at].pieces.push(piece)
   } else {
