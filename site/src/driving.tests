@@ -17,3 +17,6 @@ pub fn pick_for(tab: BrowserTab, subject: Str, item: Str) {
 pub fn on_card(tab: BrowserTab, title: Str, selector: Str) -> List<Text> {
   tab.texts(css("article[aria-label=\"{title}\"] {selector}"))
 }
+
+// The register as the browser has it, which is blank until the first change.
+pub fn saved_text(tab: BrowserTab) -> Text { tab.stored(:unsent, "register") else "" }
