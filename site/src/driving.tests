@@ -20,3 +20,9 @@ pub fn on_card(tab: BrowserTab, title: Str, selector: Str) -> List<Text> {
 
 // The register as the browser has it, which is blank until the first change.
 pub fn saved_text(tab: BrowserTab) -> Text { tab.stored(:unsent, "register") else "" }
+
+pub fn choose_file(tab: BrowserTab, contents: [u8]) {
+  tab.click("Restore a backup…")
+  tab.add_file("backup.json", "application/json", contents)
+  tab.type(css("input[type=file]"), "backup.json")
+}

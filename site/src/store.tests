@@ -1,5 +1,7 @@
-import test_tabs { css, open_tab, wait }
-import ./driving { on_card, open_packet, pick_for, saved_text }
+import json
+import test_tabs { BrowserTab, css, open_tab, wait }
+import ./driving { on_card, open_packet, pick_for, choose_file, saved_text }
+import ./rules/fixtures { day }
 
 with test_tabs
 
@@ -52,6 +54,42 @@ test "a tab that missed a change doesn't record a letter that leaves a piece out
   expect tab.has_text(css(".sheet"), "• “Against Nostalgia” • “For Nostalgia”")
   tab.click("Mark as sent to Michael Stern")
   expect tab.is_visible("Sent 1 March 2027")
+}
+
+// Each kind of control that saves the register.
+type Act = decline | accept | send | write_note | delete | press | restore | erase | undo | redo
+
+// Takes every step of an act but the last, and returns the button that finishes it.
+fn lead_up_to(tab: BrowserTab, act: Act) -> Text {
+  steps: List<Text> = match act {
+    :decline => ["Shira Dagan", "Decline Jellyfish Season"]
+    :accept => ["Shira Dagan", "Accept Jellyfish Season", "Accept"]
+    :send => ["Letters", "Mark as sent to Michael Stern"]
+    :write_note => ["Michael Stern", "Personal note…", "Save"]
+    :delete => ["Michael Stern", "More for this packet", "Delete the packet"]
+    :press => ["Issues", "Send to press…", "Send to press"]
+    :restore => ["Settings", "Restore"]
+    :erase => ["Settings", "Start an empty register…", "Erase and start"]
+    :undo => ["Shira Dagan", "Decline Jellyfish Season", "Undo"]
+    :redo => ["Shira Dagan", "Decline Jellyfish Season", "Undo", "Redo"]
+  }
+
+  for step in steps[..steps.size - 1] { tab.click(step) }
+
+  if act == :write_note { tab.type("A paragraph to end the letter", "Do send more.") }
+  if act == :restore { choose_file(tab, json.encode(Register())) }
+  steps[steps.size - 1]
+}
+
+test "only the register that the editor was shown is ever changed" {
+  tab = open_tab("/")
+  last_step = lead_up_to(tab, each(Act.all))
+  unseen = json.encode(Register { ..sample.magazine(day("2027-03-01")), readers: ["Amos"] })
+  is_behind = each(false, true)
+  if is_behind { tab.store(:unsent, "register", unseen, is_heard: false) }
+  before = saved_text(tab)
+  tab.click(last_step)
+  expect (saved_text(tab) == before) == is_behind
 }
 
 test "a tab that's left open follows the date" {

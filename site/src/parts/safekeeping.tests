@@ -1,12 +1,7 @@
 import test_tabs { BrowserTab, css, open_tab }
-import ../driving { open_packet }
+import ../driving { choose_file, open_packet }
 
 with test_tabs
-
-fn choose_file(tab: BrowserTab, contents: [u8]) {
-  tab.add_file("backup.json", "application/json", contents)
-  tab.type(css("input[type=file]"), "backup.json")
-}
 
 test "a backup brings back a register that was erased" {
   tab = open_packet("Shira Dagan")
