@@ -10,6 +10,10 @@ import ./screens/packet_list
 import ./screens/people_list
 import ./screens/person
 import ./screens/settings_screen
+import ./store
+
+// Nothing gets around the checks that come before a save.
+claim never uses Storage.set except [store.save]
 
 view Lost(error: CallError) at else in Layout {
   <title>{error.message}</title>

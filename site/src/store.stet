@@ -65,16 +65,27 @@ pub fn packets_at(stage: Stage) -> List<Packet> {
 pub fn change(notice: Str, make_change: pure fn(edit Register) fails Refusal) -> ignorable Bool {
   before = Version { register: @register, notice: @last_notice }
   already_threatened = @outlook.threatened().map(piece => piece.id)
-  @saved.change(make_change) catch refusal {
-    toasts.show(refusal.message, kind: :error)
-    return false
-  }
-
+  if not save(make_change) { return false }
   if @register == before.register { return true }
   @history.record(before)
   @last_notice = notice
   toasts.show(notice)
   warn_of(@outlook.threatened().filter(piece => not already_threatened.has(piece.id)))
+  true
+}
+
+// The editor decides by what she's shown, and a frozen tab misses what others save. So no change is
+// made to any other register than the one on the screen.
+fn save(make_change: pure fn(edit Register) fails Refusal) -> Bool {
+  shown = @register
+  @saved.change(it => {
+    if it != shown { fail Refusal.out_of_date }
+    make_change(edit it)
+  }) catch refusal {
+    toasts.show(refusal.message, kind: :error)
+    return false
+  }
+
   true
 }
 
@@ -91,18 +102,17 @@ fn warn_of(threatened: [Piece]) {
 pub fn step_back() {
   var version = Version { register: @register, notice: @last_notice }
   if not @history.undo(edit version) { return }
-  toasts.show("Undone: {@last_notice}")
-  return_to(version)
+  return_to(version, "Undone: {@last_notice}")
 }
 
 pub fn step_forward() {
   var version = Version { register: @register, notice: @last_notice }
   if not @history.redo(edit version) { return }
-  toasts.show("Redone: {version.notice}")
-  return_to(version)
+  return_to(version, "Redone: {version.notice}")
 }
 
-fn return_to(version: Version) {
-  @saved.set(version.register)
+fn return_to(version: Version, announcement: Str) {
+  if not save(it => it = copy version.register) { return }
+  toasts.show(announcement)
   @last_notice = version.notice
 }

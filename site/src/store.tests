@@ -51,7 +51,7 @@ test "a tab that missed a change doesn't record a letter that leaves a piece out
   tab = open_packet("Michael Stern")
   tab.store(:unsent, "register", saved_text(elsewhere), is_heard: false)
   tab.click("Mark as sent to Michael Stern")
-  expect tab.has_text(css(".sheet"), "• “Against Nostalgia” • “For Nostalgia”")
+  expect tab.texts(css(".sheet"))[0].contains("• “Against Nostalgia” • “For Nostalgia”")
   tab.click("Mark as sent to Michael Stern")
   expect tab.is_visible("Sent 1 March 2027")
 }

@@ -18,8 +18,7 @@ pub view AcceptDialog(piece: Piece, is_answered: Bool, on.close) {
   fn confirm() {
     (id, month) = (piece.id, @chosen.promised_by)
     verb = if @is_new { "Accepted" } else { "Changed the promise for" }
-    store.change("{verb} “{piece.title}”.", it => accept(edit it, id, month))
-    on.close()
+    if store.change("{verb} “{piece.title}”.", it => accept(edit it, id, month)) { on.close() }
   }
 
   <Dialog class="roomy" aria-label="When it would run" on.close={on.close()}>

@@ -74,8 +74,9 @@ pub view CorrectPacketDialog(packet: Packet, on.close) {
 
   fn save() {
     (id, name, day) = (packet.id, @sender, @received_on else return)
-    store.change("Corrected the packet.", it => intake.correct_packet(edit it, id, name, day))
-    on.close()
+    if store.change("Corrected the packet.", it => intake.correct_packet(edit it, id, name, day)) {
+      on.close()
+    }
   }
 
   <FormDialog

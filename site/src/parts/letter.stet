@@ -88,8 +88,7 @@ view NoteDialog(packet: Packet, on.close) {
 
   fn save() {
     (id, typed) = (packet.id, @note)
-    store.change("Saved your note.", it => it.packet(id).note = copy typed)
-    on.close()
+    if store.change("Saved your note.", it => it.packet(id).note = copy typed) { on.close() }
   }
 
   <FormDialog heading="A personal note" on.submit={save()} on.close={on.close()}>

@@ -5,7 +5,7 @@ import ../rules/pieces { Permission, Piece }
 import ../store
 import ./form_dialog { FormDialog }
 
-pub fn set_permission(piece: Piece, permission: Permission?) {
+pub fn set_permission(piece: Piece, permission: Permission?) -> ignorable Bool {
   id = piece.id
   verb = if permission is none { "Removed" } else { "Recorded" }
   store.change(
@@ -34,12 +34,8 @@ pub view PermissionDialog(piece: Piece, on.close) {
   var granted_on: Date? = store.today
 
   fn save() {
-    set_permission(piece, Permission {
-      granted_by: @granted_by.trim(),
-      granted_on: @granted_on else return,
-    })
-
-    on.close()
+    permission = Permission { granted_by: @granted_by.trim(), granted_on: @granted_on else return }
+    if set_permission(piece, permission) { on.close() }
   }
 
   <FormDialog

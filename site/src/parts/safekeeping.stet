@@ -85,7 +85,8 @@ action start_afresh() {
     accept: "Erase and start",
     is_destructive: true,
   ) {
-    store.change("Started an empty register.", it => it = Register())
-    router.push("/settings")
+    if store.change("Started an empty register.", it => it = Register()) {
+      router.push("/settings")
+    }
   }
 }

@@ -41,11 +41,10 @@ pub view VerdictDialog(piece: Piece, on.close) {
       note: it.note.trim(),
     }))
 
-    store.change(
-      "Recorded the verdicts on “{piece.title}”.",
-      it => it.amend(id, found => found.verdicts = copy verdicts),
-    )
-    on.close()
+    notice = "Recorded the verdicts on “{piece.title}”."
+    if store.change(notice, it => it.amend(id, found => found.verdicts = copy verdicts)) {
+      on.close()
+    }
   }
 
   <FormDialog

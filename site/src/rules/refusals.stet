@@ -12,4 +12,5 @@ pub table Refusal | message: Str {
   month_taken     | "Another issue is already planned for that month."
   month_printed   | "Choose a month after the last printed issue."
   lineup_changed  | "That issue has just changed. Look it over again before it goes to press."
+  out_of_date     | "Another tab has changed the register. Look it over, and then try again."
 }
