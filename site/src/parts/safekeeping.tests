@@ -1,5 +1,5 @@
 import test_tabs { BrowserTab, css, open_tab }
-import ../driving { choose_file, open_packet }
+import ../driving { choose_file, open_packet, saved_text }
 
 with test_tabs
 
@@ -45,4 +45,19 @@ test "the page says so if what's saved can't be read" {
   tab.store(:unsent, "register", "damaged")
   tab.reload()
   expect tab.has_text(css(".alert"), "couldn't be read")
+}
+
+test "trying the sample doesn't put it in place of a register that can't be read" {
+  tab = open_tab("/letters")
+  tab.store(:unsent, "register", "ten years of packets")
+  tab.click("Mark as sent to Michael Stern")
+  expect saved_text(tab) == "ten years of packets"
+  expect tab.has_text(css(".alert"), "couldn't be read")
+}
+
+test "the backup of a register that can't be read is its text, and not the sample" {
+  tab = open_tab("/settings")
+  tab.store(:unsent, "register", "ten years of packets")
+  tab.click("Download a backup")
+  expect tab.downloads()[0].text() == "ten years of packets"
 }
