@@ -92,6 +92,16 @@ test "only the register that the editor was shown is ever changed" {
   expect (saved_text(tab) == before) == is_behind
 }
 
+test "no control saves over a register that can't be read, whether or not the tab has heard" {
+  tab = open_tab("/")
+  last_step = lead_up_to(tab, each(Act.all))
+  sound = json.encode(sample.magazine(day("2027-03-01")))
+  damaged = each(sound.first_bytes(5000), sound.replace(`"fiction",`, `"drama",`))
+  tab.store(:unsent, "register", damaged, is_heard: each(true, false))
+  if tab.is_enabled(last_step) { tab.click(last_step) }
+  expect saved_text(tab) == damaged
+}
+
 test "a tab that's left open follows the date" {
   tab = open_tab("/")
   wait(16h)
