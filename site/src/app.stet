@@ -1,5 +1,6 @@
 // The rules are in rules/, the state is in store.stet, and the views are in screens/ and parts/.
 import calls { CallError }
+import widgets/dialog
 import ./screens/desk
 import ./screens/flatplan
 import ./screens/layout { Layout, NotFound }
@@ -12,8 +13,10 @@ import ./screens/person
 import ./screens/settings_screen
 import ./store
 
-// Nothing gets around the checks that come before a save.
-claim never uses Storage.set except [store.save]
+// Nothing gets around the checks that come before a save, and a register that can't be read goes
+// only when the editor says so.
+claim never uses Storage.set except [store.save, store.discard_unreadable]
+claim before store.discard_unreadable() { dialog.confirm returned true }
 
 view Lost(error: CallError) at else in Layout {
   <title>{error.message}</title>

@@ -1,4 +1,5 @@
 // The page's state: the register, which is saved in the browser, its history and today's date.
+import json
 import locale
 import storage
 import time { Date }
@@ -16,13 +17,15 @@ import ./sample
 // The register as it stood after the change that `notice` describes.
 data Version { register: Register, notice: Text }
 
+const saved_key = "register"
+
 var history = undo.History<Version>.new(max_steps: 50)
 var last_notice = ""
 
 pub var today = local_today()
 
 live saved = storage.slot(
-  "register",
+  saved_key,
   sample.magazine(@today),
   from_text: backup.read_register,
   area: :unsent,
@@ -75,10 +78,14 @@ pub fn change(notice: Str, make_change: pure fn(edit Register) fails Refusal) ->
 }
 
 // The editor decides by what she's shown, and a frozen tab misses what others save. So no change is
-// made to any other register than the one on the screen.
+// made to any other register than the one on the screen. Nor does the sample replace one that can't
+// be read.
 fn save(make_change: pure fn(edit Register) fails Refusal) -> Bool {
   shown = @register
+  @saved.read_again()
+  is_unread = @saved.is_unreadable
   @saved.change(it => {
+    if is_unread { fail Refusal.unreadable }
     if it != shown { fail Refusal.out_of_date }
     make_change(edit it)
   }) catch refusal {
@@ -115,4 +122,17 @@ fn return_to(version: Version, announcement: Str) {
   if not save(it => it = copy version.register) { return }
   toasts.show(announcement)
   @last_notice = version.notice
+}
+
+// If the saved register can't be read, this is its text as it stands, for someone to mend.
+pub fn backup_text() -> Text {
+  if @saved.is_unreadable and Storage.get(:unsent, saved_key) is some(text) { return text }
+  json.encode(@register)
+}
+
+// Does nothing if another tab has since put a sound register in its place.
+pub fn discard_unreadable() {
+  @saved.read_again()
+  if @saved.is_unreadable { _ = Storage.set(:unsent, saved_key, none) }
+  @saved.read_again()
 }

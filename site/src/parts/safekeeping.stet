@@ -1,7 +1,6 @@
 // Backups, starting afresh, and notices about the register as a whole.
 import browser
 import icons { Icon }
-import json
 import router
 import uploads { FileButton }
 import widgets/dialog
@@ -37,8 +36,14 @@ pub view RegisterNotice() {
     </p>
   } else if store.is_unreadable {
     <p class="alert danger" role="alert">
-      "The register saved in this browser couldn't be read, so this is the sample. "
-      "You can restore a backup in Settings."
+      <span>
+        "The register saved in this browser couldn't be read, so this is the sample, and nothing "
+        "can be changed. "
+        <button class="link" on.click={download()}>"Download it"</button>
+        " for someone to mend, and then "
+        <button class="link" on.click={ask_to_discard()}>"discard it"</button>
+        ". After that you can restore a backup in Settings."
+      </span>
     </p>
   } else if store.register.is_sample and router.segments().is_empty() {
     <p class="alert primary">
@@ -52,7 +57,7 @@ pub view RegisterNotice() {
 }
 
 fn download() {
-  Files.download(File([json.encode(store.register)], "submissions-{store.today}.json"))
+  Files.download(File([store.backup_text()], "submissions-{store.today}.json"))
 }
 
 action restore(file: File) {
@@ -72,6 +77,19 @@ action restore(file: File) {
     is_destructive: true,
   ) {
     store.change("Restored the backup.", it => it = copy restored)
+  }
+}
+
+action ask_to_discard() {
+  skip if running
+
+  if await dialog.confirm(
+    "Discard the register that couldn't be read?",
+    "Unless you've downloaded it, it will be gone for good.",
+    accept: "Discard",
+    is_destructive: true,
+  ) {
+    store.discard_unreadable()
   }
 }
 

@@ -61,3 +61,30 @@ test "the backup of a register that can't be read is its text, and not the sampl
   tab.click("Download a backup")
   expect tab.downloads()[0].text() == "ten years of packets"
 }
+
+test "a register that can't be read is downloaded and discarded, and then a backup is restored" {
+  tab = open_tab("/settings")
+  tab.click("Download a backup")
+  tab.store(:unsent, "register", "damaged")
+  tab.click("Download it")
+  expect tab.downloads()[1].text() == "damaged"
+  tab.click("discard it")
+  tab.click("Cancel")
+  expect saved_text(tab) == "damaged"
+
+  tab.click("discard it")
+  tab.click("Discard")
+  choose_file(tab, tab.downloads()[0].text().replace("Mirpeset", "Gag"))
+  tab.click("Restore")
+  tab.reload()
+  expect tab.value("Name") == "Gag" and tab.count(css(".alert")) == 0
+}
+
+test "discarding spares a sound register that another tab has saved in the meantime" {
+  tab = open_tab("/settings")
+  tab.store(:unsent, "register", "damaged")
+  tab.click("discard it")
+  tab.store(:unsent, "register", `{"last_id":0}`, is_heard: each(true, false))
+  tab.click("Discard")
+  expect saved_text(tab) == `{"last_id":0}`
+}

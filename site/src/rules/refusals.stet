@@ -13,4 +13,5 @@ pub table Refusal | message: Str {
   month_printed   | "Choose a month after the last printed issue."
   lineup_changed  | "That issue has just changed. Look it over again before it goes to press."
   out_of_date     | "Another tab has changed the register. Look it over, and then try again."
+  unreadable      | "Nothing is saved until you discard the register that couldn't be read."
 }
