@@ -36,3 +36,15 @@ test "a packet can be readdressed, deleted and brought back" {
   tab.click("Undo")
   expect tab.is_visible("2 January 2027")
 }
+
+test "a form that was left open doesn't turn a translation back into original work" {
+  poem = "Absorption Center"
+  (tab, other) = (open_packet("Almaz Tadesse"), open_packet("Almaz Tadesse"))
+  for it in [tab, other] { pick_for(it, poem, "Correct the details…") }
+
+  other.type("Translator", "Maya Tal")
+  other.click("Save")
+  tab.type("Pages", "1")
+  tab.press("enter")
+  expect on_card(other, poem, ".placement") == ["Held for permission"]
+}

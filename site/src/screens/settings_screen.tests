@@ -38,3 +38,11 @@ test "the issues are numbered from the first on record" {
   tab.click("Issues")
   expect tab.texts(css("#issue-9 .month")) == ["May 2027"]
 }
+
+test "what's been typed stays when another tab saves the settings" {
+  (tab, other) = (open_tab("/settings"), open_tab("/settings"))
+  tab.type("Editor", "Noa Bar")
+  other.type("Name", "Gag")
+  other.click("Save")
+  expect tab.value("Editor") == "Noa Bar"
+}
