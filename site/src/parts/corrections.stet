@@ -52,13 +52,16 @@ view EntryDialog(
   on.save: intake.Entry,
   on.close,
 ) {
+  live saved_writer = store.name_of(people_of.writer)
+  live saved_translator = people_of.translation.map(it => store.name_of(it.translator)) else ""
   var draft = start
-  var writer = store.name_of(people_of.writer)
-  var translator = people_of.translation.map(it => store.name_of(it.translator)) else ""
+  var writer = @saved_writer
+  var translator = @saved_translator
   live entry = @draft.entry(@writer, @translator)
 
   <FormDialog
     heading={heading}
+    saved={(start, @saved_writer, @saved_translator)}
     can_submit={@entry is not none}
     on.submit={on.save(@entry else return)}
     on.close={on.close()}
@@ -81,6 +84,7 @@ pub view CorrectPacketDialog(packet: Packet, on.close) {
 
   <FormDialog
     heading="Correct the packet"
+    saved={(store.name_of(packet.sender), packet.received_on)}
     can_submit={not @sender.is_blank()}
     on.submit={save()}
     on.close={on.close()}

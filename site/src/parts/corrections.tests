@@ -47,4 +47,5 @@ test "a form that was left open doesn't turn a translation back into original wo
   tab.type("Pages", "1")
   tab.press("enter")
   expect on_card(other, poem, ".placement") == ["Held for permission"]
+  expect tab.has_text(css("dialog .alert"), "Another tab has changed this")
 }

@@ -1,21 +1,33 @@
 // A small form over the page. A stray click outside it doesn't throw away what's been typed.
 import widgets/dialog { AlertDialog }
 
-pub view FormDialog(
+// `saved` is what the register now has for all that the form relies on. If another tab changes
+// that, saving would undo its work, so the form can then only be read and closed.
+pub view FormDialog<T: Equal + Copy + Owned>(
   heading: Str,
+  saved: T,
   submit_label: Str = "Save",
   can_submit: Bool = true,
   children: view(),
   on.submit,
   on.close,
 ) {
+  var opened_with = saved
+  live is_outdated = saved != @opened_with
+
   <AlertDialog aria-label={heading} on.close={on.close()}>
     <form on.submit={on.submit()}>
       <h2>{heading}</h2>
       children()
+      if @is_outdated {
+        <p class="alert warning" role="alert">
+          "Another tab has changed this since you opened the form. Copy anything that you need, and "
+          "open it again."
+        </p>
+      }
       <footer>
         <button type="button" on.click={on.close()}>"Cancel"</button>
-        <button class="primary" disabled={not can_submit}>{submit_label}</button>
+        <button class="primary" disabled={@is_outdated or not can_submit}>{submit_label}</button>
       </footer>
     </form>
   </AlertDialog>

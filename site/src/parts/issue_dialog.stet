@@ -17,6 +17,7 @@ pub view IssueDialog(start: Issue, is_new: Bool, on.close) {
 
   <FormDialog
     heading={if is_new { "Plan an issue" } else { "Change the issue" }}
+    saved={if is_new { none } else { some(start) }}
     on.submit={save()}
     on.close={on.close()}
   >

@@ -91,7 +91,12 @@ view NoteDialog(packet: Packet, on.close) {
     if store.change("Saved your note.", it => it.packet(id).note = copy typed) { on.close() }
   }
 
-  <FormDialog heading="A personal note" on.submit={save()} on.close={on.close()}>
+  <FormDialog
+    heading="A personal note"
+    saved={packet.note}
+    on.submit={save()}
+    on.close={on.close()}
+  >
     <label>
       "A paragraph to end the letter" <textarea dir="auto" rows="5" value={edit @note}></textarea>
     </label>

@@ -40,6 +40,7 @@ pub view PermissionDialog(piece: Piece, on.close) {
 
   <FormDialog
     heading="Permission for “{piece.title}”"
+    saved={(piece.writer, piece.translation)}
     can_submit={not @granted_by.is_blank()}
     on.submit={save()}
     on.close={on.close()}

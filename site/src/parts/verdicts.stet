@@ -49,6 +49,7 @@ pub view VerdictDialog(piece: Piece, on.close) {
 
   <FormDialog
     heading="Verdicts on “{piece.title}”"
+    saved={piece.verdicts}
     can_submit={@unfinished is none}
     on.submit={save()}
     on.close={on.close()}

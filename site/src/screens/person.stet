@@ -75,6 +75,7 @@ view PersonDialog(person: Person, on.close) {
 
   <FormDialog
     heading="Their details"
+    saved={person}
     can_submit={not @draft.name.is_blank()}
     on.submit={save()}
     on.close={on.close()}

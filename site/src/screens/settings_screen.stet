@@ -27,8 +27,7 @@ view SettingsScreen() at "/settings" in Layout {
   <title>"Settings"</title>
   <h1>"Settings"</h1>
   <div class="spread">
-    // The key starts the form over when Undo or another tab changes what's saved.
-    <SettingsForm key={@saved} saved={@saved}/>
+    <SettingsForm saved={@saved}/>
     <Safekeeping/>
   </div>
 }
@@ -44,6 +43,20 @@ fn save(settings: Settings) {
 
 view SettingsForm(saved: Settings) {
   var draft = saved
+  var opened_with = saved
+  live is_outdated = saved != @opened_with and saved != @draft
+
+  fn start_over() {
+    @draft = saved
+    @opened_with = saved
+  }
+
+  // The form follows Undo and other tabs, unless that would throw away what's been typed.
+  task follow_what_is_saved {
+    restart on saved
+
+    if @draft == @opened_with or @draft == saved { start_over() }
+  }
 
   <form class="card" on.submit={save(@draft)}>
     <h2>"The magazine"</h2>
@@ -74,10 +87,19 @@ view SettingsForm(saved: Settings) {
       </label>
     </div>
     <p class="muted">{words.limit(@draft.limit)}</p>
+    if @is_outdated {
+      <p class="alert warning" role="alert">
+        <span>
+          "The saved settings have changed since you began. Copy anything that you need, and "
+          <button type="button" class="link" on.click={start_over()}>"start over"</button>
+          "."
+        </span>
+      </p>
+    }
     <footer>
       <button
         class="primary"
-        disabled={@draft == saved or @draft.masthead.english.magazine.is_blank()}
+        disabled={@draft == saved or @is_outdated or @draft.masthead.english.magazine.is_blank()}
       >
         "Save"
       </button>

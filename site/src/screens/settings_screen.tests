@@ -45,4 +45,9 @@ test "what's been typed stays when another tab saves the settings" {
   other.type("Name", "Gag")
   other.click("Save")
   expect tab.value("Editor") == "Noa Bar"
+
+  tab.click("start over")
+  tab.type("Editor", "Noa Bar")
+  tab.click("Save")
+  expect (other.value("Name"), other.value("Editor")) == ("Gag", "Noa Bar")
 }
