@@ -94,3 +94,13 @@ test "a double click doesn't also send the letter that moves into the first one'
   expect tab.bounding_box("Mark as sent to נועם שגיא").overlaps(place)
   expect tab.texts(css("h2")) == ["נועם שגיא", "Michael Stern"]
 }
+
+test "Back doesn't throw away a personal note without asking" {
+  tab = open_packet("Michael Stern")
+  tab.click("Personal note…")
+  tab.type("A paragraph to end the letter", "We argued for a week.")
+  tab.back()
+  tab.click("Stay")
+  tab.click("Save")
+  expect tab.has_text(css(".sheet"), "We argued for a week.")
+}

@@ -40,6 +40,17 @@ test "changes that can't be saved can still be downloaded" {
   expect tab.downloads()[0].text().contains("Dear Michael Stern")
 }
 
+test "a change that couldn't be saved is announced as such, and a reload asks first" {
+  tab = open_packet("Shira Dagan")
+  tab.set_storage_full(true)
+  tab.click("Decline Jellyfish Season")
+  tab.click("Letters")
+  expect tab.count(css(".sheet")) == 4
+  expect tab.has_text(css(".toast"), "couldn't save")
+  tab.reload()
+  expect tab.browser_messages() == ["Leave site?"]
+}
+
 test "the page says so if what's saved can't be read" {
   tab = open_tab("/")
   tab.store(:unsent, "register", "damaged")
