@@ -131,3 +131,17 @@ test "a form keeps what was typed when its save is refused" {
   tab.click("Save")
   expect tab.value(typing.field) == typing.mine
 }
+
+test "a form still asks before it's left while an earlier change is waiting to be saved" {
+  tab = open_tab("/letters")
+  tab.set_storage_full(true)
+  tab.click("Mark as sent to Michael Stern")
+  tab.click("Settings")
+  tab.type("Editor", "Mine")
+  tab.click("Desk")
+  tab.click("Stay")
+  expect tab.value("Editor") == "Mine"
+  tab.click("Desk")
+  tab.click("Leave")
+  expect tab.is_visible("The desk")
+}

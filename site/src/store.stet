@@ -93,6 +93,10 @@ fn save(make_change: pure fn(edit Register) fails Refusal) -> Bool {
     return false
   }
 
+  if @saved.has_failed {
+    toasts.show("This browser couldn't save that.", kind: :error)
+  }
+
   true
 }
 

@@ -1,5 +1,6 @@
-// A small form over the page. A stray click outside it doesn't throw away what's been typed.
+// A small form over the page. Neither Back nor a stray click throws away what's been typed.
 import widgets/dialog { AlertDialog }
+import ./unsaved { UnsavedGuard }
 
 // `saved` is what the register now has for all that the form relies on. If another tab changes
 // that, saving would undo its work, so the form can then only be read and closed.
@@ -12,11 +13,12 @@ pub view FormDialog<T: Equal + Copy + Owned>(
   on.submit,
   on.close,
 ) {
+  var is_begun = false
   var opened_with = saved
   live is_outdated = saved != @opened_with
 
   <AlertDialog aria-label={heading} on.close={on.close()}>
-    <form on.submit={on.submit()}>
+    <form on.input={@is_begun = true} on.submit={on.submit()}>
       <h2>{heading}</h2>
       children()
       if @is_outdated {
@@ -31,4 +33,5 @@ pub view FormDialog<T: Equal + Copy + Owned>(
       </footer>
     </form>
   </AlertDialog>
+  <UnsavedGuard is_on={@is_begun}/>
 }

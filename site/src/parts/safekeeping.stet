@@ -27,6 +27,16 @@ pub view Safekeeping() {
 }
 
 pub view RegisterNotice() {
+  // Changes that couldn't be saved outlast a link, so only closing or reloading the tab is asked
+  // about.
+  live leaving = router.hold_before_leaving(store.has_save_failed, "Lose your changes?")
+
+  task let_links_through {
+    run while @leaving.is_held
+
+    @leaving.go_on()
+  }
+
   if store.has_save_failed {
     <p class="alert danger" role="alert">
       <span>

@@ -9,6 +9,7 @@ import ../store
 import ./layout { Layout }
 
 view NewPacket() at "/packets/new" in Layout {
+  var is_begun = false
   var writer = ""
   var translator = ""
   var is_from_translator = true
@@ -51,7 +52,7 @@ view NewPacket() at "/packets/new" in Layout {
 
   <title>"Log a packet"</title>
   <h1>"Log a packet"</h1>
-  <form class="card" style.max-width="42rem" on.submit={log_it()}>
+  <form class="card" style.max-width="42rem" on.input={@is_begun = true} on.submit={log_it()}>
     <AuthorFields writer={edit @writer} translator={edit @translator}/>
     if not @translator.is_blank() {
       <label>
@@ -74,5 +75,5 @@ view NewPacket() at "/packets/new" in Layout {
       </button>
     </footer>
   </form>
-  <UnsavedGuard is_on={not @titled.is_empty()}/>
+  <UnsavedGuard is_on={@is_begun}/>
 }
