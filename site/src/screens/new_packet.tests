@@ -33,6 +33,27 @@ test "a known writer is suggested, and their last appearance counts" {
   expect tab.texts(css("#likely strong")) == ["No. 45, November 2027"]
 }
 
+test "a known writer's last appearance counts when their name is pasted with a direction mark" {
+  tab = open_tab("/packets/new")
+  tab.type("Writer", "Daniel Weisz\u{200f}")
+  tab.type("Title 1", "Three Debuts")
+  tab.type("Genre 1", "Reviews")
+  tab.click("Log 1 piece")
+  tab.click("Accept Three Debuts")
+  expect tab.texts(css("#likely strong")) == ["No. 45, November 2027"]
+}
+
+test "a direction mark that's left in an emptied field is neither a translator nor a title" {
+  tab = open_tab("/packets/new")
+  tab.type("Writer", "Olga Lind")
+  tab.type("Translator", "\u{200f}")
+  tab.type("Title 1", "Birches")
+  tab.type("Title 2", "\u{200f}")
+  tab.click("Log 1 piece")
+  expect tab.texts(css("h1")) == ["From Olga Lind"]
+  expect on_card(tab, "Birches", "header small") == ["1-page poem by Olga Lind"]
+}
+
 test "a form with a mistake logs nothing, and keeps what was typed" {
   tab = open_tab("/packets/new")
   tab.type("Title 1", "Untitled")
