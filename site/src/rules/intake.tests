@@ -88,3 +88,66 @@ test "a register reads back from JSON, and other JSON isn't taken for one" {
   expect json.try_decode<Register>(json.encode(register)) == register
   expect json.try_decode<Register>(`{"name": "something else"}`) is none
 }
+
+// What comes along unseen when text is copied from mail or a word processor.
+table Unseen         | text: Str {
+  right_to_left_mark | "\u{200f}"
+  left_to_right_mark | "\u{200e}"
+  embedding          | "\u{202b}"
+  end_of_embedding   | "\u{202c}"
+  isolate            | "\u{2068}"
+  soft_hyphen        | "\u{ad}"
+  zero_width_space   | "\u{200b}"
+  byte_order_mark    | "\u{feff}"
+}
+
+table Gap  | text: Str {
+  single   | " "
+  double   | "  "
+  no_break | "\u{a0}"
+  tab      | "\t"
+}
+
+data Disguise { marks: List<(u8, Unseen)>, gap: Gap }
+
+// Returns other text that a reader couldn't tell from this.
+fn Disguise.of(self, plain: Str) -> Text {
+  var parts = List<Text>()
+  for char in plain.chars {
+    parts.push(if char == ' ' { @gap.text } else { "{char}" })
+  }
+
+  for (at, mark) in @marks { parts.insert(at % (parts.size + 1), mark.text) }
+
+  parts.join("")
+}
+
+test "names that look the same are one person, and others aren't" (a: Disguise, b: Disguise) {
+  (name, near_miss) = each(("נועם שגיא", "נעם שגיא"), ("Ruth Al Magor", "Ruth Almagor"))
+  var register = Register()
+  first = register.enroll(a.of(name))
+  expect register.enroll(b.of(name)) == first
+  second = register.enroll(b.of(near_miss))
+  expect second != first
+  expect register.update_person(Person { id: second, name: b.of(name) }) fails Refusal.name_taken
+}
+
+test "titles that look the same can't share a packet" (a: Disguise, b: Disguise) {
+  (first, again) =
+    (Entry { ..entry, title: a.of("שיר ערש") }, Entry { ..entry, title: b.of("שיר ערש") })
+  var register = Register()
+  expect log_packet(edit register, "Lev", day("2027-01-05"), [
+    first,
+    again,
+  ]) fails Refusal.same_title
+  _ = log_packet(edit register, "Lev", day("2027-01-05"), [entry, first])
+  expect add_piece(edit register, packet, again) fails Refusal.same_title
+  expect correct_piece(edit register, piece, again) fails Refusal.same_title
+}
+
+test "a translator's name that looks blank is blank" (disguise: Disguise) {
+  var register = Register()
+  original = Entry { ..entry, translator: disguise.of(" ") }
+  _ = log_packet(edit register, "Vera", day("2027-01-05"), [original])
+  expect register.packets[0].pieces[0].translation is none
+}
