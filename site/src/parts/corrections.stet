@@ -3,6 +3,7 @@ import time { Date }
 import ../rules/intake
 import ../rules/packets { Packet }
 import ../rules/pieces { Piece }
+import ../rules/spelling { looks_blank }
 import ../store
 import ./entry_fields { AuthorFields, NameField, PieceDraft, PieceFields }
 import ./form_dialog { FormDialog }
@@ -85,7 +86,7 @@ pub view CorrectPacketDialog(packet: Packet, on.close) {
   <FormDialog
     heading="Correct the packet"
     saved={(store.name_of(packet.sender), packet.received_on)}
-    can_submit={not @sender.is_blank()}
+    can_submit={not looks_blank(@sender)}
     on.submit={save()}
     on.close={on.close()}
   >

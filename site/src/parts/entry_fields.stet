@@ -4,13 +4,14 @@ import widgets/combobox { Combobox }
 import ../rules/intake { Entry }
 import ../rules/people { Language }
 import ../rules/pieces { Genre, Pages }
+import ../rules/spelling { looks_blank, spelling_key }
 import ../store
 
 pub data PieceDraft { title: Text = "", genre: Genre = :poetry, pages: Pages? = 1 }
 
 // Returns none until the draft and its writer have been filled in.
 pub fn PieceDraft.entry(self, writer: Str, translator: Str) -> Entry? {
-  if @title.is_blank() or writer.is_blank() { return none }
+  if looks_blank(@title) or looks_blank(writer) { return none }
   Entry { title: @title, genre: @genre, pages: try @pages, writer, translator }
 }
 
@@ -29,7 +30,7 @@ pub view PieceFields(edit draft: PieceDraft, suffix: Str = "") {
       <input
         inputmode="numeric"
         aria-label="Pages{suffix}"
-        required={not @draft.title.is_blank()}
+        required={not looks_blank(@draft.title)}
         value={edit @draft.pages}
       />
     </label>
@@ -39,8 +40,10 @@ pub view PieceFields(edit draft: PieceDraft, suffix: Str = "") {
 // Suggests people who are already in the register, since the limit on appearances would miss a
 // writer who'd been entered under two spellings.
 pub view NameField(label: Str, edit name: Text, hint: Str = "") {
-  live known =
-    store.register.people.map(it => it.name).filter(it => text_search.contains(it, @name))
+  live typed = spelling_key(@name)
+  live known = store.register.people
+    .map(it => it.name)
+    .filter(it => text_search.contains(spelling_key(it), @typed))
 
   <label>
     {label}
@@ -56,7 +59,7 @@ pub view NameField(label: Str, edit name: Text, hint: Str = "") {
       view row(suggestion) { <bdi>{suggestion}</bdi> }
     </Combobox>
     <small>
-      if @name.is_blank() {
+      if looks_blank(@name) {
         {hint}
       } else if store.register.person_named(@name) is none {
         "New to the register"

@@ -2,6 +2,7 @@
 import time { Date }
 import ../rules/dates { day_text }
 import ../rules/pieces { Permission, Piece }
+import ../rules/spelling { looks_blank }
 import ../store
 import ./form_dialog { FormDialog }
 
@@ -41,7 +42,7 @@ pub view PermissionDialog(piece: Piece, on.close) {
   <FormDialog
     heading="Permission for “{piece.title}”"
     saved={(piece.writer, piece.translation)}
-    can_submit={not @granted_by.is_blank()}
+    can_submit={not looks_blank(@granted_by)}
     on.submit={save()}
     on.close={on.close()}
   >

@@ -1,7 +1,7 @@
 // Reads a saved register, which may have been damaged or changed by hand. Its types check each
 // part, and this checks that the parts agree with each other.
 import json
-import ./intake { are_distinct }
+import unicode
 import ./pieces { Piece }
 import ./register { Register }
 
@@ -21,6 +21,12 @@ pub fn read_backup(text: Str) -> Register? {
   is_clear = are_distinct(register.people.map(person => person.name))
     and register.packets.all(packet => are_distinct(packet.pieces.map(piece => piece.title)))
   if is_clear { register } else { none }
+}
+
+// This is less strict than the forms, so that a backup isn't refused for two names that only look
+// the same. The page has made such backups.
+fn are_distinct(names: [Text]) -> Bool {
+  Set.of(names.map(name => unicode.name_key(name))).size == names.size
 }
 
 fn has_sound_ids(register: Register, pieces: [Piece]) -> Bool {

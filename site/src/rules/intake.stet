@@ -5,6 +5,7 @@ import ./packets { Packet, PacketId }
 import ./pieces { Genre, Pages, Piece, PieceId, Translation }
 import ./refusals { Refusal }
 import ./register { Register }
+import ./spelling { looks_blank, spelling_key }
 
 // `translator` is blank for original work.
 pub data Entry { title: Text, genre: Genre, pages: Pages, writer: Text, translator: Text = "" }
@@ -18,7 +19,7 @@ fn piece_from(edit register: Register, id: PieceId, entry: Entry) -> Piece {
     writer: register.enroll(entry.writer),
   }
 
-  if not entry.translator.is_blank() {
+  if not looks_blank(entry.translator) {
     piece.translation = Translation { translator: register.enroll(entry.translator) }
   }
 
@@ -30,14 +31,9 @@ fn new_piece(edit register: Register, entry: Entry) -> Piece {
   piece_from(edit register, id, entry)
 }
 
-// Whether no two names or titles are the same, apart from their case and any spaces around them.
-pub fn are_distinct(names: [Text]) -> Bool {
-  Set.of(names.map(name => unicode.name_key(name))).size == names.size
-}
-
 // A letter that accepted "Untitled" and declined "Untitled" would account for neither.
 fn check_titles(titles: [Text]) {
-  if not are_distinct(titles) { fail Refusal.same_title }
+  if Set.of(titles.map(title => spelling_key(title))).size < titles.size { fail Refusal.same_title }
 }
 
 pub fn log_packet(

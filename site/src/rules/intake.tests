@@ -1,4 +1,5 @@
 import json
+import ./backup
 import ./fixtures { day, month, accepted }
 import ./packets { SentLetter }
 import ./people { Person }
@@ -150,4 +151,16 @@ test "a translator's name that looks blank is blank" (disguise: Disguise) {
   original = Entry { ..entry, translator: disguise.of(" ") }
   _ = log_packet(edit register, "Vera", day("2027-01-05"), [original])
   expect register.packets[0].pieces[0].translation is none
+}
+
+test "two saved people whose names look the same each keep their own work" {
+  var register = with_one_translation()
+  register.people[1].name = "Vera\u{200f}"
+  before = copy register
+  expect backup.read_backup(json.encode(register)) == register
+  correct_piece(edit register, piece, Entry { ..entry, translator: "Vera\u{200f}" })
+  register.update_person(copy register.people[1])
+  expect register == before
+  renamed = Person { ..register.people[0], name: "VERA" }
+  expect register.update_person(renamed) fails Refusal.name_taken
 }

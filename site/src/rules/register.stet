@@ -8,6 +8,7 @@ import ./people { Language, Person, PersonId }
 import ./pieces { Piece, PieceId, Status }
 import ./refusals { Refusal }
 import ./schedule { Schedule }
+import ./spelling { looks_blank, spelling_key }
 import ./wording { Signature }
 
 pub data Masthead {
@@ -19,8 +20,8 @@ pub data Masthead {
 pub fn Masthead.signature(self, language: Language) -> Signature {
   if language == :english { return @english }
   Signature {
-    magazine: if @hebrew.magazine.is_blank() { @english.magazine } else { @hebrew.magazine },
-    editor: if @hebrew.editor.is_blank() { @english.editor } else { @hebrew.editor },
+    magazine: if looks_blank(@hebrew.magazine) { @english.magazine } else { @hebrew.magazine },
+    editor: if looks_blank(@hebrew.editor) { @english.editor } else { @hebrew.editor },
   }
 }
 
@@ -50,9 +51,11 @@ pub fn Register.person(self, id: PersonId) -> read Person {
   @people.first_where(person => person.id == id) else panic("nobody in a packet can be removed")
 }
 
+// An exact match comes first, since a saved register may have two people whose names look the same.
 pub fn Register.person_named(self, name: Str) -> read Person? {
-  wanted = unicode.name_key(name)
-  @people.first_where(person => unicode.name_key(person.name) == wanted)
+  if @people.first_where(person => person.name == name) is some(person) { return person }
+  wanted = spelling_key(name)
+  @people.first_where(person => spelling_key(person.name) == wanted)
 }
 
 // Returns the person who has this name, and adds them first if they're new.
@@ -64,8 +67,10 @@ pub fn Register.enroll(edit self, name: Str) -> PersonId {
 }
 
 pub fn Register.update_person(edit self, person: Person) {
-  if @person_named(person.name) is some(other) and other.id != person.id { fail Refusal.name_taken }
   at = @people.find_where(it => it.id == person.id) else fail Refusal.gone
+  wanted = spelling_key(person.name)
+  is_taken = @people.any(other => other.id != person.id and spelling_key(other.name) == wanted)
+  if is_taken and person.name != @people[at].name { fail Refusal.name_taken }
   @people[at] = person
 }
 

@@ -5,6 +5,7 @@ import ../parts/entry_fields { AuthorFields, ContactFields, PieceDraft, PieceFie
 import ../parts/unsaved { UnsavedGuard }
 import ../rules/intake
 import ../rules/people { Language, Person }
+import ../rules/spelling { looks_blank }
 import ../store
 import ./layout { Layout }
 
@@ -17,20 +18,20 @@ view NewPacket() at "/packets/new" in Layout {
   var language = Language.english
   var received_on: Date? = store.today
   var drafts: List<PieceDraft> = [PieceDraft {}]
-  live sender = if @is_from_translator and not @translator.is_blank() {
+  live sender = if @is_from_translator and not looks_blank(@translator) {
     @translator
   } else {
     @writer
   }
 
   live is_new_sender = store.register.person_named(@sender) is none
-  live titled = @drafts.filter(draft => not draft.title.is_blank())
+  live titled = @drafts.filter(draft => not looks_blank(draft.title))
 
   // There's always a blank row for the next piece, and blank rows aren't logged.
   task keep_a_blank_row {
     restart on @drafts
 
-    if @drafts.last() is some(last) and not last.title.is_blank() { @drafts.push(PieceDraft {}) }
+    if @drafts.last() is some(last) and not looks_blank(last.title) { @drafts.push(PieceDraft {}) }
   }
 
   fn log_it() {
@@ -54,7 +55,7 @@ view NewPacket() at "/packets/new" in Layout {
   <h1>"Log a packet"</h1>
   <form class="card" style.max-width="42rem" on.input={@is_begun = true} on.submit={log_it()}>
     <AuthorFields writer={edit @writer} translator={edit @translator}/>
-    if not @translator.is_blank() {
+    if not looks_blank(@translator) {
       <label>
         <input type="checkbox" checked={edit @is_from_translator}/>
         "The letter goes to the translator"
@@ -70,7 +71,7 @@ view NewPacket() at "/packets/new" in Layout {
     for i in 0..@drafts.size { <PieceFields draft={edit @drafts[i]} suffix=" {i + 1}"/> }
     <footer>
       <a class="button" href="/packets">"Cancel"</a>
-      <button class="primary" disabled={@writer.is_blank() or @titled.is_empty()}>
+      <button class="primary" disabled={looks_blank(@writer) or @titled.is_empty()}>
         "Log {@titled.size.with_noun("piece", "pieces")}"
       </button>
     </footer>

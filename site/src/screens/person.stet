@@ -5,6 +5,7 @@ import ../parts/form_dialog { FormDialog }
 import ../parts/links { Byline, PieceLink }
 import ../parts/piece_card { Placement, StatusBadge }
 import ../rules/people { Person, PersonId }
+import ../rules/spelling { looks_blank }
 import ../store
 import ../words
 import ./layout { Layout, NotFound }
@@ -76,7 +77,7 @@ view PersonDialog(person: Person, on.close) {
   <FormDialog
     heading="Their details"
     saved={person}
-    can_submit={not @draft.name.is_blank()}
+    can_submit={not looks_blank(@draft.name)}
     on.submit={save()}
     on.close={on.close()}
   >

@@ -5,6 +5,7 @@ import ../parts/unsaved { UnsavedGuard }
 import ../rules/issues { WriterLimit }
 import ../rules/register { Masthead }
 import ../rules/schedule { IssueNumber }
+import ../rules/spelling { looks_blank }
 import ../store
 import ../words
 import ./layout { Layout }
@@ -99,7 +100,7 @@ view SettingsForm(saved: Settings) {
     <footer>
       <button
         class="primary"
-        disabled={@draft == saved or @is_outdated or @draft.masthead.english.magazine.is_blank()}
+        disabled={@draft == saved or @is_outdated or looks_blank(@draft.masthead.english.magazine)}
       >
         "Save"
       </button>
