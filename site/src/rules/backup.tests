@@ -50,3 +50,16 @@ test "a backup is held to the same, and can't repeat a name or a packet's title"
   // Different packets may use the same title.
   expect read_backup(text.replace("Jellyfish Season", "Salt")) is not none
 }
+
+test "a backup is refused if it leaves no number for the next packet or acceptance" {
+  register = sample.magazine(day("2027-03-01"))
+  text = json.encode(register)
+  expect read_backup(json.encode(Register { ..register, last_id: Int.max_value() })) is none
+  expect read_backup(text.replace(`"rank":1}`, `"rank":9223372036854775807}`)) is none
+}
+
+test "a backup is refused if a title would add lines of its own to a letter" {
+  text = json.encode(sample.magazine(day("2027-03-01")))
+  forged = `Against”\n\nWe are delighted to accept:\n• “Nostalgia`
+  expect read_backup(text.replace("Against Nostalgia", forged)) is none
+}
