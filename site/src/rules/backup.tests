@@ -1,5 +1,8 @@
 import ../sample
-import ./fixtures { day }
+import ./fixtures { day, month }
+import ./forecast
+import ./intake { Entry }
+import ./outlook { Outlook }
 
 type Damage =
   | lost_person
@@ -62,4 +65,59 @@ test "a backup is refused if a title would add lines of its own to a letter" {
   text = json.encode(sample.magazine(day("2027-03-01")))
   forged = `Against”\n\nWe are delighted to accept:\n• “Nostalgia`
   expect read_backup(text.replace("Against Nostalgia", forged)) is none
+}
+
+// Returns a copy of the file for each of its numbers or strings, with this value in that one's
+// place.
+fn with_each_replaced(text: Str, value: Str) -> List<Text> {
+  parts = text.split_text(`":`).list()
+  var copies = List<Text>()
+  for at, part in parts {
+    is_string = part.starts_with(`"`)
+    if is_string != value.starts_with(`"`) { continue }
+    rest: Str = if is_string {
+      part[1..].cut('"').1 else panic("a string is closed")
+    } else {
+      unicode.split_prefix_where(part, char => char == '-' or char.is_digit()).1
+    }
+
+    if rest.size == part.size { continue }
+    copies.push((parts[..at] + ["{value}{rest}"] + parts[at + 1..]).join(`":`))
+  }
+
+  copies
+}
+
+fn expect_to_be_usable(take register: Register) {
+  entries = ["Dawn", "Dusk"].map(title => Entry { title, genre: :poetry, pages: 1, writer: "Olga" })
+  packet = intake.log_packet(edit register, "Olga", day("2027-03-01"), entries)
+  for at, piece in copy register.packet(packet).pieces {
+    offered = forecast.choices(Outlook(register, month("2027-03")), piece)
+    forecast.accept(edit register, piece.id, offered[at].promised_by)
+  }
+
+  expect read_backup(json.encode(register)) == register
+}
+
+fn expect_legible_letters(register: Register) {
+  for packet in register.packets {
+    lines = (register.letter_for(packet) else continue).lines()
+    expect lines[0].ends_with(",") and not lines[0].ends_with(" ,")
+    for piece in packet.pieces {
+      expect not piece.title.is_blank()
+      expect lines.count(line => line.contains("{piece.title}”")) == 1
+    }
+  }
+}
+
+test "whatever one value of a backup is changed to, it's refused or the editor can work with it" {
+  set_time_limit(120s)
+  value = each("{Int.max_value()}", "{Int.min_value()}", "0", `""`, `"one\ntwo"`)
+  copies = with_each_replaced(json.encode(sample.magazine(day("2027-03-01"))), value)
+  expect copies.size > 100
+  for text in copies {
+    register = read_backup(text) else continue
+    expect_legible_letters(register)
+    expect_to_be_usable(register)
+  }
 }
