@@ -2,6 +2,7 @@
 // part, and this checks that the parts agree with each other.
 import json
 import unicode
+import ./outlook { backlog }
 import ./pieces { Piece }
 import ./register { Register }
 
@@ -14,19 +15,30 @@ pub fn read_register(text: Str) -> Register? {
   if is_sound and pieces.all(has_one_verdict_each) { register } else { none }
 }
 
-// A file also has to keep the forms' rules about names and titles. What this browser has saved
-// isn't held to those, since it's better to show a repeated name than to hide the whole register.
+// A file also has to keep the forms' rules about names and titles, and leave numbers to count on
+// with. What this browser has saved isn't held to those, since it's better to show a repeated name
+// than to hide the whole register.
 pub fn read_backup(text: Str) -> Register? {
   register = try read_register(text)
-  is_clear = are_distinct(register.people.map(person => person.name))
-    and register.packets.all(packet => are_distinct(packet.pieces.map(piece => piece.title)))
-  if is_clear { register } else { none }
+  is_clear = are_clear(register.people.map(person => person.name))
+    and register.packets.all(packet => are_clear(packet.pieces.map(piece => piece.title)))
+  if is_clear and has_numbers_to_spare(register) { register } else { none }
 }
 
-// This is less strict than the forms, so that a backup isn't refused for two names that only look
-// the same. The page has made such backups.
-fn are_distinct(names: [Text]) -> Bool {
-  Set.of(names.map(name => unicode.name_key(name))).size == names.size
+// Each is one line, and no two are the same. Unlike the forms, this lets two merely look the same,
+// since the page itself may have saved such a pair.
+fn are_clear(names: [Text]) -> Bool {
+  names.all(name => not name.is_blank() and not name.has('\n'))
+    and Set.of(names.map(name => unicode.name_key(name))).size == names.size
+}
+
+// Ids and ranks go up or down by one at a time, so no editor's work comes near this, or gets from
+// here to the end of an Int.
+const largest_number = 1_000_000_000_000_000
+
+fn has_numbers_to_spare(register: Register) -> Bool {
+  register.last_id <= largest_number
+    and backlog(register).all(piece => -largest_number <= piece.rank() <= largest_number)
 }
 
 fn has_sound_ids(register: Register, pieces: [Piece]) -> Bool {
