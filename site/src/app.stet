@@ -1,6 +1,8 @@
 // The rules are in rules/, the state is in store.stet, and the views are in screens/ and parts/.
 import calls { CallError }
 import widgets/dialog
+import ./rules/packets { Packet }
+import ./rules/register { Register }
 import ./screens/desk
 import ./screens/flatplan
 import ./screens/layout { Layout, NotFound }
@@ -17,6 +19,9 @@ import ./store
 // only when the editor says so.
 claim never uses Storage.set except [store.save, store.discard_unreadable]
 claim before store.discard_unreadable() { dialog.confirm returned true }
+
+// A letter is only ever recorded in the words that the register composes for it.
+claim never uses Packet.mark_sent except [Register.mark_sent]
 
 view Lost(error: CallError) at else in Layout {
   <title>{error.message}</title>

@@ -100,9 +100,8 @@ fn Sample.add_answered_packets(edit self) {
   @add(120, "Gideon Roth", [work("Two New Versions of Job", :review, 3, :queued)])
 
   for packet in copy @register.packets {
-    text = @register.letter_for(packet) else panic("these packets are decided")
     sent_on = packet.received_on.plus_days(60) else @today
-    @register.packet(packet.id).mark_sent(SentLetter { sent_on, text })
+    @register.mark_sent(packet.id, sent_on)
   }
 }
 

@@ -29,11 +29,8 @@ view Owed(packet: Packet, text: Text) {
   live recipient = store.register.person(packet.sender)
 
   fn mark_sent() {
-    (id, letter) = (packet.id, SentLetter { sent_on: store.today, text })
-    store.change(
-      "Marked the letter to {@recipient.name} as sent.",
-      it => it.packet(id).mark_sent(letter),
-    )
+    (id, today) = (packet.id, store.today)
+    store.change("Marked the letter to {@recipient.name} as sent.", it => it.mark_sent(id, today))
   }
 
   <div class="row tools">

@@ -84,6 +84,8 @@ pub fn Forecast.new(now: Outlook, piece: Piece, promised_by: YearMonth?) -> Fore
     other.id == piece.id or is_named == is_harmed
   }
 
+  claim every shift in result.shifts { now.queue.has(shift.piece) and shift.piece.id != piece.id }
+
   then = if_accepted(now, piece, promised_by)
   shifts = now.queue
     .filter(
@@ -96,11 +98,23 @@ pub fn Forecast.new(now: Outlook, piece: Piece, promised_by: YearMonth?) -> Fore
 // A forecast for making no promise, and one for each month that could be promised.
 pub fn choices(now: Outlook, piece: Piece) -> List<Forecast> {
   claim every forecast in result { forecast == Forecast(now, piece, forecast.promised_by) }
+  claim result.size > 0 and result[0].promised_by is none
+  claim every lineup in now.projection.lineups {
+    any forecast in result { forecast.promised_by == lineup.expected }
+  }
 
   var months = Set.of(now.projection.lineups.map(lineup => lineup.expected))
   if piece.promised_by() is some(month) { months.add(month) }
   var forecasts: List<Forecast> = [Forecast(now, piece, none)]
-  for month in months.keys().sorted() { forecasts.push(Forecast(now, piece, month)) }
+  in_order = months.keys().sorted()
+  for at, month in in_order {
+    invariant forecasts.size == at + 1
+    invariant every done in 0..at { forecasts[done + 1].promised_by == in_order[done] }
+
+    forecasts.push(Forecast(now, piece, month))
+  }
+
+  prove every lineup in now.projection.lineups { in_order.has(lineup.expected) }
 
   forecasts
 }

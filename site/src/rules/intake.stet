@@ -11,6 +11,13 @@ import ./spelling { looks_blank, spelling_key }
 pub data Entry { title: Text, genre: Genre, pages: Pages, writer: Text, translator: Text = "" }
 
 fn piece_from(edit register: Register, id: PieceId, entry: Entry) -> Piece {
+  // Work that's entered with a translator is a translation, and has no permission yet.
+  claim if looks_blank(entry.translator) {
+    result.translation is none
+  } else {
+    result.translation is some(translation) and translation.permission is none
+  }
+
   var piece = Piece {
     id,
     title: unicode.trim(entry.title),

@@ -132,11 +132,7 @@ fn Office.carry_out(edit self, step: Step) {
       packet.remove_piece(id)
     }
     :remove_packet(pick) => @register.remove_packet(@packet(pick).id)
-    :send_letter(pick) => {
-      packet = @packet(pick)
-      text = @register.letter_for(packet) else ""
-      @register.packet(packet.id).mark_sent(SentLetter { sent_on: today, text })
-    }
+    :send_letter(pick) => @register.mark_sent(@packet(pick).id, today)
     :unsend_letter(pick) => @register.packet(@packet(pick).id).mark_unsent()
     :rename(pick, name) => @register.update_person(Person {
       ..picked(@register.people, pick),

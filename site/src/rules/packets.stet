@@ -94,6 +94,7 @@ pub fn Packet.set_status(edit self, id: PieceId, status: Status) {
   // Withdrawing or deciding one piece never touches the others.
   claim @pieces.size == old @pieces.size
   claim every i, piece in old @pieces { piece.id == id or @pieces[i] == piece }
+  claim identical(self, Packet { ..old self, pieces: @pieces })
   claim if fails { identical(self, old self) }
 
   // The piece changes in nothing but its status, and only as the table allows.
@@ -131,6 +132,7 @@ pub fn Packet.amend(edit self, id: PieceId, change: fn(edit Piece)) {
 // Adding or removing a piece would make a sent letter's account wrong, so both are refused then.
 pub fn Packet.add_piece(edit self, take piece: Piece) {
   claim if old @letter is not none { identical(self, old self) }
+  claim if old @letter is none { succeeds and @pieces == old @pieces + [piece] }
 
   if @letter is not none { fail Refusal.letter_sent }
   @pieces.push(piece)
@@ -138,6 +140,8 @@ pub fn Packet.add_piece(edit self, take piece: Piece) {
 
 pub fn Packet.remove_piece(edit self, id: PieceId) {
   claim if old @letter is not none { identical(self, old self) }
+  claim if succeeds { @pieces.size == old @pieces.size - 1 }
+  claim every piece in old @pieces { piece.id == id or @pieces.has(piece) }
 
   at = @position_of(id)
   if @letter is not none { fail Refusal.letter_sent }

@@ -1,9 +1,10 @@
 // Everything that the editor keeps, as the one value that's saved.
 import json { Json }
+import time { Date }
 import unicode
 import ./issues { WriterLimit }
 import ./letters
-import ./packets { Packet, PacketId }
+import ./packets { Packet, PacketId, SentLetter }
 import ./people { Language, Person, PersonId }
 import ./pieces { Piece, PieceId, Status }
 import ./refusals { Refusal }
@@ -121,4 +122,19 @@ pub fn Register.letter_for(self, packet: Packet) -> Text? {
 
   recipient = @person(packet.sender)
   letters.compose(packet, recipient, @masthead.signature(recipient.language))
+}
+
+// What's kept as sent is the packet's own letter, and so accounts for each of its pieces.
+pub fn Register.mark_sent(edit self, id: PacketId, sent_on: Date) {
+  claim if succeeds {
+    any at, was in old @packets {
+      was.id == id
+        and @packets[at].pieces == was.pieces
+        and @packets[at].letter is some(sent)
+        and (old self).letter_for(was) == sent.text
+    }
+  }
+
+  text = @letter_for(@packet(id)) else fail Refusal.still_reading
+  @packet(id).mark_sent(SentLetter { sent_on, text })
 }

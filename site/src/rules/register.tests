@@ -72,3 +72,21 @@ test "a permission lasts until it's removed, or the piece's people change" (stor
     }
   })
 }
+
+// The claims about the projection take a piece's word for whose it is, and whether it's translated.
+test "a piece is kept as it was entered or corrected" (story: Story) {
+  for_each_change(story, (before, step, after) => {
+    (:log(work) | :add(_, work) | :correct(_, work)) = step else return
+    known = before.pieces().map(it => it.id)
+    corrected = if step is :correct(pick, _) { some(before.piece(pick)) } else { none }
+    [piece] = after.pieces().filter(it => it.id == corrected or not known.has(it.id)) else {
+      panic("one piece is entered or corrected")
+    }
+
+    expect (piece.title, piece.genre) == (work.title.name, work.genre)
+    expect piece.pages == work.length + 1
+    expect after.register.person(piece.writer).name.lower_ascii() == work.writer.name
+    expect piece.translation.map(it => after.register.person(it.translator).name.lower_ascii())
+      == work.translator?.name
+  })
+}
