@@ -107,3 +107,12 @@ test "a tab that's left open follows the date" {
   wait(16h)
   expect tab.has_text(css("#backlog"), "2 March 2027")
 }
+
+test "the sample can still be changed once its dates have moved on" {
+  tab = open_packet("Shira Dagan")
+  wait(16h)
+  tab.click("Decline Jellyfish Season")
+  expect on_card(tab, "Jellyfish Season", "header .badge") == ["Declined"]
+  tab.click("Undo")
+  expect on_card(tab, "Jellyfish Season", "header .badge") == ["Undecided"]
+}
