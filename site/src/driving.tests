@@ -8,6 +8,25 @@ pub fn open_packet(sender: Str) -> BrowserTab {
   tab
 }
 
+// Logs a packet of one piece, and opens the dialog for accepting it.
+pub fn log_and_weigh(
+  tab: BrowserTab,
+  title: Str,
+  writer: Str,
+  genre: Str,
+  pages: Int,
+  translator: Str = "",
+) {
+  tab.visit("/packets/new")
+  tab.type("Writer", writer)
+  tab.type("Translator", translator)
+  tab.type("Title 1", title)
+  tab.type("Genre 1", genre)
+  tab.type("Pages 1", "{pages}")
+  tab.click("Log 1 piece")
+  tab.click("Accept {title}")
+}
+
 pub fn pick_for(tab: BrowserTab, subject: Str, item: Str) {
   tab.click("More for {subject}")
   tab.click(item)

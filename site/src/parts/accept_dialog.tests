@@ -1,5 +1,8 @@
-import test_tabs { css }
-import ../driving { on_card, open_packet, pick_for }
+import json
+import test_tabs { BrowserTab, css, open_tab }
+import ../driving { log_and_weigh, on_card, open_packet, pick_for }
+import ../rules/fixtures { an_issue }
+import ../rules/register { Register }
 
 with test_tabs
 
@@ -91,4 +94,104 @@ test "the forecast follows a limit that the editor has changed" {
   expect tab.texts(css("#likely")) == ["No. 46, February 2028 A wait of 11 months"]
   tab.click("Accept")
   expect on_card(tab, ferry, ".placement") == ["Projected for No. 46, February 2028"]
+}
+
+const snow = "Snow in Ashdod"
+const all_clear = "This threatens no other promise."
+
+fn weigh_the_dacha(pages: Int) -> BrowserTab {
+  tab = open_tab("/")
+  log_and_weigh(tab, "The Dacha", "Olga Lind", "Fiction", pages)
+  tab
+}
+
+// What the chosen promise's label says that it would cost.
+fn cost(tab: BrowserTab) -> Text { tab.texts(css(".choice:has(:checked) small")).join(" ") }
+
+test "a promise that a missing permission would bring down is named before accepting" {
+  tab = weigh_the_dacha(12)
+  tab.click("Promise by August 2027")
+  expect cost(tab) == "Threatens 1 promise"
+  expect tab.texts(css("#likely strong")) == ["No. 44, August 2027"]
+  expect tab.texts(css("#if-permitted h3")) == ["If the missing permissions come (1)"]
+  expect tab.texts(css("#if-permitted .title")) == [snow]
+  expect tab.texts(css("#if-permitted small")) == [
+    "Vera Lisitskaya, tr. Lev Gurvich · promised by August 2027",
+    "No. 44, August 2027 → No. 45, November 2027",
+  ]
+  expect tab.count(css("#threats")) == 0 and not tab.is_visible(all_clear)
+
+  // The permission was only supposed.
+  tab.click("Accept anyway")
+  tab.click("Desk")
+  expect tab.texts(css("#threatened small.danger")) == ["Held for permission"]
+  tab.click("Issues")
+  expect tab.texts(css("#left-out .title")) == [snow] and tab.count(css("a", text: snow)) == 1
+  tab.click(snow)
+  expect on_card(tab, snow, ".placement") == ["Held for permission, but promised by August 2027"]
+}
+
+test "both lists of threats are counted, and come before the other moves" {
+  tab = weigh_the_dacha(12)
+  tab.click("Promise by May 2027")
+  expect cost(tab) == "Threatens 2 promises"
+  expect tab.texts(css("#threats .title")) == ["The Locksmith's Widow"]
+  expect tab.texts(css("#if-permitted .title")) == [snow]
+  expect tab.texts(css(".outcome h3")).map(it => it.cut('(').0.trim()) == [
+    "Promises that this would threaten",
+    "If the missing permissions come",
+    "Other pieces that would move",
+  ]
+}
+
+test "a choice that leaves the translation its pages has no second list" {
+  (pages, choice) =
+    each((12, "Promise no date"), (12, "Promise by November 2027"), (8, "Promise by August 2027"))
+  tab = weigh_the_dacha(pages)
+  tab.click(choice)
+  expect tab.count(css("#if-permitted")) == 0
+  expect tab.is_visible(all_clear) and tab.is_visible("Accept")
+}
+
+test "one page too many for both stories is warned of" {
+  tab = weigh_the_dacha(9)
+  tab.click("Promise by August 2027")
+  expect tab.texts(css("#if-permitted .title")) == [snow]
+}
+
+test "a promise that both forecasts threaten is listed once" {
+  tab = open_packet("Shira Dagan")
+  tab.click("Accept Jellyfish Season")
+  tab.click("Promise by May 2027")
+  expect cost(tab) == "Threatens 1 promise" and tab.count(css("#if-permitted")) == 0
+}
+
+test "a changed promise is judged a second time too" {
+  tab = weigh_the_dacha(12)
+  tab.click("Accept")
+  pick_for(tab, "The Dacha", "Change the promise…")
+  tab.click("Promise by August 2027")
+  expect tab.texts(css("#if-permitted .title")) == [snow] and tab.is_visible("Save anyway")
+}
+
+test "the promise that's being made is listed if a permission would bring it down" {
+  var register = Register()
+  for when in ["2027-05", "2027-08"] { register.schedule.plan(an_issue(when, fiction: 10)) }
+
+  tab = open_tab("/")
+  tab.store(:unsent, "register", json.encode(register))
+  log_and_weigh(tab, "A", "Ada", "Fiction", 10)
+  tab.click("Promise by May 2027")
+  tab.click("Accept")
+  log_and_weigh(tab, "T", "Tal", "Fiction", 10, translator: "Lev")
+  tab.click("Promise by May 2027")
+  tab.click("Accept anyway")
+
+  log_and_weigh(tab, "B", "Ben", "Fiction", 10)
+  tab.click("Promise by August 2027")
+  expect tab.texts(css("#likely strong")) == ["No. 2, August 2027"]
+  expect tab.texts(css("#if-permitted li"))
+    == ["B Ben · promised by August 2027 No. 2, August 2027 → No room in the planned issues"]
+  expect cost(tab) == "Threatens 1 promise"
+  expect tab.is_visible("Accept anyway") and not tab.is_visible(all_clear)
 }
