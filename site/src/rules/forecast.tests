@@ -123,3 +123,46 @@ test "a forecast comes true for pieces that share a rank" {
     expect_to_come_true(Forecast(office.outlook(), piece, none), piece, office)
   }
 }
+
+fn Office.with_permissions(take self, is_granted: fn(Piece) -> Bool) -> Office {
+  permission = Permission { granted_by: "The estate", granted_on: day("2027-01-06") }
+  for piece in @pieces().filter(is_granted) {
+    @register.amend(piece.id, it => it.set_permission(permission))
+  }
+
+  self
+}
+
+// Really accepts the piece, with the permission that a forecast supposes.
+fn Office.after_accepting(self, piece: Piece, promised_by: YearMonth?) -> Outlook {
+  var office = @with_permissions(it => it.id == piece.id)
+  accept(edit office.register, piece.id, promised_by)
+  office.outlook()
+}
+
+fn newly_threatened(before: Outlook, after: Outlook) -> List<Int> {
+  already = before.threatened().map(it => it.id)
+  after.threatened().filter(it => not already.has(it.id)).map(it => Int(it.id))
+}
+
+test "she's warned once of each promise that a choice costs, whether or not the permissions come" (
+  story: Story,
+) {
+  var office = Office {}
+  for step in story.all_steps() { office.attempt(step) }
+
+  hoped = office.with_permissions(it => it.promised_by() is not none)
+  for piece in office.pieces() {
+    if piece.status is not (:reading | :accepted(_)) { continue }
+    for choice in choices(office.outlook(), piece) {
+      first = office.after_accepting(piece, choice.promised_by)
+      second = hoped.after_accepting(piece, choice.promised_by)
+      others = newly_threatened(office.outlook(), first) + newly_threatened(hoped.outlook(), second)
+      own = newly_threatened(first, second).filter(id => id == Int(piece.id))
+      lost = Set.of(others.filter(id => id != Int(piece.id)) + own)
+
+      warnings = choice.shifts.filter(it => it.breaks_promise())
+      expect warnings.map(it => Int(it.piece.id)).sorted() == lost.keys().sorted()
+    }
+  }
+}
