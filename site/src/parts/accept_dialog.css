@@ -25,4 +25,4 @@
 
 #likely strong { display: block; font: 700 2rem/1.15 var(--font-heading) }
 h3 { font-size: .95rem }
-#threats h3 { color: var(--destructive) }
+#threats h3, #if-permitted h3 { color: var(--destructive) }

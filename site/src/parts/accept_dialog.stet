@@ -2,7 +2,7 @@
 import time { YearMonth }
 import widgets/dialog { Dialog }
 import ../rules/dates { month_text }
-import ../rules/forecast { Forecast, Shift, accept, choices }
+import ../rules/forecast { Choice, Shift, accept, choices }
 import ../rules/pieces { Piece }
 import ../store
 import ../words
@@ -10,10 +10,10 @@ import ./links { Byline }
 
 pub view AcceptDialog(piece: Piece, is_answered: Bool, on.close) {
   var promised_by: YearMonth? = piece.promised_by()
-  live forecasts = choices(store.outlook, piece)
-  live chosen = @forecasts.first_where(it => it.promised_by == @promised_by) else @forecasts[0]
+  live offered = choices(store.outlook, piece)
+  live chosen = @offered.first_where(it => it.promised_by == @promised_by) else @offered[0]
   live is_new = piece.status is not :accepted(_)
-  live is_risky = @chosen.breaks_own_promise() or @chosen.shifts.any(it => it.breaks_promise())
+  live is_risky = @chosen.forecast.breaks_own_promise() or not @chosen.threats().is_empty()
 
   fn confirm() {
     (id, month) = (piece.id, @chosen.promised_by)
@@ -40,15 +40,15 @@ pub view AcceptDialog(piece: Piece, is_answered: Bool, on.close) {
       }
       <div class="sides">
         <div class="choices" role="radiogroup" aria-label="Promise">
-          for forecast in @forecasts {
-            <Choice
-              forecast={forecast}
-              is_chosen={forecast.promised_by == @chosen.promised_by}
-              on.pick={@promised_by = forecast.promised_by}
+          for choice in @offered {
+            <ChoiceButton
+              choice={choice}
+              is_chosen={choice.promised_by == @chosen.promised_by}
+              on.pick={@promised_by = choice.promised_by}
             />
           }
         </div>
-        <Outcome forecast={@chosen}/>
+        <Outcome choice={@chosen}/>
       </div>
       <footer>
         <button type="button" on.click={on.close()}>"Cancel"</button>
@@ -61,9 +61,10 @@ pub view AcceptDialog(piece: Piece, is_answered: Bool, on.close) {
   </Dialog>
 }
 
-view Choice(forecast: Forecast, is_chosen: Bool, on.pick) {
-  name = forecast.promised_by.map(month => "Promise by {month_text(month)}") else "Promise no date"
-  threats = forecast.shifts.count(it => it.breaks_promise())
+view ChoiceButton(choice: Choice, is_chosen: Bool, on.pick) {
+  forecast = choice.forecast
+  name = choice.promised_by.map(month => "Promise by {month_text(month)}") else "Promise no date"
+  threats = choice.threats().size
 
   <label class="choice">
     <input type="radio" name="promise" aria-label={name} checked={is_chosen} on.change={on.pick()}/>
@@ -84,8 +85,8 @@ view Choice(forecast: Forecast, is_chosen: Bool, on.pick) {
   </label>
 }
 
-view Outcome(forecast: Forecast) {
-  threats = forecast.shifts.filter(it => it.breaks_promise())
+view Outcome(choice: Choice) {
+  forecast = choice.forecast
   others = forecast.shifts.filter(it => not it.breaks_promise())
 
   <div class="outcome" aria-live="polite">
@@ -99,14 +100,14 @@ view Outcome(forecast: Forecast) {
         {words.placement(forecast.prospect)}
       }
     </p>
-    if threats.is_empty() {
-      <p class="success">"This threatens no other promise."</p>
-    } else {
-      <Shifts id="threats" heading="Promises that this would threaten" shifts={threats}/>
-    }
-    if not others.is_empty() {
-      <Shifts id="moves" heading="Other pieces that would move" shifts={others}/>
-    }
+    if choice.threats().is_empty() { <p class="success">"This threatens no other promise."</p> }
+    <Shifts id="threats" heading="Promises that this would threaten" shifts={forecast.threats()}/>
+    <Shifts
+      id="if-permitted"
+      heading="If the missing permissions come"
+      shifts={choice.threats_if_permitted}
+    />
+    <Shifts id="moves" heading="Other pieces that would move" shifts={others}/>
     standing = store.outlook.threatened()
     if not standing.is_empty() {
       <p id="standing" class="muted">"Already threatened: {words.titles(standing)}"</p>
@@ -115,6 +116,8 @@ view Outcome(forecast: Forecast) {
 }
 
 view Shifts(heading: Str, shifts: [Shift], ...div) {
+  if shifts.is_empty() { return }
+
   <div ...>
     <h3>"{heading} ({shifts.size})"</h3>
     <ul class="list">

@@ -14,9 +14,21 @@ pub fn Shift.breaks_promise(self) -> Bool {
   @to.threatens(promised_by) and not @from.threatens(promised_by)
 }
 
-pub data Forecast { key promised_by: YearMonth?, prospect: Prospect, shifts: List<Shift> }
+pub data Forecast { promised_by: YearMonth?, prospect: Prospect, shifts: List<Shift> }
 
 pub fn Forecast.breaks_own_promise(self) -> Bool { @prospect.threatens(@promised_by) }
+
+pub fn Forecast.threats(self) -> List<Shift> { @shifts.filter(shift => shift.breaks_promise()) }
+
+// One way to accept a piece. `threats_if_permitted` has the further promises that would be lost if
+// the promised translations got their permissions, which may include the one that's being made.
+pub data Choice {
+  key promised_by: YearMonth?,
+  forecast: Forecast,
+  threats_if_permitted: List<Shift>,
+}
+
+pub fn Choice.threats(self) -> List<Shift> { @forecast.threats() + @threats_if_permitted }
 
 // A promise takes its pages ahead of any other for the same month, which is how it can threaten
 // them. Without one, a piece joins the back of the queue, or keeps its place if it has one.
@@ -95,28 +107,115 @@ pub fn Forecast.new(now: Outlook, piece: Piece, promised_by: YearMonth?) -> Fore
   Forecast { promised_by, prospect: then.prospect(piece), shifts }
 }
 
-// A forecast for making no promise, and one for each month that could be promised.
-pub fn choices(now: Outlook, piece: Piece) -> List<Forecast> {
-  claim every forecast in result { forecast == Forecast(now, piece, forecast.promised_by) }
+spec fn newly_threatens(before: Outlook, after: Outlook, piece: Piece) -> Bool {
+  after.prospect(piece).threatens(piece.promised_by())
+    and not before.prospect(piece).threatens(piece.promised_by())
+}
+
+fn threats_among(pieces: [Piece], before: Outlook, after: Outlook) -> List<Shift> {
+  claim every piece in pieces {
+    if newly_threatens(before, after, piece) {
+      any shift in result { shift.piece == piece }
+    }
+  }
+
+  claim every shift in result {
+    pieces.has(shift.piece)
+      and newly_threatens(before, after, shift.piece)
+      and shift.to == after.prospect(shift.piece)
+  }
+
+  pieces
+    .map(piece => Shift { piece, from: before.prospect(piece), to: after.prospect(piece) })
+    .filter(shift => shift.breaks_promise())
+}
+
+// Judges a choice as things stand `now`, and again with the promised translations `permitted`.
+fn judge(now: Outlook, permitted: Outlook, piece: Piece, promised_by: YearMonth?) -> Choice {
+  spec first = if_accepted(now, piece, promised_by)
+  spec second = if_accepted(permitted, piece, promised_by)
+  claim result.promised_by == promised_by and result.forecast == Forecast(now, piece, promised_by)
+
+  // The second list has each promise that only the second forecast newly threatens, and no other.
+  claim every other in now.queue {
+    if other.id != piece.id {
+      (any shift in result.threats_if_permitted { shift.piece == other })
+        == (not newly_threatens(now, first, other) and newly_threatens(permitted, second, other))
+    }
+  }
+
+  // It has the promise that's being made exactly if the first keeps it and the second doesn't.
+  claim (any shift in result.threats_if_permitted { shift.piece.id == piece.id })
+    == (second.prospect(piece).threatens(promised_by)
+      and not first.prospect(piece).threatens(promised_by))
+
+  // Each warning is about a real piece, and says where it would then run.
+  claim every shift in result.threats_if_permitted {
+    (shift.piece.id == piece.id or now.queue.has(shift.piece))
+      and shift.to == second.prospect(shift.piece)
+  }
+
+  forecast = Forecast(now, piece, promised_by)
+  named = forecast.threats().map(shift => shift.piece)
+  prove every other in now.queue {
+    other.id == piece.id or named.has(other) == newly_threatens(now, first, other)
+  }
+
+  prove forecast.prospect == first.prospect(piece)
+  then = if_accepted(permitted, piece, promised_by)
+  others = now.queue.filter(other => other.id != piece.id and not named.has(other))
+  var threats_if_permitted = threats_among(others, permitted, then)
+  prove every shift in threats_if_permitted {
+    now.queue.has(shift.piece) and not newly_threatens(now, first, shift.piece)
+  }
+
+  prove every shift in threats_if_permitted { shift.to == second.prospect(shift.piece) }
+  prove every other in now.queue {
+    if other.id != piece.id and not named.has(other) {
+      (any shift in threats_if_permitted { shift.piece == other })
+        == newly_threatens(permitted, second, other)
+    }
+  }
+
+  accepted = Piece { ..piece, status: :accepted(terms_for(now.queue, piece.id, promised_by)) }
+  own = Shift { piece: accepted, from: forecast.prospect, to: then.prospect(accepted) }
+  if own.breaks_promise() { threats_if_permitted.push(own) }
+  prove every other in now.queue {
+    if other.id != piece.id and not named.has(other) {
+      (any shift in threats_if_permitted { shift.piece == other })
+        == newly_threatens(permitted, second, other)
+    }
+  }
+
+  Choice { promised_by, forecast, threats_if_permitted }
+}
+
+// The choice of making no promise, and one for each month that could be promised.
+pub fn choices(now: Outlook, piece: Piece) -> List<Choice> {
+  claim every choice in result {
+    choice == judge(now, now.supposing_permissions(), piece, choice.promised_by)
+  }
+
   claim result.size > 0 and result[0].promised_by is none
   claim every lineup in now.projection.lineups {
-    any forecast in result { forecast.promised_by == lineup.expected }
+    any choice in result { choice.promised_by == lineup.expected }
   }
 
   var months = Set.of(now.projection.lineups.map(lineup => lineup.expected))
   if piece.promised_by() is some(month) { months.add(month) }
-  var forecasts: List<Forecast> = [Forecast(now, piece, none)]
+  permitted = now.supposing_permissions()
+  var offered: List<Choice> = [judge(now, permitted, piece, none)]
   in_order = months.keys().sorted()
   for at, month in in_order {
-    invariant forecasts.size == at + 1
-    invariant every done in 0..at { forecasts[done + 1].promised_by == in_order[done] }
+    invariant offered.size == at + 1
+    invariant every done in 0..at { offered[done + 1].promised_by == in_order[done] }
 
-    forecasts.push(Forecast(now, piece, month))
+    offered.push(judge(now, permitted, piece, month))
   }
 
   prove every lineup in now.projection.lineups { in_order.has(lineup.expected) }
 
-  forecasts
+  offered
 }
 
 // Where a piece of the usual length would run, if it came from a new writer and waited its turn.

@@ -75,13 +75,8 @@ test "a forecast goes by the editor's own limit, and by what's already printed" 
 
 // Accepts the piece on a forecast's terms, with the permission that a forecast supposes, and
 // compares all that then happens with what was foretold.
-fn expect_to_come_true(forecast: Forecast, piece: Piece, take office: Office) {
-  before = office.outlook()
-  permission = Permission { granted_by: "The estate", granted_on: day("2027-01-06") }
-  office.register.amend(piece.id, it => it.set_permission(permission))
-  accept(edit office.register, piece.id, forecast.promised_by)
-
-  after = office.outlook()
+fn expect_to_come_true(forecast: Forecast, piece: Piece, office: Office) {
+  (before, after) = (office.outlook(), office.after_accepting(piece, forecast.promised_by))
   expect after.prospect(piece) == forecast.prospect
   expect forecast.breaks_own_promise() == after.threatened().any(it => it.id == piece.id)
 
@@ -107,7 +102,7 @@ test "whatever the editor has done, every choice that she's offered comes true" 
     offered = choices(now, piece)
     months = now.projection.lineups.map(it => some(it.expected)) + [none, piece.promised_by()]
     expect Set.of(offered.map(it => it.promised_by)) == Set.of(months)
-    for forecast in offered { expect_to_come_true(forecast, piece, office) }
+    for choice in offered { expect_to_come_true(choice.forecast, piece, office) }
   }
 }
 
@@ -161,8 +156,12 @@ test "she's warned once of each promise that a choice costs, whether or not the 
       own = newly_threatened(first, second).filter(id => id == Int(piece.id))
       lost = Set.of(others.filter(id => id != Int(piece.id)) + own)
 
-      warnings = choice.shifts.filter(it => it.breaks_promise())
-      expect warnings.map(it => Int(it.piece.id)).sorted() == lost.keys().sorted()
+      expect choice.threats().map(it => Int(it.piece.id)).sorted() == lost.keys().sorted()
+      for shift in choice.threats_if_permitted {
+        without = if shift.piece.id == piece.id { first } else { hoped.outlook() }
+        expect (shift.from, shift.to)
+          == (without.prospect(shift.piece), second.prospect(shift.piece))
+      }
     }
   }
 }
