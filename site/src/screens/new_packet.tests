@@ -1,5 +1,5 @@
-import test_tabs { css, open_tab }
-import ../driving { on_card }
+import test_tabs { css, open_tab, role }
+import ../driving { log_and_weigh, on_card }
 
 with test_tabs
 
@@ -41,6 +41,38 @@ test "a known writer's last appearance counts when their name is pasted with a d
   tab.click("Log 1 piece")
   tab.click("Accept Three Debuts")
   expect tab.texts(css("#likely strong")) == ["No. 45, November 2027"]
+}
+
+test "a known writer sits out her issues when her hyphen comes as a dash or a space" {
+  (tab, name) = (open_tab("/packets/new"), each("Tamar Ben–Horin", "Tamar Ben Horin"))
+  tab.type("Writer", name)
+  expect tab.is_visible("Already in the register")
+  expect tab.texts(role(:option, "Tamar Ben-Horin")) == ["Tamar Ben-Horin"]
+  tab.type("Title 1", "On Renting")
+  tab.type("Genre 1", "Essays")
+  tab.type("Pages 1", "6")
+  tab.click("Log 1 piece")
+  tab.click("Accept On Renting")
+  expect tab.texts(css("#likely strong")) == ["No. 46, February 2028"]
+  tab.visit("/people")
+  expect tab.texts(css(".row-link")).filter(it => it.contains("Tamar")) == ["Tamar Ben-Horin"]
+}
+
+test "a name with vowel points is known, and one with a letter fewer is new" {
+  tab = open_tab("/packets/new")
+  tab.type("Writer", "נוֹעַם שַׂגִּיא")
+  expect tab.is_visible("Already in the register")
+  tab.type("Writer", "נעם שגיא")
+  expect tab.is_visible("New to the register")
+}
+
+test "a writer sits out his issues when a geresh is typed for each apostrophe" {
+  tab = open_tab("/")
+  log_and_weigh(tab, "First Notice", "ג'ורג' חדאד", "Reviews", 3)
+  tab.click("Promise by May 2027")
+  tab.click("Accept")
+  log_and_weigh(tab, "Second Notice", "ג׳ורג׳ חדאד", "Reviews", 3)
+  expect tab.texts(css("#likely strong")) == ["No. 46, February 2028"]
 }
 
 test "a direction mark that's left in an emptied field is neither a translator nor a title" {
