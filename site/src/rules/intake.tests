@@ -133,6 +133,75 @@ test "names that look the same are one person, and others aren't" (a: Disguise, 
   expect register.update_person(Person { id: second, name: b.of(name) }) fails Refusal.name_taken
 }
 
+const apostrophes = ["'", "׳", "’", "‘", "ʼ"]
+const quotes = [`"`, "\u{05f4}", "“", "”", "„"]
+const joiners = ["-", " ", "־", "‐", "‑", "‒", "–", "—", "―", "−", " – "]
+
+// Unicode's Hebrew cantillation marks and points, without the punctuation that lies among them.
+type HebrewMark = Int where 0x591 <= it <= 0x5c7 and it is not (0x5be | 0x5c0 | 0x5c3 | 0x5c6)
+
+data Spelling {
+  apostrophe: u8,
+  quote: u8,
+  joiner: u8,
+  marks: List<(u8, HebrewMark)>,
+  disguise: Disguise,
+}
+
+// Returns another way to write the same name.
+fn Spelling.of(self, plain: Str) -> Text {
+  var parts = List<Text>()
+  for char in plain.chars {
+    parts.push(match char {
+      '\'' => apostrophes[@apostrophe % apostrophes.size]
+      '"' => quotes[@quote % quotes.size]
+      '-' | ' ' => joiners[@joiner % joiners.size]
+      else => "{char}"
+    })
+  }
+
+  for (at, mark) in @marks { parts[at % parts.size].push_char(Char(mark)) }
+
+  @disguise.of(parts.join(""))
+}
+
+test "a name is one person however it's pointed or punctuated, and other letters are another" (
+  a: Spelling,
+  b: Spelling,
+) {
+  (name, near_miss) = each(
+    ("נועם שגיא", "נעם שגיא"),
+    ("ג'ורג' חדאד", "גורג חדאד"),
+    (`שרה כ"ץ`, "שרה כ'ץ"),
+    ("Tamar Ben-Horin", "Tamar Benhorin"),
+    ("Renée O'Hara", "Renee O'Hara"),
+  )
+  var register = Register()
+  first = register.enroll(a.of(name))
+  as_entered = copy register.people
+  expect register.enroll(b.of(name)) == first and register.people == as_entered
+  second = register.enroll(b.of(near_miss))
+  expect second != first
+  expect register.update_person(Person { id: second, name: b.of(name) }) fails Refusal.name_taken
+}
+
+test "a letter and its point may come as one character" {
+  var register = Register()
+  expect register.enroll("נ\u{fb4b}עם \u{fb2b}ג\u{fb1d}א") == register.enroll("נועם שגיא")
+}
+
+test "titles that differ in points or punctuation may share a packet" {
+  titles = ["סֵפֶר", "סַפָּר", "Night-Bus", "Night Bus", "ג'ז", "ג׳ז"]
+  var register = Register()
+  _ = log_packet(
+    edit register,
+    "Lev",
+    day("2027-01-05"),
+    titles.map(title => Entry { ..entry, title }),
+  )
+  expect backup.read_backup(json.encode(register)) == register
+}
+
 test "titles that look the same can't share a packet" (a: Disguise, b: Disguise) {
   (first, again) =
     (Entry { ..entry, title: a.of("שיר ערש") }, Entry { ..entry, title: b.of("שיר ערש") })
@@ -163,4 +232,20 @@ test "two saved people whose names look the same each keep their own work" {
   expect register == before
   renamed = Person { ..register.people[0], name: "VERA" }
   expect register.update_person(renamed) fails Refusal.name_taken
+}
+
+test "two spellings that were saved as two people are restored as two, and each is still found" {
+  names = each(["ג'ורג' חדאד", "ג׳ורג׳ חדאד"], ["Ben-Horin", "Ben Horin"], ["נועם", "נוֹעַם"])
+  var register = with_one_translation()
+  for at, name in names { register.people[at].name = name }
+
+  before = copy register
+  expect backup.read_backup(json.encode(register)) == register
+  for person in before.people {
+    register.update_person(person)
+    expect register.enroll(person.name) == person.id
+    expect register.enroll(" {person.name.upper_ascii()}\u{200f}") == person.id
+  }
+
+  expect register == before
 }
