@@ -4,7 +4,7 @@ import widgets/combobox { Combobox }
 import ../rules/intake { Entry }
 import ../rules/people { Language }
 import ../rules/pieces { Genre, Pages }
-import ../rules/spelling { looks_blank, spelling_key }
+import ../rules/spelling { looks_blank, person_key }
 import ../store
 
 pub data PieceDraft { title: Text = "", genre: Genre = :poetry, pages: Pages? = 1 }
@@ -40,10 +40,10 @@ pub view PieceFields(edit draft: PieceDraft, suffix: Str = "") {
 // Suggests people who are already in the register, since the limit on appearances would miss a
 // writer who'd been entered under two spellings.
 pub view NameField(label: Str, edit name: Text, hint: Str = "") {
-  live typed = spelling_key(@name)
+  live typed = person_key(@name)
   live known = store.register.people
     .map(it => it.name)
-    .filter(it => text_search.contains(spelling_key(it), @typed))
+    .filter(it => text_search.contains(person_key(it), @typed))
 
   <label>
     {label}

@@ -9,7 +9,7 @@ import ./people { Language, Person, PersonId }
 import ./pieces { Piece, PieceId, Status }
 import ./refusals { Refusal }
 import ./schedule { Schedule }
-import ./spelling { looks_blank, spelling_key }
+import ./spelling { looks_blank, person_key, spelling_key }
 import ./wording { Signature }
 
 pub data Masthead {
@@ -52,15 +52,21 @@ pub fn Register.person(self, id: PersonId) -> read Person {
   @people.first_where(person => person.id == id) else panic("nobody in a packet can be removed")
 }
 
-// An exact match comes first, since a saved register may have two people whose names look the same.
+// A saved register may have one name as two people, so the closest spelling comes first.
 pub fn Register.person_named(self, name: Str) -> read Person? {
   if @people.first_where(person => person.name == name) is some(person) { return person }
-  wanted = spelling_key(name)
-  @people.first_where(person => spelling_key(person.name) == wanted)
+  (wanted, spelling) = (person_key(name), spelling_key(name))
+  at = try @people.find_where(person => person_key(person.name) == wanted)
+  @people[at..].first_where(person => spelling_key(person.name) == spelling) else @people[at]
 }
 
 // Returns the person who has this name, and adds them first if they're new.
 pub fn Register.enroll(edit self, name: Str) -> PersonId {
+  // No spelling of a known name makes a second person, or changes the one that's there.
+  claim if any known in old @people { person_key(known.name) == person_key(name) } {
+    @people == old @people and any known in @people { known.id == result }
+  }
+
   if @person_named(name) is some(known) { return known.id }
   id = PersonId(@new_id())
   @people.push(Person { id, name: unicode.trim(name) })
@@ -69,8 +75,8 @@ pub fn Register.enroll(edit self, name: Str) -> PersonId {
 
 pub fn Register.update_person(edit self, person: Person) {
   at = @people.find_where(it => it.id == person.id) else fail Refusal.gone
-  wanted = spelling_key(person.name)
-  is_taken = @people.any(other => other.id != person.id and spelling_key(other.name) == wanted)
+  wanted = person_key(person.name)
+  is_taken = @people.any(other => other.id != person.id and person_key(other.name) == wanted)
   if is_taken and person.name != @people[at].name { fail Refusal.name_taken }
   @people[at] = person
 }

@@ -13,3 +13,30 @@ pub fn spelling_key(text: Str) -> Text {
 }
 
 pub fn looks_blank(text: Str) -> Bool { spelling_key(text).is_empty() }
+
+// Two names are one person's if they have the same key. It also ignores Hebrew vowel points and
+// cantillation, and which kind of apostrophe, double quote or hyphen was typed. Titles don't go by
+// this, since their points may be all that tells two apart.
+pub fn person_key(name: Str) -> Text {
+  var plain = ""
+  for char in unicode.nfd(name).chars {
+    if not is_hebrew_mark(char) { plain.push_char(plain_form(char)) }
+  }
+
+  spelling_key(plain)
+}
+
+fn is_hebrew_mark(char: Char) -> Bool {
+  unicode.mark_category(char) is not none and unicode.script(char) == :hebrew
+}
+
+const geresh = '\u{5f3}'
+const gershayim = '\u{5f4}'
+const minus_sign = '\u{2212}'
+
+// Unicode counts every hyphen, and the maqaf, among the dashes.
+fn plain_form(char: Char) -> Char {
+  if char == geresh or char is '‘' | '’' | '‛' | 'ʼ' { return '\'' }
+  if char == gershayim or char is '“' | '”' | '„' | '\u{201f}' { return '"' }
+  if char == minus_sign or unicode.category(char) == :dash_punctuation { ' ' } else { char }
+}
