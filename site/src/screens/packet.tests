@@ -1,5 +1,5 @@
-import test_tabs { css, open_tab }
-import ../driving { on_card, open_packet, pick_for }
+import test_tabs { BrowserTab, css, open_tab }
+import ../driving { on_card, open_packet, pick_for, saved_text }
 
 with test_tabs
 
@@ -65,4 +65,89 @@ test "a translation is projected only while its permission is on record" {
 
   pick_for(tab, snow, "Remove the permission")
   expect on_card(tab, snow, ".placement") == held
+}
+
+// Opens any of the sample's packets, whether or not it's on the desk.
+fn open_listed(sender: Str) -> BrowserTab {
+  tab = open_tab("/packets")
+  tab.click(sender)
+  tab
+}
+
+fn try_to_delete(sender: Str) -> BrowserTab {
+  tab = open_listed(sender)
+  pick_for(tab, "this packet", "Delete the packet")
+  tab
+}
+
+const widow = "The Locksmith's Widow"
+
+test "a packet with a sent letter and a promise is deleted only after a yes, and can come back" {
+  tab = try_to_delete("Avner Kedem")
+  expect tab.texts(css("dialog h2, dialog p")) == [
+    "Delete the packet from Avner Kedem?",
+    "Its accepted piece will go with it: “{widow}” (promised by May 2027). "
+      + "The sent letter will go too.",
+  ]
+  tab.click("Cancel")
+  expect saved_text(tab) == "" and tab.is_disabled("Undo")
+
+  pick_for(tab, "this packet", "Delete the packet")
+  tab.click("Yes, delete it")
+  expect tab.address() == "/packets" and not saved_text(tab).contains(widow)
+  tab.click("Undo")
+  tab.click("Avner Kedem")
+  expect on_card(tab, widow, ".placement")
+    == ["Projected for No. 43, May 2027 · promised by May 2027"]
+  expect tab.texts(css(".letter .status")) == ["Sent 2 September 2026"]
+}
+
+test "the question names each accepted piece, and no letter that hasn't gone" {
+  expect try_to_delete("Almaz Tadesse").texts(css("dialog p")) == [
+    "Its accepted pieces will go with it: “Grandmother Counts in Amharic”, “Absorption Center”.",
+  ]
+}
+
+test "a sent letter is asked about, though nothing was accepted" {
+  tab = open_packet("Michael Stern")
+  tab.click("Mark as sent to Michael Stern")
+  pick_for(tab, "this packet", "Delete the packet")
+  expect tab.texts(css("dialog p")) == ["The sent letter will go too."]
+}
+
+test "a yes deletes nothing if another tab has changed the packet since the question" {
+  (tab, other) = (try_to_delete("Avner Kedem"), open_listed("Avner Kedem"))
+  pick_for(other, widow, "Change the promise…")
+  other.click("Promise by February 2028")
+  other.click(css("dialog footer button:last-child"))
+  changed = saved_text(other)
+  tab.click("Yes, delete it")
+  expect tab.has_text(css(".toast"), "so it wasn't deleted")
+  expect saved_text(tab) == changed and changed.contains(widow)
+}
+
+test "a yes still counts after another tab has changed some other packet" {
+  (tab, other) = (try_to_delete("Avner Kedem"), open_packet("Shira Dagan"))
+  other.click("Decline Jellyfish Season")
+  tab.click("Yes, delete it")
+  expect not saved_text(tab).contains(widow)
+  expect other.has_text(css("#tally"), "1 declined")
+}
+
+test "the question closes if another tab deletes the packet" {
+  (tab, other) = (try_to_delete("Avner Kedem"), try_to_delete("Avner Kedem"))
+  expect tab.count(css("dialog")) == 1
+  other.click("Yes, delete it")
+  expect tab.count(css("dialog")) == 0 and tab.is_visible("There's no such packet")
+}
+
+test "a packet with nothing accepted or sent goes at once" {
+  tab = try_to_delete("Michael Stern")
+  expect tab.is_visible("Deleted the packet from Michael Stern.") and tab.count(css("dialog")) == 0
+}
+
+test "a packet with a printed piece is refused without a question" {
+  tab = try_to_delete("Yonatan Peled")
+  expect tab.is_visible("A printed piece stays on record as it is.")
+  expect tab.count(css("dialog")) == 0 and saved_text(tab) == ""
 }
