@@ -20,6 +20,15 @@ import ./store
 claim never uses Storage.set except [store.save, store.discard_unreadable]
 claim before store.discard_unreadable() { dialog.confirm returned true }
 
+// No sent letter or accepted piece is deleted with its packet unless the editor said yes.
+claim before Register.remove_packet(register, id) {
+  dialog.confirm returned true or every it in register.packets {
+    it.id != id
+      or (it.letter is none and every piece in it.pieces { piece.status is not :accepted(_) })
+      or any piece in it.pieces { piece.status is :printed(_) }
+  }
+}
+
 // A letter is only ever recorded in the words that the register composes for it.
 claim never uses Packet.mark_sent except [Register.mark_sent]
 
