@@ -21,12 +21,11 @@ claim never uses Storage.set except [store.save, store.discard_unreadable]
 claim before store.discard_unreadable() { dialog.confirm returned true }
 
 // No sent letter or accepted piece is deleted with its packet unless the editor said yes.
-claim before Register.remove_packet(register, id) {
-  dialog.confirm returned true or every it in register.packets {
-    it.id != id
-      or (it.letter is none and every piece in it.pieces { piece.status is not :accepted(_) })
-      or any piece in it.pieces { piece.status is :printed(_) }
-  }
+claim before Register.remove_packet(_, shown) {
+  has_commitments = shown.letter is not none
+    or any piece in shown.pieces { piece.status is :accepted(_) }
+  is_refused = any piece in shown.pieces { piece.status is :printed(_) }
+  dialog.confirm returned true or is_refused or not has_commitments
 }
 
 // A letter is only ever recorded in the words that the register composes for it.

@@ -57,7 +57,18 @@ test "a tab that missed a change doesn't record a letter that leaves a piece out
 }
 
 // Each kind of control that saves the register.
-type Act = decline | accept | send | write_note | delete | press | restore | erase | undo | redo
+type Act =
+  | decline
+  | accept
+  | send
+  | write_note
+  | delete
+  | delete_answered
+  | press
+  | restore
+  | erase
+  | undo
+  | redo
 
 // Takes every step of an act but the last, and returns the button that finishes it.
 fn lead_up_to(tab: BrowserTab, act: Act) -> Text {
@@ -67,6 +78,13 @@ fn lead_up_to(tab: BrowserTab, act: Act) -> Text {
     :send => ["Letters", "Mark as sent to Michael Stern"]
     :write_note => ["Michael Stern", "Personal note…", "Save"]
     :delete => ["Michael Stern", "More for this packet", "Delete the packet"]
+    :delete_answered => [
+      "Packets",
+      "Avner Kedem",
+      "More for this packet",
+      "Delete the packet",
+      "Yes, delete it",
+    ]
     :press => ["Issues", "Send to press…", "Send to press"]
     :restore => ["Settings", "Restore"]
     :erase => ["Settings", "Start an empty register…", "Erase and start"]

@@ -78,7 +78,7 @@ test "printed work and the people in it stay on record" {
   register.set_status(piece, accepted(0))
   register.set_status(piece, :printed(month("2027-03")))
   expect register.amend(piece, it => it.set_permission(none)) fails Refusal.in_print
-  expect register.remove_packet(packet) fails Refusal.in_print
+  expect register.remove_packet(copy register.packet(packet)) fails Refusal.in_print
   for person in copy register.people {
     expect register.remove_person(person.id) fails Refusal.has_work
   }

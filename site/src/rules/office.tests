@@ -131,7 +131,7 @@ fn Office.carry_out(edit self, step: Step) {
       edit packet = @register.packet_of(id) else panic("each piece is in a packet")
       packet.remove_piece(id)
     }
-    :remove_packet(pick) => @register.remove_packet(@packet(pick).id)
+    :remove_packet(pick) => @register.remove_packet(@packet(pick))
     :send_letter(pick) => @register.mark_sent(@packet(pick).id, today)
     :unsend_letter(pick) => @register.packet(@packet(pick).id).mark_unsent()
     :rename(pick, name) => @register.update_person(Person {

@@ -69,6 +69,17 @@ pub fn Packet.stage(self) -> Stage {
   if @pieces.any(piece => piece.status == :reading) { :reading } else { :letter_owed }
 }
 
+pub fn Packet.has_printed_work(self) -> Bool { @pieces.any(piece => piece.status is :printed(_)) }
+
+pub fn Packet.accepted_pieces(self) -> List<Piece> {
+  @pieces.filter(piece => piece.status is :accepted(_))
+}
+
+// One with printed work can't be deleted at all, so there's nothing to ask.
+pub fn Packet.asks_before_deleting(self) -> Bool {
+  not @has_printed_work() and (@letter is not none or not @accepted_pieces().is_empty())
+}
+
 // Once the letter has gone, the editor can't take a decision back. The writer can still withdraw an
 // accepted piece, or agree to another date for it.
 pub table can_move(from: Status, to: Status, is_answered: Bool) -> Bool {

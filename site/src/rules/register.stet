@@ -98,9 +98,15 @@ pub fn Register.packet_of(self, id: PieceId) -> edit Packet? {
   @packets.first_where(packet => packet.pieces.any(piece => piece.id == id))
 }
 
-pub fn Register.remove_packet(edit self, id: PacketId) {
-  if @packet(id).pieces.any(piece => piece.status is :printed(_)) { fail Refusal.in_print }
-  @packets.retain(packet => packet.id != id)
+// The caller names the packet as it showed it, so that nothing goes that the editor hasn't seen.
+pub fn Register.remove_packet(edit self, shown: Packet) {
+  claim if fails { identical(self, old self) }
+  claim if succeeds { @packets == (old @packets).filter(packet => packet != shown) }
+  claim if any piece in shown.pieces { piece.status is :printed(_) } { fails }
+
+  if @packet(shown.id) != shown { fail Refusal.packet_changed }
+  if shown.has_printed_work() { fail Refusal.in_print }
+  @packets.retain(packet => packet != shown)
 }
 
 pub fn Register.pieces_where(self, is_wanted: fn(Piece) -> Bool) -> List<Piece> {

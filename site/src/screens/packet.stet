@@ -1,11 +1,12 @@
 // One packet, where its pieces are decided and its letter is sent.
 import icons { Icon }
 import router
+import widgets/dialog
 import widgets/menus { Menu, MenuItem }
 import ../parts/corrections { AddPieceDialog, CorrectPacketDialog }
 import ../parts/letter { Letter }
 import ../parts/piece_card { PieceCard }
-import ../rules/dates { day_text }
+import ../rules/dates { day_text, month_text }
 import ../rules/packets { Packet, PacketId }
 import ../store
 import ../words
@@ -22,13 +23,34 @@ view PacketScreen(id: Int) at "/packets/{id}" in Layout {
 view OpenPacket(packet: Packet) {
   var is_adding = false
   var is_correcting = false
+  var asking_about: Packet? = none
   live sender = store.name_of(packet.sender)
 
-  fn delete() {
-    id = packet.id
-    if store.change("Deleted the packet from {@sender}.", it => it.remove_packet(id)) {
+  fn delete(shown: Packet) {
+    if store.change("Deleted the packet from {@sender}.", it => it.remove_packet(shown)) {
       router.replace("/packets")
     }
+  }
+
+  fn ask_or_delete() {
+    if packet.asks_before_deleting() { @asking_about = packet } else { delete(packet) }
+  }
+
+  // Unlike an action, a task stops with its view, so the question closes if the packet goes.
+  task ask_to_delete {
+    run while @asking_about is some(shown)
+
+    question = "Delete the packet from {@sender}?"
+    if await dialog.confirm(
+      question,
+      losses(shown),
+      accept: "Yes, delete it",
+      is_destructive: true,
+    ) {
+      delete(shown)
+    }
+
+    @asking_about = none
   }
 
   <title>"Packet from {@sender}"</title>
@@ -43,7 +65,7 @@ view OpenPacket(packet: Packet) {
         <MenuItem on.click={@is_adding = true}>"Add a piece…"</MenuItem>
       }
       <MenuItem on.click={@is_correcting = true}>"Correct the sender or date…"</MenuItem>
-      <MenuItem on.click={delete()}>"Delete the packet"</MenuItem>
+      <MenuItem on.click={ask_or_delete()}>"Delete the packet"</MenuItem>
     </Menu>
   </header>
   <div class="spread">
@@ -58,4 +80,21 @@ view OpenPacket(packet: Packet) {
   if @is_correcting {
     <CorrectPacketDialog packet={packet} on.close={@is_correcting = false}/>
   }
+}
+
+// Says what would be deleted along with a packet.
+fn losses(packet: Packet) -> Text {
+  accepted = packet.accepted_pieces().map(piece => {
+    promise = piece.promised_by().map(month => " (promised by {month_text(month)})") else ""
+    "“{piece.title}”{promise}"
+  })
+
+  var sentences = List<Text>()
+  if not accepted.is_empty() {
+    noun = if accepted.size == 1 { "piece" } else { "pieces" }
+    sentences.push("Its accepted {noun} will go with it: {accepted.join(", ")}.")
+  }
+
+  if packet.letter is not none { sentences.push("The sent letter will go too.") }
+  sentences.join(" ")
 }
