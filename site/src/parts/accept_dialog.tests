@@ -1,5 +1,5 @@
 import json
-import test_tabs { BrowserTab, css, open_tab }
+import test_tabs { BoundingBox, BrowserTab, css, open_tab, wait }
 import ../driving { log_and_weigh, on_card, open_packet, pick_for }
 import ../rules/fixtures { an_issue }
 import ../rules/register { Register }
@@ -194,4 +194,24 @@ test "the promise that's being made is listed if a permission would bring it dow
     == ["B Ben · promised by August 2027 No. 2, August 2027 → No room in the planned issues"]
   expect cost(tab) == "Threatens 1 promise"
   expect tab.is_visible("Accept anyway") and not tab.is_visible(all_clear)
+}
+
+fn bottom(box: BoundingBox) -> F64 { box.y + box.height }
+
+fn weigh_jellyfish(width: Int, height: Int) -> BrowserTab {
+  tab = open_packet("Shira Dagan")
+  tab.resize(width, height)
+  tab.click("Accept Jellyfish Season")
+  wait(1s)
+  tab
+}
+
+test "a laptop's window shows every move, and the choices stay under the pointer" {
+  tab = weigh_jellyfish(1280, 800)
+  places = tab.bounding_boxes(css(".choice"))
+  tab.click("Promise by May 2027")
+  expect tab.count(css("#moves li")) == 3
+  expect bottom(tab.bounding_box(css("#standing"))) <= tab.bounding_box(css("dialog footer")).y
+  expect bottom(tab.bounding_box(css("dialog footer"))) <= 800.0
+  expect tab.bounding_boxes(css(".choice")) == places
 }
