@@ -215,3 +215,31 @@ test "a laptop's window shows every move, and the choices stay under the pointer
   expect bottom(tab.bounding_box(css("dialog footer"))) <= 800.0
   expect tab.bounding_boxes(css(".choice")) == places
 }
+
+// Whether a choice, a line of the outcome or the buttons end below what can be seen.
+fn is_cut_off(tab: BrowserTab) -> Bool {
+  (frame, buttons) = (tab.bounding_box(css("dialog")), tab.bounding_box(css("dialog footer")))
+  lines = tab.bounding_boxes(css(".choice, .outcome > *"))
+  bottom(buttons) > bottom(frame) or lines.any(line => bottom(line) > buttons.y)
+}
+
+test "in any window, the dialog shows all that it has, or fills the window and says that it scrolls" {
+  set_time_limit(120s)
+  (width, height) = each((1280, 1000), (1280, 640), (1024, 530), (844, 390), (390, 800))
+  tab = weigh_jellyfish(width, height)
+  for choice in ["Promise by May 2027", "Promise by November 2027", "Promise no date"] {
+    tab.click(choice)
+    wait(100ms)
+    if is_cut_off(tab) {
+      expect tab.is_visible("Scroll for more")
+      expect tab.bounding_box(css("dialog")).height > F64(height - 48)
+    }
+
+    for part in [".choices", ".outcome"] {
+      tab.scroll_by(css(part), 0.0, 2000.0)
+      wait(1s)
+    }
+
+    expect not is_cut_off(tab) and not tab.is_visible("Scroll for more")
+  }
+}
