@@ -1,11 +1,47 @@
+/* It hangs from the top, so the choices stay under the pointer as the outcome grows and shrinks. */
+dialog { margin-top: 1rem; max-height: calc(100dvh - 2rem) }
+
 .sides { display: grid; gap: 1.5rem }
 .choices, .outcome { display: grid; gap: .4rem; align-content: start }
 .outcome { gap: 1rem }
 
-/* A fixed height keeps the choices under the pointer as the outcome grows and shrinks. */
 @media (min-width: 44rem) {
-  .sides { grid-template-columns: 18rem 1fr; height: min(25.5rem, 58vh) }
-  .choices, .outcome { overflow-y: auto }
+  .sides { grid-template-columns: 18rem 1fr }
+}
+
+/* A scroll bar may be hidden, so whatever has more below says so. This takes no room of its own. */
+dialog, .side { scroll-padding-bottom: 2rem }
+dialog { container-type: scroll-state }
+.more {
+  position: sticky;
+  bottom: 0;
+  width: fit-content;
+  margin: -1.75rem auto 0;
+  padding-inline: .9rem;
+  border-radius: 1rem;
+  background: var(--primary);
+  color: var(--primary-foreground);
+  font-size: .85rem;
+  line-height: 1.75rem;
+  visibility: hidden;
+}
+@container scroll-state(scrollable: bottom) {
+  .more { visibility: visible }
+}
+.side .more { display: none }
+
+/* In a large window each side scrolls by itself. In a small one, or a browser that can't show the
+   notice, the whole dialog scrolls, and its buttons come after its last line. */
+@media (min-width: 44rem) and (min-height: 35rem) {
+  dialog[open], form { display: flex; flex-direction: column }
+  form, .sides, [aria-live] { min-height: 0 }
+  .sides { grid-template-rows: minmax(0, 1fr) }
+  [aria-live] { display: grid }
+  .side { overflow-y: auto; container-type: scroll-state }
+  .side .more { display: block }
+}
+@supports not (container-type: scroll-state) {
+  form { flex: none }
 }
 
 .choice {

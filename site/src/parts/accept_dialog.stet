@@ -39,16 +39,22 @@ pub view AcceptDialog(piece: Piece, is_answered: Bool, on.close) {
         </p>
       }
       <div class="sides">
-        <div class="choices" role="radiogroup" aria-label="Promise">
-          for choice in @offered {
-            <ChoiceButton
-              choice={choice}
-              is_chosen={choice.promised_by == @chosen.promised_by}
-              on.pick={@promised_by = choice.promised_by}
-            />
-          }
+        <div class="side">
+          <div class="choices" role="radiogroup" aria-label="Promise">
+            for choice in @offered {
+              <ChoiceButton
+                choice={choice}
+                is_chosen={choice.promised_by == @chosen.promised_by}
+                on.pick={@promised_by = choice.promised_by}
+              />
+            }
+          </div>
+          <More/>
         </div>
-        <Outcome choice={@chosen}/>
+        // The key starts each outcome at its top, where the threats are.
+        <div aria-live="polite">
+          <div class="side" key={@chosen.promised_by}><Outcome choice={@chosen}/><More/></div>
+        </div>
       </div>
       <footer>
         <button type="button" on.click={on.close()}>"Cancel"</button>
@@ -58,7 +64,13 @@ pub view AcceptDialog(piece: Piece, is_answered: Bool, on.close) {
         </button>
       </footer>
     </form>
+    <More/>
   </Dialog>
+}
+
+// The styles show this only while the box that it ends has more below.
+view More() {
+  <div class="more" aria-hidden="true">"Scroll for more"</div>
 }
 
 view ChoiceButton(choice: Choice, is_chosen: Bool, on.pick) {
@@ -89,7 +101,7 @@ view Outcome(choice: Choice) {
   forecast = choice.forecast
   others = forecast.shifts.filter(it => not it.breaks_promise())
 
-  <div class="outcome" aria-live="polite">
+  <div class="outcome">
     <p id="likely">
       if forecast.prospect is :runs(slot) {
         <strong>{words.placement(forecast.prospect)}</strong>

@@ -1,5 +1,5 @@
 import json
-import test_tabs { BoundingBox, BrowserTab, css, open_tab, wait }
+import test_tabs { BoundingBox, BrowserTab, becomes_true, css, open_tab, wait }
 import ../driving { log_and_weigh, on_card, open_packet, pick_for }
 import ../rules/fixtures { an_issue }
 import ../rules/register { Register }
@@ -242,4 +242,15 @@ test "in any window, the dialog shows all that it has, or fills the window and s
 
     expect not is_cut_off(tab) and not tab.is_visible("Scroll for more")
   }
+}
+
+test "another choice's threats aren't hidden by how far the last one's outcome was scrolled" {
+  tab = weigh_jellyfish(1280, 580)
+  top = tab.bounding_box(css("#likely")).y
+  tab.click("Promise by November 2027")
+  tab.scroll_by(css(".outcome"), 0.0, 2000.0)
+  expect becomes_true(2s, () => tab.bounding_box(css("#likely")).y < top)
+  wait(1s)
+  tab.click("Promise by May 2027")
+  expect tab.bounding_box(css("#likely")).y == top
 }
