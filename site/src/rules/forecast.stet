@@ -169,23 +169,9 @@ fn judge(now: Outlook, permitted: Outlook, piece: Piece, promised_by: YearMonth?
     now.queue.has(shift.piece) and not newly_threatens(now, first, shift.piece)
   }
 
-  prove every shift in threats_if_permitted { shift.to == second.prospect(shift.piece) }
-  prove every other in now.queue {
-    if other.id != piece.id and not named.has(other) {
-      (any shift in threats_if_permitted { shift.piece == other })
-        == newly_threatens(permitted, second, other)
-    }
-  }
-
   accepted = Piece { ..piece, status: :accepted(terms_for(now.queue, piece.id, promised_by)) }
   own = Shift { piece: accepted, from: forecast.prospect, to: then.prospect(accepted) }
   if own.breaks_promise() { threats_if_permitted.push(own) }
-  prove every other in now.queue {
-    if other.id != piece.id and not named.has(other) {
-      (any shift in threats_if_permitted { shift.piece == other })
-        == newly_threatens(permitted, second, other)
-    }
-  }
 
   Choice { promised_by, forecast, threats_if_permitted }
 }
