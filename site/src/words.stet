@@ -2,7 +2,7 @@
 import time { Date, YearMonth }
 import ./rules/dates { month_name, month_text }
 import ./rules/issues { WriterLimit }
-import ./rules/outlook { Prospect }
+import ./rules/outlook { Bar, Prospect }
 import ./rules/packets { Packet }
 import ./rules/pieces { Piece, Status }
 
@@ -28,10 +28,19 @@ pub fn wait(from: YearMonth, to: YearMonth) -> Text {
 pub fn placement(prospect: Prospect) -> Text {
   match prospect {
     :runs(slot) => "No. {slot.number}, {month_text(slot.month)}"
+    :blocked(it) => "Blocked from No. {it.number}, {month_text(it.month)}, {reason(it.bar)}"
     :needs_permission => "Held for permission"
     :too_long => "Too long for any planned issue"
     :writer_limit => "Its writer would appear too often"
     :no_room => "No room in the planned issues"
+  }
+}
+
+pub fn reason(bar: Bar) -> Text {
+  match bar {
+    :permission => "for lack of permission"
+    :pages(needed, allowed) => "for lack of pages ({pages(needed)} of {allowed})"
+    :writer_limit => "by the writer's limit"
   }
 }
 

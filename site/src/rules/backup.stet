@@ -32,13 +32,14 @@ fn are_clear(names: [Text]) -> Bool {
     and Set.of(names.map(name => unicode.name_key(name))).size == names.size
 }
 
-// Ids and ranks go up or down by one at a time, so no editor's work comes near this, or gets from
-// here to the end of an Int.
+// Ids, ranks and the pins' orders go up or down by one for each piece, so no editor's work comes
+// near this, or gets from here to the end of an Int.
 const largest_number = 1_000_000_000_000_000
 
 fn has_numbers_to_spare(register: Register) -> Bool {
-  register.last_id <= largest_number
-    and backlog(register).all(piece => -largest_number <= piece.rank() <= largest_number)
+  pieces = backlog(register)
+  numbers = pieces.map(piece => piece.rank()) + pieces.filter_map(piece => piece.pin()?.order)
+  register.last_id <= largest_number and numbers.all(it => -largest_number <= it <= largest_number)
 }
 
 fn has_sound_ids(register: Register, pieces: [Piece]) -> Bool {
@@ -58,7 +59,9 @@ fn has_everyone(register: Register, pieces: [Piece]) -> Bool {
 
 fn has_sound_issues(register: Register, pieces: [Piece]) -> Bool {
   printed = register.schedule.printed.map(issue => issue.month)
+  planned = register.schedule.planned.map(issue => issue.month)
   not pieces.any(piece => piece.status is :printed(month) and not printed.has(month))
+    and not pieces.any(piece => piece.pin() is some(pin) and not planned.has(pin.month))
 }
 
 fn has_one_verdict_each(piece: Piece) -> Bool {

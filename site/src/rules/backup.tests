@@ -1,8 +1,9 @@
 import ../sample
-import ./fixtures { day, month }
+import ./fixtures { day, month, pinned }
 import ./forecast
 import ./intake { Entry }
 import ./outlook { Outlook }
+import ./pieces { Status }
 
 type Damage =
   | lost_person
@@ -59,6 +60,27 @@ test "a backup is refused if it leaves no number for the next packet or acceptan
   text = json.encode(register)
   expect read_backup(json.encode(Register { ..register, last_id: Int.max_value() })) is none
   expect read_backup(text.replace(`"rank":1}`, `"rank":9223372036854775807}`)) is none
+}
+
+fn sample_with(status: Status) -> Register {
+  var register = sample.magazine(day("2027-03-01"))
+  register.set_status(backlog(register)[0].id, status)
+  register
+}
+
+test "a backup keeps a pin, unless it's to no planned issue or leaves no number for the next" {
+  sound = sample_with(pinned("2027-08", 1))
+  expect read_backup(json.encode(sound)) == sound
+  for status in [pinned("2027-07", 1), pinned("2027-02", 1), pinned("2027-08", Int.max_value())] {
+    expect read_backup(json.encode(sample_with(status))) is none
+  }
+}
+
+test "a backup from before there were pins opens with none" {
+  text = json.encode(sample.magazine(day("2027-03-01")))
+  expect not text.contains(`"pin"`)
+  restored = read_backup(text) else panic("the sample is sound")
+  expect backlog(restored).all(piece => piece.pin() is none)
 }
 
 test "a backup is refused if a title would add lines of its own to a letter" {

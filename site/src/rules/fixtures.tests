@@ -3,7 +3,7 @@ import time { Date, YearMonth }
 import ./issues { Allowance, Issue, PageCount }
 import ./packets { Packet, PacketId }
 import ./people { PersonId }
-import ./pieces { Acceptance, Genre, Pages, Permission, Piece, PieceId, Status, Translation }
+import ./pieces { Acceptance, Genre, Pages, Permission, Piece, PieceId, Pin, Status, Translation }
 import ./register { Register }
 
 pub fn day(text: Str) -> Date { Date.parse(text) else panic("a test has a bad date") }
@@ -11,6 +11,11 @@ pub fn month(text: Str) -> YearMonth { YearMonth.parse(text) else panic("a test 
 
 pub fn accepted(rank: Int, by: Str = "") -> Status {
   :accepted(Acceptance { rank, promised_by: YearMonth.parse(by) })
+}
+
+pub fn pinned(to: Str, order: Int, by: Str = "") -> Status {
+  pin = Pin { month: month(to), order }
+  :accepted(Acceptance { rank: 0, promised_by: YearMonth.parse(by), pin })
 }
 
 // Each piece has a writer of its own, unless one is named.

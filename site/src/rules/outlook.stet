@@ -2,15 +2,27 @@
 import time { YearMonth }
 import ./fidelity { are_planned_in, goes_by, is_history_of }
 import ./issues { WriterLimit }
-import ./pieces { Piece, PieceId }
+import ./pieces { Piece, PieceId, Pin }
 import ./projection { Appearance, Lineup, Projection, project }
 import ./refusals { Refusal }
 import ./register { Register }
 
 pub data Slot { number: Int, month: YearMonth }
 
+// What keeps a pinned piece out of its issue. `needed` counts the pins that are ahead of it too.
+pub type Bar = permission | pages(needed: Int, allowed: Int) | writer_limit
+
+// `month` is the one that the issue is planned for.
+pub data Block { number: Int, month: YearMonth, bar: Bar }
+
 // Where a piece would run, or else why it wouldn't.
-pub type Prospect = runs(Slot) | needs_permission | too_long | writer_limit | no_room
+pub type Prospect =
+  | runs(Slot)
+  | blocked(Block)
+  | needs_permission
+  | too_long
+  | writer_limit
+  | no_room
 
 pub fn Prospect.slot(self) -> Slot? {
   :runs(slot) = self else return none
@@ -187,9 +199,7 @@ fn outlook_of(
   past: [Appearance],
   limit: WriterLimit,
 ) -> Outlook {
-  // Promised pieces choose first, beginning with the most urgent. The id settles a tie, since a
-  // forecast doesn't list the pieces in the register's order.
-  queue = pieces.sorted_by(piece => (deadline(piece), piece.rank(), Int(piece.id)))
+  queue = pieces.sorted_by(turn)
   projection = project(queue, lineups, past, limit)
   var prospects = Map<PieceId, Prospect>()
   for lineup in projection.lineups {
@@ -213,16 +223,43 @@ fn outlook_of(
   Outlook { queue, projection, prospects }
 }
 
+// Pinned pieces choose first, beginning with the oldest pin, and then promised ones, beginning with
+// the most urgent. The id settles a tie, since a forecast doesn't list the pieces in the register's
+// order.
+fn turn(piece: Piece) -> (Bool, Int, Int, Int, Int) {
+  pin = piece.pin()
+  (pin is none, pin?.order else 0, deadline(piece), piece.rank(), Int(piece.id))
+}
+
 fn deadline(piece: Piece) -> Int {
   promised = piece.promised_by() else return Int.max_value()
   promised.year * 12 + promised.month
 }
 
 fn obstacle(piece: Piece, lineups: [Lineup]) -> Prospect {
+  if piece.pin() is some(pin) { return :blocked(block_of(piece, pin, lineups)) }
   if piece.lacks_permission() { return :needs_permission }
   if lineups.any(lineup => lineup.has_room_for(piece)) { return :writer_limit }
   widest = lineups.map(lineup => lineup.issue.allowance.pages_for(piece.genre)).max()
   if widest is some(pages) and pages < piece.pages { :too_long } else { :no_room }
+}
+
+// This goes by the issue as it stood at the piece's turn, since others may have filled it since.
+fn block_of(piece: Piece, pin: Pin, lineups: [Lineup]) -> Block {
+  lineup = lineups.first_where(it => it.issue.month == pin.month) else {
+    panic("every pin is to a planned issue")
+  }
+
+  then = Lineup { ..lineup, pieces: lineup.pieces.filter(other => turn(other) < turn(piece)) }
+  bar: Bar = if piece.lacks_permission() {
+    :permission
+  } else if then.has_room_for(piece) {
+    :writer_limit
+  } else {
+    :pages(then.pages_used(piece.genre) + piece.pages, then.issue.allowance.pages_for(piece.genre))
+  }
+
+  Block { number: lineup.number, month: pin.month, bar }
 }
 
 fn empty_lineups(register: Register, this_month: YearMonth) -> List<Lineup> {

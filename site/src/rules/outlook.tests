@@ -1,4 +1,4 @@
-import ./fixtures { a_piece, a_register, accepted, month, translated }
+import ./fixtures { a_piece, a_register, accepted, month, pinned, translated }
 
 const now = month("2027-01")
 
@@ -37,6 +37,52 @@ test "an overdue issue can't keep a promise for a month that has passed" {
   expect Outlook(a_register([piece]), month("2027-03")).threatened().is_empty()
   late = Outlook(a_register([piece]), month("2027-04"))
   expect late.prospect(piece) == in_issue(1, "2027-04") and late.threatened() == [piece]
+}
+
+fn blocked(number: Int, when: Str, bar: Bar) -> Prospect {
+  :blocked(Block { number, month: month(when), bar })
+}
+
+fn prospects_of(pieces: [Piece], this_month: YearMonth = now) -> List<Prospect> {
+  outlook = Outlook(a_register(pieces), this_month)
+  pieces.map(piece => outlook.prospect(piece))
+}
+
+test "the oldest pin chooses first, ahead of every promise, and a blocked piece holds no pages" {
+  pieces = [
+    a_piece(1, status: accepted(1, by: "2027-03"), pages: 2),
+    a_piece(2, status: pinned("2027-03", 6, by: "2027-09"), pages: 2),
+    a_piece(3, status: pinned("2027-03", 5), pages: 3),
+    a_piece(4, status: accepted(2)),
+  ]
+  expect prospects_of(pieces) == [
+    in_issue(2, "2027-06"),
+    blocked(1, "2027-03", :pages(5, 4)),
+    in_issue(1, "2027-03"),
+    in_issue(1, "2027-03"),
+  ]
+  expect Outlook(a_register(pieces), now).threatened() == [pieces[1], pieces[0]]
+}
+
+test "a blocked piece is given the first reason that applied at its turn" {
+  pieces = [
+    a_piece(1, status: pinned("2027-03", 1), writer: 7),
+    translated(a_piece(2, status: pinned("2027-06", 2), pages: 5, writer: 7), false),
+    a_piece(3, status: pinned("2027-06", 3), pages: 5, writer: 7),
+    a_piece(4, status: pinned("2027-06", 4), writer: 7),
+    a_piece(5, status: pinned("2027-06", 5), pages: 4),
+  ]
+  expect prospects_of(pieces)[1..] == [
+    blocked(2, "2027-06", :permission),
+    blocked(2, "2027-06", :pages(5, 4)),
+    blocked(2, "2027-06", :writer_limit),
+    in_issue(2, "2027-06"),
+  ]
+}
+
+test "a pin tells two overdue issues apart" {
+  expect prospects_of([a_piece(1, status: pinned("2027-06", 1))], this_month: month("2027-08"))
+    == [in_issue(2, "2027-08")]
 }
 
 type Few = Int where 1 <= it <= 4

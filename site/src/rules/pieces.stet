@@ -23,9 +23,12 @@ pub data Verdict { key reader: Text, vote: Vote, note: Text = "" }
 pub data Permission { granted_by: Text, granted_on: Date }
 pub data Translation { translator: PersonId, permission: Permission? = none }
 
+// Holds a piece to the issue that's planned for `month`. A lower `order` is an older pin.
+pub data Pin { month: YearMonth, order: Int }
+
 // A promise is kept if the piece runs in that month or sooner. A lower `rank` is nearer the front
 // of the queue for pages.
-pub data Acceptance { rank: Int, promised_by: YearMonth? = none }
+pub data Acceptance { rank: Int, promised_by: YearMonth? = none, pin: Pin? = none }
 
 pub type Status = reading | accepted(Acceptance) | declined | withdrawn | printed(YearMonth)
 
@@ -48,6 +51,11 @@ pub fn Piece.lacks_permission(self) -> Bool {
 pub fn Piece.promised_by(self) -> YearMonth? {
   :accepted(acceptance) = @status else return none
   acceptance.promised_by
+}
+
+pub fn Piece.pin(self) -> Pin? {
+  :accepted(acceptance) = @status else return none
+  acceptance.pin
 }
 
 pub fn Piece.rank(self) -> Int {

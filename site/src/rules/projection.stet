@@ -63,6 +63,14 @@ pub type Projection {
       }
     }
   }
+  // A pinned piece is in no issue but its own.
+  claim every lineup in @lineups {
+    every piece in lineup.pieces {
+      if piece.status is :accepted(terms) and terms.pin is some(pin) {
+        pin.month == lineup.issue.month
+      }
+    }
+  }
 
 // Whether one of those rules would be broken if this piece joined the lineup at this position.
 pub spec fn Projection.rules_out(self, piece: Piece, at: Size) -> Bool {
@@ -85,6 +93,7 @@ pub spec fn Projection.rules_out(self, piece: Piece, at: Size) -> Bool {
     or joined.count(it => it.writer == piece.writer) > @limit.pieces_per_issue
     or is_too_close
     or is_too_soon
+    or (piece.pin() is some(pin) and pin.month != @lineups[at].issue.month)
 }
 
 // Whether the limit lets this writer have one more piece in the lineup at this position.
@@ -105,6 +114,7 @@ fn Projection.can_take(self, piece: Piece, at: Size) -> Bool {
   require at < @lineups.size
   claim result == not @rules_out(piece, at)
 
+  if piece.pin() is some(pin) and pin.month != @lineups[at].issue.month { return false }
   not piece.lacks_permission() and @lineups[at].has_room_for(piece) and @admits(piece.writer, at)
 }
 
