@@ -7,7 +7,7 @@ import ../words
 import ./links { Byline }
 
 pub view Queue() {
-  live waiting = store.outlook.queue.filter(piece => piece.promised_by() is none)
+  live waiting = store.outlook.waiting()
 
   fn move(made: sortable.Move<PieceId>) {
     var moved = @waiting.map(piece => piece.id)

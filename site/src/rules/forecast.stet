@@ -21,7 +21,8 @@ pub fn Forecast.breaks_own_promise(self) -> Bool { @prospect.threatens(@promised
 pub fn Forecast.threats(self) -> List<Shift> { @shifts.filter(shift => shift.breaks_promise()) }
 
 // One way to accept a piece. `threats_if_permitted` has the further promises that would be lost if
-// the promised translations got their permissions, which may include the one that's being made.
+// the promised and pinned translations got their permissions, which may include the one that's
+// being made.
 pub data Choice {
   key promised_by: YearMonth?,
   forecast: Forecast,
@@ -31,14 +32,18 @@ pub data Choice {
 pub fn Choice.threats(self) -> List<Shift> { @forecast.threats() + @threats_if_permitted }
 
 // A promise takes its pages ahead of any other for the same month, which is how it can threaten
-// them. Without one, a piece joins the back of the queue, or keeps its place if it has one.
+// them. Without one, a piece joins the back of the queue, or keeps its place if it has one. It
+// keeps any pin.
 fn terms_for(queue: [Piece], id: PieceId, promised_by: YearMonth?) -> Acceptance {
+  pin = queue.first_where(piece => piece.id == id)?.pin()
   waiting: read Piece? = queue.first_where(piece => piece.id == id and piece.promised_by() is none)
-  if promised_by is none and waiting is some(piece) { return Acceptance { rank: piece.rank() } }
+  if promised_by is none and waiting is some(piece) {
+    return Acceptance { rank: piece.rank(), pin }
+  }
 
   ranks = queue.map(piece => piece.rank())
   rank = if promised_by is none { (ranks.max() else 0) + 1 } else { (ranks.min() else 0) - 1 }
-  Acceptance { rank, promised_by }
+  Acceptance { rank, promised_by, pin }
 }
 
 // This also changes the promise for a piece that's already accepted.
@@ -51,7 +56,7 @@ pub fn accept(edit register: Register, id: PieceId, promised_by: YearMonth?) {
 pub fn reorder(edit register: Register, order: [PieceId]) {
   for piece in backlog(register) {
     if piece.promised_by() is none and order.find(piece.id) is some(rank) {
-      register.set_status(piece.id, :accepted(Acceptance { rank }))
+      register.set_status(piece.id, :accepted(Acceptance { rank, pin: piece.pin() }))
     }
   }
 }
@@ -130,7 +135,7 @@ fn threats_among(pieces: [Piece], before: Outlook, after: Outlook) -> List<Shift
     .filter(shift => shift.breaks_promise())
 }
 
-// Judges a choice as things stand `now`, and again with the promised translations `permitted`.
+// Judges a choice as things stand `now`, and again with the missing permissions, as `permitted`.
 fn judge(now: Outlook, permitted: Outlook, piece: Piece, promised_by: YearMonth?) -> Choice {
   spec first = if_accepted(now, piece, promised_by)
   spec second = if_accepted(permitted, piece, promised_by)

@@ -140,7 +140,7 @@ fn Office.carry_out(edit self, step: Step) {
     })
     :remove_person(pick) => @register.remove_person(picked(@register.people, pick).id)
     :favor(pick) => {
-      waiting = @outlook().queue.filter(it => it.promised_by() is none).map(it => it.id)
+      waiting = @outlook().waiting().map(it => it.id)
       favored = @piece(pick)
       if not waiting.has(favored) { fail Refusal.gone }
       forecast.reorder(edit @register, [favored] + waiting.filter(id => id != favored))

@@ -104,11 +104,14 @@ pub fn Outlook.supposing(self, piece: Piece) -> Outlook {
   @with_backlog(@queue.filter(other => other.id != piece.id) + [piece])
 }
 
-// Returns the outlook if every accepted translation with a promised date had its permission. Those
-// are projected as original work is, so that no permission has to be made up.
+// Returns the outlook if every accepted translation with a promised date or a pin had its
+// permission. Those are projected as original work is, so that no permission has to be made up.
 pub fn Outlook.supposing_permissions(self) -> Outlook {
-  // No promised piece is held for permission, and nothing else is supposed.
-  claim every piece in result.queue { piece.promised_by() is none or not piece.lacks_permission() }
+  // No promised or pinned piece is held for permission, and nothing else is supposed.
+  claim every piece in result.queue {
+    (piece.promised_by() is none and piece.pin() is none) or not piece.lacks_permission()
+  }
+
   claim is_permutation(result.queue, @queue.map(as_if_permitted))
   claim every register: Register {
     every month: YearMonth {
@@ -121,14 +124,22 @@ pub fn Outlook.supposing_permissions(self) -> Outlook {
 
 fn as_if_permitted(piece: Piece) -> Piece {
   claim Piece { ..result, translation: piece.translation } == piece
-  claim if piece.promised_by() is none { result == piece }
+  claim if piece.promised_by() is none and piece.pin() is none { result == piece }
 
-  if piece.promised_by() is none { piece } else { Piece { ..piece, translation: none } }
+  if piece.promised_by() is none and piece.pin() is none { return piece }
+  Piece { ..piece, translation: none }
 }
 
 fn Outlook.with_backlog(self, pieces: [Piece]) -> Outlook {
   lineups = @projection.lineups.map(lineup => Lineup { ..lineup, pieces: [] })
   outlook_of(pieces, lineups, @projection.past, @projection.limit)
+}
+
+// The pieces that have no promised date, in the queue's order. A pinned one keeps its place here.
+pub fn Outlook.waiting(self) -> List<Piece> {
+  @queue
+    .filter(piece => piece.promised_by() is none)
+    .sorted_by(piece => (piece.rank(), Int(piece.id)))
 }
 
 // Returns none for a piece that isn't in the backlog.

@@ -6,7 +6,7 @@ import ./issues { WriterLimit }
 import ./letters
 import ./packets { Packet, PacketId, SentLetter }
 import ./people { Language, Person, PersonId }
-import ./pieces { Piece, PieceId, Status }
+import ./pieces { Acceptance, Piece, PieceId, Pin, Status }
 import ./refusals { Refusal }
 import ./schedule { Schedule }
 import ./spelling { looks_blank, person_key, spelling_key }
@@ -116,6 +116,12 @@ pub fn Register.pieces_where(self, is_wanted: fn(Piece) -> Bool) -> List<Piece> 
 pub fn Register.set_status(edit self, id: PieceId, status: Status) {
   edit packet = @packet_of(id) else fail Refusal.gone
   packet.set_status(id, status)
+}
+
+pub fn Register.set_pin(edit self, id: PieceId, pin: Pin?) {
+  edit packet = @packet_of(id) else fail Refusal.gone
+  :accepted(terms) = packet.pieces[packet.position_of(id)].status else fail Refusal.wrong_status
+  packet.set_status(id, :accepted(Acceptance { ..terms, pin }))
 }
 
 pub fn Register.amend(edit self, id: PieceId, change: fn(edit Piece)) {
