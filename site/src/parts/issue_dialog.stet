@@ -2,6 +2,7 @@
 import time { YearMonth }
 import ../rules/dates { month_name, month_text }
 import ../rules/issues { Issue, PageCount }
+import ../rules/pins { plan_issue }
 import ../store
 import ./form_dialog { FormDialog }
 
@@ -12,7 +13,7 @@ pub view IssueDialog(start: Issue, is_new: Bool, on.close) {
     issue = @draft
     replacing: YearMonth? = if is_new { none } else { start.month }
     notice = "Saved the plan for {month_text(issue.month)}."
-    if store.change(notice, it => it.schedule.plan(issue, replacing)) { on.close() }
+    if store.change(notice, it => plan_issue(edit it, issue, replacing)) { on.close() }
   }
 
   <FormDialog

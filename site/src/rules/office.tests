@@ -9,6 +9,7 @@ import ./outlook { Outlook, go_to_press }
 import ./packets { Packet, SentLetter }
 import ./people { Person }
 import ./pieces { Genre, Permission, Piece, PieceId, Status }
+import ./pins
 import ./refusals { Refusal }
 import ./register { Register }
 
@@ -148,9 +149,13 @@ fn Office.carry_out(edit self, step: Step) {
     :plan(months, extra, replacing) => {
       allowance = Allowance { poetry: 3 + extra, fiction: 4, essay: 5 - extra, review: extra }
       old_month = if replacing is some(pick) { some(@planned(pick)) } else { none }
-      @register.schedule.plan(Issue { month: @month_in(months), allowance }, old_month)
+      pins.plan_issue(edit @register, Issue { month: @month_in(months), allowance }, old_month)
     }
-    :cancel(pick) => @register.schedule.cancel(@planned(pick))
+    :cancel(pick) => {
+      canceled = @planned(pick)
+      shown = pins.pinned_to(@register, canceled)
+      pins.cancel_issue(edit @register, canceled, shown)
+    }
     :press => go_to_press(edit @register, picked(@outlook().projection.lineups, 0), @this_month)
     :set_limit(issues_off, more) => @register.limit = WriterLimit {
       issues_off,

@@ -1,5 +1,6 @@
-// Pinning pieces to an issue.
+// Pinning pieces to an issue, and what becomes of the pins when the issue is moved or canceled.
 import time { YearMonth }
+import ./issues { Issue }
 import ./outlook { backlog }
 import ./pieces { Piece, PieceId, Pin }
 import ./refusals { Refusal }
@@ -20,4 +21,30 @@ pub fn pin(edit register: Register, ids: [PieceId], month: YearMonth?) {
   if month is not none and not is_planned { fail Refusal.gone }
   queue = backlog(register)
   for at, id in ids { register.set_pin(id, pin_for(queue, id, at, month)) }
+}
+
+pub fn pinned_to(register: Register, month: YearMonth) -> List<Piece> {
+  register.pieces_where(piece => piece.pin()?.month == month)
+}
+
+pub fn have_same_pins(these: [Piece], those: [Piece]) -> Bool {
+  these.map(it => (it.id, it.pin())) == those.map(it => (it.id, it.pin()))
+}
+
+// Adds an issue, or changes the one that was planned for the month `replacing`. Its pins follow it,
+// and keep their ages.
+pub fn plan_issue(edit register: Register, issue: Issue, replacing: YearMonth?) {
+  register.schedule.plan(issue, replacing)
+  old_month = replacing else return
+  for piece in pinned_to(register, old_month) {
+    register.set_pin(piece.id, piece.pin().map(it => Pin { ..it, month: issue.month }))
+  }
+}
+
+// The caller names the pinned pieces that it showed, so that no pin goes that the editor hasn't
+// seen.
+pub fn cancel_issue(edit register: Register, month: YearMonth, shown: [Piece]) {
+  if not have_same_pins(pinned_to(register, month), shown) { fail Refusal.pins_changed }
+  for piece in shown { register.set_pin(piece.id, none) }
+  register.schedule.cancel(month)
 }

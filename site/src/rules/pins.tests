@@ -1,4 +1,4 @@
-import ./fixtures { a_piece, a_register, accepted, month, translated }
+import ./fixtures { a_piece, a_register, accepted, an_issue, month, translated }
 import ./forecast { accept, choices, reorder }
 import ./outlook { Outlook }
 
@@ -64,4 +64,27 @@ test "the second forecast supposes permission for a pinned translation that has 
   choice = choices(Outlook(register, today), a_piece(3))[1]
   expect choice.forecast.shifts.is_empty()
   expect choice.threats_if_permitted.map(it => it.piece.id) == ids([2])
+}
+
+test "pins follow their issue past another, and keep their ages" {
+  var register = three_poems()
+  for (id, to) in [(3, march), (2, june), (1, march)] { pin(edit register, ids([id]), to) }
+
+  plan_issue(edit register, an_issue("2027-07"), march)
+  plan_issue(edit register, an_issue("2027-03"), none)
+  expect pins_of(register) == "3 to 2027-07, 2 to 2027-06, 1 to 2027-07"
+}
+
+test "canceling an issue unpins its pieces, blocked or not, but only those that were shown" {
+  var register = three_poems()
+  pin(edit register, ids([1]), march)
+  earlier = pinned_to(register, march)
+  pin(edit register, ids([2]), march)
+  pin(edit register, ids([3]), june)
+  expect cancel_issue(edit register, march, earlier) fails Refusal.pins_changed
+
+  shown = pinned_to(register, march)
+  reorder(edit register, ids([3, 2, 1]))
+  cancel_issue(edit register, march, shown)
+  expect pins_of(register) == "3 to 2027-06" and register.schedule.planned.size == 2
 }

@@ -13,6 +13,7 @@ pub table Refusal | message: Str {
   month_printed   | "Choose a month after the last printed issue."
   packet_changed  | "That packet has just changed, so it wasn't deleted. Look it over again."
   lineup_changed  | "That issue has just changed. Look it over again before it goes to press."
+  pins_changed    | "That issue's pins have just changed, so it wasn't canceled. Look it over again."
   out_of_date     | "Another tab has changed the register. Look it over, and then try again."
   unreadable      | "Nothing is saved until you discard the register that couldn't be read."
 }

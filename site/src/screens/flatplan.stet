@@ -10,6 +10,8 @@ import ../parts/piece_card { Placement }
 import ../parts/queue { Queue }
 import ../rules/dates { month_text }
 import ../rules/outlook { go_to_press, printed_lineups }
+import ../rules/pieces { Piece }
+import ../rules/pins { cancel_issue, pinned_to }
 import ../rules/projection { Lineup }
 import ../store
 import ../words
@@ -84,10 +86,34 @@ view Planned() {
 
 view PlannedIssue(lineup: Lineup) {
   var is_editing = false
+  var asking_about: List<Piece>? = none
 
-  fn cancel() {
+  fn cancel(shown: [Piece]) {
     month = lineup.issue.month
-    store.change("Canceled the issue for {month_text(month)}.", it => it.schedule.cancel(month))
+    notice = "Canceled the issue for {month_text(month)}."
+    store.change(notice, it => cancel_issue(edit it, month, shown))
+  }
+
+  fn ask_or_cancel() {
+    pinned = pinned_to(store.register, lineup.issue.month)
+    if pinned.is_empty() { cancel(pinned) } else { @asking_about = pinned }
+  }
+
+  // A task stops with its view, so the question closes if the issue goes.
+  task ask_to_cancel {
+    run while @asking_about is some(shown)
+
+    if await dialog.confirm(
+      "Cancel No. {lineup.number}, {month_text(lineup.issue.month)}?",
+      "This will unpin {words.titles(shown)}.",
+      accept: "Yes, cancel it",
+      decline: "Keep it",
+      is_destructive: true,
+    ) {
+      cancel(shown)
+    }
+
+    @asking_about = none
   }
 
   <IssueCard lineup={lineup}>
@@ -98,7 +124,7 @@ view PlannedIssue(lineup: Lineup) {
     <Menu class="ghost icon small" aria-label="More for No. {lineup.number}">
       view label() { <Icon name={icons.ellipsis}/> }
       <MenuItem on.click={@is_editing = true}>"Change its pages or month…"</MenuItem>
-      <MenuItem on.click={cancel()}>"Cancel the issue"</MenuItem>
+      <MenuItem on.click={ask_or_cancel()}>"Cancel the issue"</MenuItem>
     </Menu>
   </IssueCard>
   if @is_editing {

@@ -1,0 +1,78 @@
+// Pins, as the editor meets them across the screens.
+import json
+import test_tabs { BrowserTab, css, open_tab }
+import ./driving { pick_for, saved_text }
+import ./rules/fixtures { day }
+import ./rules/pins
+import ./sample
+
+with test_tabs
+
+const alphabets = "My Father's Three Alphabets"
+
+// Puts the sample in the browser with this one pin, as another tab would.
+fn pin_to(tab: BrowserTab, title: Str, number: Int) {
+  var register = sample.magazine(day("2027-03-01"))
+  ids = register.pieces_where(it => it.title == title).map(it => it.id)
+  pins.pin(edit register, ids, register.schedule.planned[number - 43].month)
+  tab.store(:unsent, "register", json.encode(register))
+}
+
+fn open_pinned(title: Str, number: Int) -> BrowserTab {
+  tab = open_tab("/issues")
+  pin_to(tab, title, number)
+  tab
+}
+
+fn titles_in(tab: BrowserTab, number: Int, genre: Str) -> List<Text> {
+  tab.texts(css("#issue-{number} .genre-{genre} .title"))
+}
+
+fn change_issue(tab: BrowserTab, number: Int, field: Str, value: Str) {
+  pick_for(tab, "No. {number}", "Change its pages or month…")
+  tab.type(field, value)
+  tab.click("Save")
+}
+
+fn question(tab: BrowserTab) -> List<Text> { tab.texts(css("dialog h2, dialog p")) }
+
+test "a pin follows its issue, and goes with it after a yes" {
+  tab = open_pinned(alphabets, 44)
+  change_issue(tab, 44, "Month", "December")
+  expect tab.texts(css("#issue-45 .theme")) == ["Mother Tongues"]
+  expect titles_in(tab, 45, "essay") == [alphabets]
+
+  before = saved_text(tab)
+  pick_for(tab, "No. 45", "Cancel the issue")
+  expect question(tab) == ["Cancel No. 45, December 2027?", "This will unpin “{alphabets}”."]
+  tab.click("Keep it")
+  expect saved_text(tab) == before
+  pick_for(tab, "No. 45", "Cancel the issue")
+  tab.click("Yes, cancel it")
+  expect titles_in(tab, 43, "essay") == [alphabets]
+
+  tab.click("Plan an issue")
+  tab.type("Month", "December")
+  tab.type("Year", "2027")
+  tab.click("Save")
+  expect tab.texts(css("#issue-45 .month")) == ["December 2027"]
+  expect titles_in(tab, 43, "essay") == [alphabets] and not saved_text(tab).contains(`"pin"`)
+}
+
+test "a yes cancels nothing if another tab has changed the issue's pins" {
+  (tab, other) = (open_pinned(alphabets, 44), open_tab("/issues"))
+  pick_for(tab, "No. 44", "Cancel the issue")
+  (title, number) = each((alphabets, 46), ("Absorption Center", 44))
+  pin_to(other, title, number)
+  changed = saved_text(other)
+  tab.click("Yes, cancel it")
+  expect tab.has_text(css(".toast"), "so it wasn't canceled") and saved_text(tab) == changed
+}
+
+test "the question about canceling closes if another tab cancels the issue" {
+  (tab, other) = (open_pinned(alphabets, 44), open_tab("/issues"))
+  for it in [tab, other] { pick_for(it, "No. 44", "Cancel the issue") }
+
+  other.click("Yes, cancel it")
+  expect tab.count(css("dialog")) == 0
+}
