@@ -76,3 +76,26 @@ test "the question about canceling closes if another tab cancels the issue" {
   other.click("Yes, cancel it")
   expect tab.count(css("dialog")) == 0
 }
+
+// The essay has 10 pages.
+fn block_the_essay() -> BrowserTab {
+  tab = open_pinned(alphabets, 43)
+  change_issue(tab, 43, "Pages of essays", "9")
+  tab
+}
+
+test "an issue goes to press without a piece that's blocked from it, which is then unpinned" {
+  tab = block_the_essay()
+  expect tab.texts(css("#left-out .title")) == [alphabets, "Snow in Ashdod"]
+  expect tab.texts(css("#left-out .placement"))[0]
+    == "Blocked from No. 43, May 2027, for lack of pages (10 pages of 9)"
+  expect titles_in(tab, 44, "essay").is_empty()
+
+  tab.click("Send to press…")
+  expect question(tab)[0] == "Send No. 43 to press with 5 pieces?"
+  expect question(tab)[1].ends_with("Blocked, and so left behind and unpinned: “{alphabets}”.")
+  tab.click("Send to press")
+  expect titles_in(tab, 44, "essay") == [alphabets] and not saved_text(tab).contains(`"pin"`)
+  tab.click("Printed")
+  expect tab.count(css("#issue-43 .title")) == 5 and titles_in(tab, 43, "essay").is_empty()
+}

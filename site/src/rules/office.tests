@@ -156,7 +156,11 @@ fn Office.carry_out(edit self, step: Step) {
       shown = pins.pinned_to(@register, canceled)
       pins.cancel_issue(edit @register, canceled, shown)
     }
-    :press => go_to_press(edit @register, picked(@outlook().projection.lineups, 0), @this_month)
+    :press => {
+      now = @outlook()
+      next = picked(now.projection.lineups, 0)
+      go_to_press(edit @register, next, @this_month, left_behind: now.blocked_from(next.issue.month))
+    }
     :set_limit(issues_off, more) => @register.limit = WriterLimit {
       issues_off,
       pieces_per_issue: more + 1,

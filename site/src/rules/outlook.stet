@@ -3,6 +3,7 @@ import time { YearMonth }
 import ./fidelity { are_planned_in, goes_by, is_history_of }
 import ./issues { WriterLimit }
 import ./pieces { Piece, PieceId, Pin }
+import ./pins { have_same_pins }
 import ./projection { Appearance, Lineup, Projection, project }
 import ./refusals { Refusal }
 import ./register { Register }
@@ -181,13 +182,30 @@ pub fn Outlook.threatened(self) -> List<Piece> {
   @queue.filter(piece => @prospect(piece).threatens(piece.promised_by()))
 }
 
-// Prints the next issue with the pieces that are projected into it. The caller names the lineup
-// that it showed, so that nothing else is printed if the register has changed since.
-pub fn go_to_press(edit register: Register, shown: Lineup, this_month: YearMonth) {
-  if Outlook(register, this_month).projection.lineups.first() != shown {
-    fail Refusal.lineup_changed
-  }
+// The pinned pieces that are in no issue, beginning with the oldest pin.
+pub fn Outlook.blocked(self) -> List<Piece> {
+  @projection.left_out.filter(piece => piece.pin() is not none)
+}
 
+pub fn Outlook.blocked_from(self, month: YearMonth) -> List<Piece> {
+  @projection.left_out.filter(piece => piece.pin()?.month == month)
+}
+
+// Prints the next issue with the pieces that are projected into it, and unpins those that are
+// blocked from it. The caller names both as it showed them, so that nothing else is done if the
+// register has changed since.
+pub fn go_to_press(
+  edit register: Register,
+  shown: Lineup,
+  this_month: YearMonth,
+  left_behind: [Piece] = [],
+) {
+  now = Outlook(register, this_month)
+  is_as_shown = now.projection.lineups.first() == shown
+    and have_same_pins(now.blocked_from(shown.issue.month), left_behind)
+  if not is_as_shown { fail Refusal.lineup_changed }
+
+  for piece in left_behind { register.set_pin(piece.id, none) }
   for piece in shown.pieces { register.set_status(piece.id, :printed(shown.issue.month)) }
   register.schedule.close_next()
 }

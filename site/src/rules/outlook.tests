@@ -114,3 +114,15 @@ test "a lineup that was shown isn't printed once a translation in it has lost it
   register.amend(PieceId(1), it => it.set_permission(none))
   expect go_to_press(edit register, shown, now) fails Refusal.lineup_changed
 }
+
+test "the press unpins the pieces that are blocked from its issue, and only if they were shown" {
+  pieces = [
+    a_piece(1, status: pinned("2027-03", 1), pages: 5),
+    a_piece(2, status: pinned("2027-06", 2), pages: 5),
+  ]
+  var register = a_register(pieces)
+  shown = Outlook(register, now).projection.lineups[0]
+  expect go_to_press(edit register, shown, now) fails Refusal.lineup_changed
+  go_to_press(edit register, shown, now, left_behind: pieces[..1])
+  expect backlog(register).map(it => it.status) == [accepted(0), pieces[1].status]
+}

@@ -148,10 +148,18 @@ action ask_to_print(lineup: Lineup) {
     detail += " No letter has gone out yet about {words.titles(untold)}."
   }
 
+  left_behind = store.outlook.blocked_from(lineup.issue.month)
+  if not left_behind.is_empty() {
+    detail += " Blocked, and so left behind and unpinned: {words.titles(left_behind)}."
+  }
+
   if not await dialog.confirm(question, detail, accept: "Send to press") { return }
 
   this_month = store.this_month
-  store.change("Sent No. {lineup.number} to press.", it => go_to_press(edit it, lineup, this_month))
+  store.change(
+    "Sent No. {lineup.number} to press.",
+    it => go_to_press(edit it, lineup, this_month, left_behind),
+  )
 }
 
 view Printed() {
