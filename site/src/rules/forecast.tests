@@ -146,7 +146,7 @@ test "she's warned once of each promise that a choice costs, whether or not the 
   var office = Office {}
   for step in story.all_steps() { office.attempt(step) }
 
-  hoped = office.with_permissions(it => it.promised_by() is not none)
+  hoped = office.with_permissions(it => it.promised_by() is not none or it.pin() is not none)
   for piece in office.pieces() {
     if piece.status is not (:reading | :accepted(_)) { continue }
     for choice in choices(office.outlook(), piece) {

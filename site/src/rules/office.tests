@@ -42,16 +42,19 @@ pub type Step =
   | rename(Pick, Name)
   | remove_person(Pick)
   | favor(Pick)
+  | pin(Pick, issue: Pick?, is_for_packet: Bool)
   | plan(Months, Few, replacing: Pick?)
   | cancel(Pick)
   | press
   | set_limit(Few, Few)
   | wait(Few)
 
-// The editor sets the limit, accepts these works, prints some issues, and then takes the steps.
+// The editor sets the limit, accepts these works, pins some, prints some issues, and then takes the
+// steps.
 pub data Story {
   limit: (Few, Few),
   backlog: [(Work, Months?); 10],
+  pinned: [(Pick, Pick)?; 5],
   issues_printed: Few,
   steps: [Step; 20],
 }
@@ -62,6 +65,8 @@ pub fn Story.all_steps(self) -> List<Step> {
   for at, (work, promise) in @backlog {
     steps += [:log(work), :permit(at, at % 3 > 0), :accept(at, promise)]
   }
+
+  for (piece, issue) in @pinned.filter_map(it => it) { steps.push(:pin(piece, issue, false)) }
 
   steps + List.filled(@issues_printed, Step.press) + @steps
 }
@@ -99,8 +104,15 @@ fn Work.entry(self) -> Entry {
 }
 
 pub fn Office.piece(self, pick: Pick) -> PieceId { picked(@pieces(), pick).id }
-fn Office.packet(self, pick: Pick) -> Packet { picked(@register.packets, pick) }
-fn Office.planned(self, pick: Pick) -> YearMonth { picked(@register.schedule.planned, pick).month }
+pub fn Office.packet(self, pick: Pick) -> Packet { picked(@register.packets, pick) }
+
+pub fn Office.planned(self, pick: Pick) -> YearMonth { picked(@register.schedule.planned, pick).month }
+
+// The piece alone, or all the accepted pieces of its packet.
+pub fn Office.to_pin(self, id: PieceId, is_for_packet: Bool) -> List<PieceId> {
+  packet = @register.packet_of(id) else panic("each piece is in a packet")
+  if is_for_packet { packet.accepted_pieces().map(it => it.id) } else { [id] }
+}
 
 fn Office.move(edit self, pick: Pick, status: Status) {
   id = @piece(pick)
@@ -145,6 +157,10 @@ fn Office.carry_out(edit self, step: Step) {
       favored = @piece(pick)
       if not waiting.has(favored) { fail Refusal.gone }
       forecast.reorder(edit @register, [favored] + waiting.filter(id => id != favored))
+    }
+    :pin(pick, issue, is_for_packet) => {
+      ids = @to_pin(@piece(pick), is_for_packet)
+      pins.pin(edit @register, ids, if issue is some(it) { some(@planned(it)) } else { none })
     }
     :plan(months, extra, replacing) => {
       allowance = Allowance { poetry: 3 + extra, fiction: 4, essay: 5 - extra, review: extra }

@@ -1,7 +1,7 @@
 // Rules about the register as a whole, which are checked after each step of a drawn story.
 import ./backup { read_backup }
 import ./office { Office, Step, Story }
-import ./outlook { printed_lineups }
+import ./outlook { backlog, printed_lineups }
 
 // Calls `check` for each step that isn't refused, with the office before and after it.
 fn for_each_change(story: Story, check: fn(Office, Step, Office)) {
@@ -42,13 +42,33 @@ test "the press prints just what was projected, and nothing else alters what's i
     shown = before.outlook().projection.lineups[0]
     expect now[..was.size] == was and now.size == was.size + 1
     expect (now[was.size].number, now[was.size].issue) == (shown.number, shown.issue)
-    expect after.pieces() == before.pieces().map(it => if shown.pieces.has(it) {
+    expect shown.pieces.all(it => it.pin() is none or it.pin()?.month == shown.issue.month)
+
+    // What's left behind loses its pin, and may then take pages in the later issues.
+    left_behind = before.pieces()
+      .filter(it => it.pin()?.month == shown.issue.month and not shown.pieces.has(it))
+    var unpinned = copy before
+    for piece in left_behind { unpinned.register.set_pin(piece.id, none) }
+
+    expect after.pieces() == unpinned.pieces().map(it => if shown.pieces.has(it) {
       Piece { ..it, status: :printed(shown.issue.month) }
     } else {
       it
     })
 
-    expect after.outlook().projection.lineups == before.outlook().projection.lineups[1..]
+    if left_behind.is_empty() {
+      expect after.outlook().projection.lineups == before.outlook().projection.lineups[1..]
+    }
+  })
+}
+
+test "pinning changes no letter, promise or place in the queue" (story: Story) {
+  for_each_change(story, (before, step, after) => {
+    if step is not :pin(_, _, _) { return }
+    expect after.register.packets.map(it => (it.letter, after.register.letter_for(it)))
+      == before.register.packets.map(it => (it.letter, before.register.letter_for(it)))
+    expect backlog(after.register).map(it => (it.id, it.promised_by(), it.rank()))
+      == backlog(before.register).map(it => (it.id, it.promised_by(), it.rank()))
   })
 }
 
