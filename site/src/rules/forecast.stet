@@ -112,12 +112,12 @@ pub fn Forecast.new(now: Outlook, piece: Piece, promised_by: YearMonth?) -> Fore
   Forecast { promised_by, prospect: then.prospect(piece), shifts }
 }
 
-spec fn newly_threatens(before: Outlook, after: Outlook, piece: Piece) -> Bool {
+pub spec fn newly_threatens(before: Outlook, after: Outlook, piece: Piece) -> Bool {
   after.prospect(piece).threatens(piece.promised_by())
     and not before.prospect(piece).threatens(piece.promised_by())
 }
 
-fn threats_among(pieces: [Piece], before: Outlook, after: Outlook) -> List<Shift> {
+pub fn threats_among(pieces: [Piece], before: Outlook, after: Outlook) -> List<Shift> {
   claim every piece in pieces {
     if newly_threatens(before, after, piece) {
       any shift in result { shift.piece == piece }

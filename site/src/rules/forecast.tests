@@ -1,6 +1,6 @@
-import ./fixtures { a_piece, a_register, accepted, day, month, translated }
+import ./fixtures { a_piece, a_register, accepted, month, translated }
 import ./issues { WriterLimit }
-import ./office { Office, Story }
+import ./office { Office, Story, newly_threatened }
 import ./outlook { go_to_press }
 
 const today = month("2027-01")
@@ -119,25 +119,11 @@ test "a forecast comes true for pieces that share a rank" {
   }
 }
 
-fn Office.with_permissions(take self, is_granted: fn(Piece) -> Bool) -> Office {
-  permission = Permission { granted_by: "The estate", granted_on: day("2027-01-06") }
-  for piece in @pieces().filter(is_granted) {
-    @register.amend(piece.id, it => it.set_permission(permission))
-  }
-
-  self
-}
-
 // Really accepts the piece, with the permission that a forecast supposes.
 fn Office.after_accepting(self, piece: Piece, promised_by: YearMonth?) -> Outlook {
   var office = @with_permissions(it => it.id == piece.id)
   accept(edit office.register, piece.id, promised_by)
   office.outlook()
-}
-
-fn newly_threatened(before: Outlook, after: Outlook) -> List<Int> {
-  already = before.threatened().map(it => it.id)
-  after.threatened().filter(it => not already.has(it.id)).map(it => Int(it.id))
 }
 
 test "she's warned once of each promise that a choice costs, whether or not the permissions come" (

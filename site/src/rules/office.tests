@@ -80,6 +80,20 @@ pub fn Office.month_in(self, months: Int) -> YearMonth {
   @this_month.plus_months(months) else panic("a story is short")
 }
 
+pub fn Office.with_permissions(take self, is_granted: fn(Piece) -> Bool) -> Office {
+  permission = Permission { granted_by: "The estate", granted_on: day("2027-01-06") }
+  for piece in @pieces().filter(is_granted) {
+    @register.amend(piece.id, it => it.set_permission(permission))
+  }
+
+  self
+}
+
+pub fn newly_threatened(before: Outlook, after: Outlook) -> List<Int> {
+  already = before.threatened().map(it => it.id)
+  after.threatened().filter(it => not already.has(it.id)).map(it => Int(it.id))
+}
+
 // Returns false if the step is refused, and then changes nothing, as on the page.
 pub fn Office.attempt(edit self, step: Step) -> ignorable Bool {
   var changed = copy self

@@ -131,7 +131,7 @@ fn as_if_permitted(piece: Piece) -> Piece {
   Piece { ..piece, translation: none }
 }
 
-fn Outlook.with_backlog(self, pieces: [Piece]) -> Outlook {
+pub fn Outlook.with_backlog(self, pieces: [Piece]) -> Outlook {
   lineups = @projection.lineups.map(lineup => Lineup { ..lineup, pieces: [] })
   outlook_of(pieces, lineups, @projection.past, @projection.limit)
 }

@@ -58,6 +58,11 @@ pub fn Piece.pin(self) -> Pin? {
   acceptance.pin
 }
 
+pub fn Piece.with_pin(self, pin: Pin?) -> Piece {
+  :accepted(acceptance) = @status else panic("only an accepted piece is pinned")
+  Piece { ..self, status: :accepted(Acceptance { ..acceptance, pin }) }
+}
+
 pub fn Piece.rank(self) -> Int {
   :accepted(acceptance) = @status else panic("only an accepted piece is in the queue")
   acceptance.rank
