@@ -30,6 +30,8 @@ small.danger { color: var(--destructive) }
 a.title, a.quiet { color: inherit; text-decoration: none }
 a.title:hover, a.quiet:hover { text-decoration: underline }
 
+.pin { width: fit-content }
+
 /* Fields that share a line while there's room. */
 .fields {
   display: grid;

@@ -14,7 +14,7 @@ test "a new magazine goes from an empty register to its first letter" with test_
   tab.click("Save")
   for screen in ["Packets", "Letters", "People", "Desk"] { tab.click(screen) }
 
-  expect tab.texts(css(".count")) == ["0", "0", "0", "0"]
+  expect tab.texts(css(".count")) == ["0", "0", "0", "0", "0"]
   tab.click("Plan the next issues")
   tab.click("Plan an issue")
   tab.click("Save")

@@ -1,7 +1,7 @@
 // Pins, as the editor meets them across the screens.
 import json
 import test_tabs { BrowserTab, css, open_tab }
-import ./driving { pick_for, saved_text }
+import ./driving { on_card, pick_for, saved_text }
 import ./rules/fixtures { day }
 import ./rules/pins
 import ./sample
@@ -35,6 +35,28 @@ fn change_issue(tab: BrowserTab, number: Int, field: Str, value: Str) {
 }
 
 fn question(tab: BrowserTab) -> List<Text> { tab.texts(css("dialog h2, dialog p")) }
+
+test "a pin is marked in its issue, in the queue and on its card" {
+  tab = open_pinned(alphabets, 44)
+  mark = "Pinned to No. 44"
+  expect tab.texts(css(".pin")) == [mark] and tab.count(css("#issue-44 .genre-essay .pin")) == 1
+  tab.click("Queue")
+  expect tab.texts(css(".queued:has(.pin) .title")) == [alphabets]
+  expect tab.texts(css(".queued .title")).find(alphabets) == 5
+  tab.click("Planned")
+  tab.click(alphabets)
+  expect on_card(tab, alphabets, ".pin") == [mark]
+  tab.click("Desk")
+  expect tab.is_visible("No pin is blocked.")
+}
+
+test "a blocked pin is marked among the pieces in no issue, and is on the desk" {
+  tab = open_pinned("Reserve Duty", 43)
+  expect tab.texts(css("#left-out li:has(.pin) .title")) == ["Reserve Duty"]
+  tab.click("Desk")
+  expect tab.texts(css("#blocked li"))
+    == ["Reserve Duty Blocked from No. 43, May 2027, by the writer's limit"]
+}
 
 test "a pin follows its issue, and goes with it after a yes" {
   tab = open_pinned(alphabets, 44)

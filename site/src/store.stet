@@ -56,6 +56,9 @@ task follow_the_date {
 
 pub fn name_of(person: PersonId) -> Text { @register.person(person).name }
 
+// The number of the issue that a piece is pinned to.
+pub fn pinned_number(piece: Piece) -> Int? { @register.schedule.number_of(try piece.pin()?.month) }
+
 // The packet that has waited longest comes first.
 pub fn packets_at(stage: Stage) -> List<Packet> {
   @register.packets

@@ -4,7 +4,7 @@ import ../rules/pieces { Genre, Piece }
 import ../rules/projection { Lineup }
 import ../store
 import ../words
-import ./links { Byline, PieceLink }
+import ./links { Byline, PieceLink, PinMark }
 
 // `children` are the issue's buttons.
 pub view IssueCard(lineup: Lineup, children: view()) {
@@ -52,5 +52,6 @@ view Item(piece: Piece) {
         <small class="promise kept">"Promised by {words.short_month(month)}"</small>
       }
     }
+    <PinMark piece={piece}/>
   </div>
 }

@@ -1,4 +1,5 @@
 // Names and titles are in <bdi>, so that a Hebrew one doesn't reorder the English around it.
+import icons { Icon }
 import ../rules/pieces { Piece }
 import ../store
 
@@ -14,4 +15,10 @@ pub view Byline(piece: Piece) {
     ", tr. "
     <bdi>{store.name_of(translation.translator)}</bdi>
   }
+}
+
+pub view PinMark(piece: Piece) {
+  number = store.pinned_number(piece) else return
+
+  <span class="badge primary pin"><Icon name={icons.pin}/>"Pinned to No. {number}"</span>
 }

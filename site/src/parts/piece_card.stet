@@ -8,7 +8,7 @@ import ../store
 import ../words
 import ./accept_dialog { AcceptDialog }
 import ./corrections { CorrectPieceDialog }
-import ./links { Byline }
+import ./links { Byline, PinMark }
 import ./permission { PermissionDialog, PermissionLine, set_permission }
 import ./verdicts { VerdictDialog, Verdicts }
 
@@ -39,6 +39,7 @@ pub view PieceCard(piece: Piece, packet: Packet) {
       }
     </header>
     <Verdicts piece={piece}/>
+    <PinMark piece={piece}/>
     <Placement piece={piece}/>
     <PermissionLine piece={piece} on.record={@asking = :permission}/>
     if piece.status == :reading { <Decision piece={piece} on.ask={@asking = value}/> }

@@ -4,7 +4,7 @@ import ../rules/forecast
 import ../rules/pieces { PieceId }
 import ../store
 import ../words
-import ./links { Byline }
+import ./links { Byline, PinMark }
 
 pub view Queue() {
   live waiting = store.outlook.waiting()
@@ -17,8 +17,9 @@ pub view Queue() {
   }
 
   <p class="muted">
-    "Promised pieces get their pages first. Then each of these takes the first issue that's open "
-    "to it. Drag one up to favor it."
+    "Pinned and promised pieces get their pages first. Then each of these takes the first issue "
+    "that's open to it. Drag one up to favor it. A pinned piece keeps its place here, for when it's "
+    "unpinned."
   </p>
   if @waiting.is_empty() { <p class="empty">"No piece is waiting its turn."</p> }
   <Sortable
@@ -33,6 +34,7 @@ pub view Queue() {
         <div>
           <bdi class="title">{piece.title}</bdi>
           <small><b>{words.kind(piece)}</b> " by " <Byline piece={piece}/></small>
+          <PinMark piece={piece}/>
         </div>
         <span class="slot">{store.outlook.find(piece.id).map(words.placement) else ""}</span>
       </div>

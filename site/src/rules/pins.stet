@@ -17,8 +17,7 @@ pub fn pin_for(queue: [Piece], id: PieceId, at: Size, month: YearMonth?) -> Pin?
 
 // Pins these pieces in the order given, or unpins them if there's no month.
 pub fn pin(edit register: Register, ids: [PieceId], month: YearMonth?) {
-  is_planned = register.schedule.planned.any(issue => issue.month == month)
-  if month is not none and not is_planned { fail Refusal.gone }
+  if month is some(it) and register.schedule.number_of(it) is none { fail Refusal.gone }
   queue = backlog(register)
   for at, id in ids { register.set_pin(id, pin_for(queue, id, at, month)) }
 }

@@ -27,6 +27,11 @@ pub fn Schedule.new() -> Schedule { Schedule {} }
 
 pub fn Schedule.next_number(self) -> Int { @first_number + @printed.size }
 
+// Returns none if no issue is planned for this month.
+pub fn Schedule.number_of(self, month: YearMonth) -> Int? {
+  @next_number() + try @planned.find_where(issue => issue.month == month)
+}
+
 // Adds an issue, or puts it in place of the one that was planned for the month `replacing`.
 pub fn Schedule.plan(edit self, issue: Issue, replacing: YearMonth? = none) {
   others = @planned.filter(other => other.month != replacing)

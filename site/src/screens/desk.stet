@@ -46,7 +46,7 @@ view Desk() at "/" in Layout {
       packets={store.packets_at(:reading)}
       empty="There's nothing left to decide."
     />
-    <div class="stack"><Promises/><Permissions/></div>
+    <div class="stack"><Promises/><BlockedPins/><Permissions/></div>
   </div>
 }
 
@@ -81,6 +81,21 @@ view Promises() {
         <div>
           <PieceLink piece={piece}/>
           <small>"Promised by {month_text(promised_by)}"</small>
+          <small class="danger">{words.placement(store.outlook.prospect(piece))}</small>
+        </div>
+      </li>
+    }
+  </Tray>
+}
+
+view BlockedPins() {
+  live pieces = store.outlook.blocked()
+
+  <Tray id="blocked" heading="Pins blocked" count={@pieces.size} empty="No pin is blocked.">
+    for piece in @pieces {
+      <li>
+        <div>
+          <PieceLink piece={piece}/>
           <small class="danger">{words.placement(store.outlook.prospect(piece))}</small>
         </div>
       </li>

@@ -5,7 +5,7 @@ import widgets/menus { Menu, MenuItem }
 import widgets/tabs
 import ../parts/issue_card { IssueCard }
 import ../parts/issue_dialog { IssueDialog }
-import ../parts/links { Byline, PieceLink }
+import ../parts/links { Byline, PieceLink, PinMark }
 import ../parts/piece_card { Placement }
 import ../parts/queue { Queue }
 import ../rules/dates { month_text }
@@ -71,6 +71,7 @@ view Planned() {
             <div>
               <PieceLink piece={piece}/>
               <small>"{words.kind(piece)} by " <Byline piece={piece}/></small>
+              <PinMark piece={piece}/>
             </div>
             <Placement piece={piece}/>
           </li>
