@@ -45,3 +45,14 @@ pub fn choose_file(tab: BrowserTab, contents: [u8]) {
   tab.add_file("backup.json", "application/json", contents)
   tab.type(css("input[type=file]"), "backup.json")
 }
+
+pub fn choose_issue(tab: BrowserTab, number: Int) {
+  tab.click(css(".choice input[aria-label^=\"No. {number},\"]"))
+}
+
+// Pins a piece from the Issues screen, where that threatens no promise.
+pub fn pin_to(tab: BrowserTab, title: Str, number: Int) {
+  tab.click("Pin {title} to an issue")
+  choose_issue(tab, number)
+  tab.click("Pin")
+}

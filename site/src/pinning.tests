@@ -1,22 +1,10 @@
 // Pins, as the editor meets them across the screens.
-import json
 import test_tabs { BrowserTab, css, open_tab }
-import ./driving { on_card, pick_for, saved_text }
-import ./rules/fixtures { day }
-import ./rules/pins
-import ./sample
+import ./driving { on_card, pick_for, pin_to, saved_text }
 
 with test_tabs
 
 const alphabets = "My Father's Three Alphabets"
-
-// Puts the sample in the browser with this one pin, as another tab would.
-fn pin_to(tab: BrowserTab, title: Str, number: Int) {
-  var register = sample.magazine(day("2027-03-01"))
-  ids = register.pieces_where(it => it.title == title).map(it => it.id)
-  pins.pin(edit register, ids, register.schedule.planned[number - 43].month)
-  tab.store(:unsent, "register", json.encode(register))
-}
 
 fn open_pinned(title: Str, number: Int) -> BrowserTab {
   tab = open_tab("/issues")
@@ -51,11 +39,16 @@ test "a pin is marked in its issue, in the queue and on its card" {
 }
 
 test "a blocked pin is marked among the pieces in no issue, and is on the desk" {
-  tab = open_pinned("Reserve Duty", 43)
-  expect tab.texts(css("#left-out li:has(.pin) .title")) == ["Reserve Duty"]
+  // Its writer was in No. 42.
+  tab = open_pinned("Late Figs", 45)
+  tab.click("Settings")
+  tab.type("Issues to sit out afterward", "3")
+  tab.click("Save")
+  tab.click("Issues")
+  expect tab.texts(css("#left-out li:has(.pin) .title")) == ["Late Figs"]
   tab.click("Desk")
   expect tab.texts(css("#blocked li"))
-    == ["Reserve Duty Blocked from No. 43, May 2027, by the writer's limit"]
+    == ["Late Figs Blocked from No. 45, November 2027, by the writer's limit"]
 }
 
 test "a pin follows its issue, and goes with it after a yes" {

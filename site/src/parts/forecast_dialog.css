@@ -55,10 +55,12 @@ dialog { container-type: scroll-state }
   cursor: pointer;
 }
 .choice:has(:checked) { border-color: var(--primary); background: var(--selected) }
+.choice:has(:disabled) { cursor: not-allowed }
+.choice:has(:disabled) b { color: var(--muted-foreground) }
 .choice small { display: block }
 .success { color: var(--success) }
 .warning { color: var(--warning) }
 
 #likely strong { display: block; font: 700 2rem/1.15 var(--font-heading) }
 h3 { font-size: .95rem }
-#threats h3, #if-permitted h3 { color: var(--destructive) }
+#threats h3, #meanwhile h3, #if-permitted h3 { color: var(--destructive) }

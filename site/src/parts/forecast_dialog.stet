@@ -15,6 +15,7 @@ pub view ForecastDialog(
   chosen: YearMonth?,
   verb: Str,
   is_risky: Bool,
+  can_submit: Bool = true,
   children: view(),
   choices: view(),
   outcome: view(),
@@ -36,7 +37,7 @@ pub view ForecastDialog(
       </div>
       <footer>
         <button type="button" on.click={on.close()}>"Cancel"</button>
-        <button class={if is_risky { "danger" } else { "primary" }}>
+        <button class={if is_risky { "danger" } else { "primary" }} disabled={not can_submit}>
           {verb}
           if is_risky { " anyway" }
         </button>
@@ -93,15 +94,16 @@ pub view Likely(prospect: Prospect, is_late: Bool) {
 }
 
 // What a choice would do to the rest of the backlog.
-pub view Consequences(shifts: [Shift], if_permitted: [Shift]) {
+pub view Consequences(shifts: [Shift], if_permitted: [Shift], meanwhile: [Shift] = []) {
   threats = shifts.filter(it => it.breaks_promise())
   others = shifts.filter(it => not it.breaks_promise())
   standing = store.outlook.threatened()
 
-  if threats.is_empty() and if_permitted.is_empty() {
+  if threats.is_empty() and meanwhile.is_empty() and if_permitted.is_empty() {
     <p class="success">"This threatens no other promise."</p>
   }
   <Shifts id="threats" heading="Promises that this would threaten" shifts={threats}/>
+  <Shifts id="meanwhile" heading="Until the permission comes" shifts={meanwhile}/>
   <Shifts id="if-permitted" heading="If the missing permissions come" shifts={if_permitted}/>
   <Shifts id="moves" heading="Other pieces that would move" shifts={others}/>
   if not standing.is_empty() {
@@ -109,7 +111,7 @@ pub view Consequences(shifts: [Shift], if_permitted: [Shift]) {
   }
 }
 
-view Shifts(heading: Str, shifts: [Shift], ...div) {
+pub view Shifts(heading: Str, shifts: [Shift], ...div) {
   if shifts.is_empty() { return }
 
   <div ...>

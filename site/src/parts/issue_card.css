@@ -13,7 +13,7 @@ h2 { flex: none; margin: 0; font-size: 1.7rem }
 .genre { display: grid; gap: .6rem; align-content: start }
 h3 { margin: 0; font-size: .95rem; color: var(--genre) }
 h3 small { font-weight: 400; color: var(--muted-foreground) }
-.item { display: grid; overflow-wrap: anywhere }
+.item { display: grid; justify-items: start; overflow-wrap: anywhere }
 .length { white-space: nowrap }
 .kept { color: var(--genre) }
 

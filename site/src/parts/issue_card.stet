@@ -1,13 +1,14 @@
 // An issue as a flatplan, with a leaf for each page and a column for each genre.
 import ../rules/dates { month_text }
-import ../rules/pieces { Genre, Piece }
+import ../rules/pieces { Genre, Piece, PieceId }
 import ../rules/projection { Lineup }
 import ../store
 import ../words
 import ./links { Byline, PieceLink, PinMark }
+import ./pin_dialog { PinButton }
 
 // `children` are the issue's buttons.
-pub view IssueCard(lineup: Lineup, children: view()) {
+pub view IssueCard(lineup: Lineup, children: view(), on.pin: PieceId) {
   <article class="card issue" id="issue-{lineup.number}">
     <header class="row">
       <h2>"No. {lineup.number}"</h2>
@@ -16,12 +17,12 @@ pub view IssueCard(lineup: Lineup, children: view()) {
       <div class="row end">children()</div>
     </header>
     <div class="genres">
-      for genre in Genre.all { <GenrePages lineup={lineup} genre={genre}/> }
+      for genre in Genre.all { <GenrePages lineup={lineup} genre={genre} on.pin={on.pin(value)}/> }
     </div>
   </article>
 }
 
-view GenrePages(lineup: Lineup, genre: Genre) {
+view GenrePages(lineup: Lineup, genre: Genre, on.pin: PieceId) {
   pieces = lineup.pieces.filter(piece => piece.genre == genre)
   (used, allowed) = (lineup.pages_used(genre), lineup.issue.allowance.pages_for(genre))
 
@@ -35,11 +36,11 @@ view GenrePages(lineup: Lineup, genre: Genre) {
       }
       for _ in used..allowed { <i class="leaf"></i> }
     </div>
-    for piece in pieces { <Item piece={piece}/> }
+    for piece in pieces { <Item piece={piece} on.pin={on.pin(value)}/> }
   </div>
 }
 
-view Item(piece: Piece) {
+view Item(piece: Piece, on.pin: PieceId) {
   <div class="item">
     <PieceLink piece={piece}/>
     <small class="muted">
@@ -53,5 +54,6 @@ view Item(piece: Piece) {
       }
     }
     <PinMark piece={piece}/>
+    if piece.status is :accepted(_) { <PinButton piece={piece} on.pin={on.pin(value)}/> }
   </div>
 }

@@ -10,9 +10,10 @@ import ./accept_dialog { AcceptDialog }
 import ./corrections { CorrectPieceDialog }
 import ./links { Byline, PinMark }
 import ./permission { PermissionDialog, PermissionLine, set_permission }
+import ./pin_dialog { PinDialog }
 import ./verdicts { VerdictDialog, Verdicts }
 
-type Question = terms | verdicts | permission | correction
+type Question = terms | pin | verdicts | permission | correction
 
 fn move_to(piece: Piece, status: Status, verb: Str) {
   id = piece.id
@@ -51,6 +52,7 @@ pub view PieceCard(piece: Piece, packet: Packet) {
         is_answered={packet.letter is not none}
         on.close={@asking = none}
       />
+      :pin => <PinDialog id={piece.id} on.close={@asking = none}/>
       :verdicts => <VerdictDialog piece={piece} on.close={@asking = none}/>
       :permission => <PermissionDialog piece={piece} on.close={@asking = none}/>
       :correction => <CorrectPieceDialog piece={piece} on.close={@asking = none}/>
@@ -89,6 +91,7 @@ view PieceMenu(piece: Piece, packet: Packet, on.ask: Question) {
     view label() { <Icon name={icons.ellipsis}/> }
     if piece.status is :accepted(_) {
       <MenuItem on.click={on.ask(:terms)}>"Change the promise…"</MenuItem>
+      <MenuItem on.click={on.ask(:pin)}>"Pin to an issue…"</MenuItem>
     }
     if can_move(piece.status, :withdrawn, is_answered) {
       <MenuItem on.click={move_to(piece, :withdrawn, "Withdrew")}>

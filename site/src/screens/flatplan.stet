@@ -7,10 +7,11 @@ import ../parts/issue_card { IssueCard }
 import ../parts/issue_dialog { IssueDialog }
 import ../parts/links { Byline, PieceLink, PinMark }
 import ../parts/piece_card { Placement }
+import ../parts/pin_dialog { PinButton, PinDialog }
 import ../parts/queue { Queue }
 import ../rules/dates { month_text }
 import ../rules/outlook { go_to_press, printed_lineups }
-import ../rules/pieces { Piece }
+import ../rules/pieces { Piece, PieceId }
 import ../rules/pins { cancel_issue, pinned_to }
 import ../rules/projection { Lineup }
 import ../store
@@ -60,6 +61,9 @@ view Flatplan(edit show: Tab = :planned) at "/issues" in Layout {
 }
 
 view Planned() {
+  // The dialog is drawn here, so that it stays open if another tab moves the piece.
+  var pinning: PieceId? = none
+
   projection = store.outlook.projection
 
   if not projection.left_out.is_empty() {
@@ -71,7 +75,9 @@ view Planned() {
             <div>
               <PieceLink piece={piece}/>
               <small>"{words.kind(piece)} by " <Byline piece={piece}/></small>
-              <PinMark piece={piece}/>
+              <div class="row">
+                <PinMark piece={piece}/><PinButton piece={piece} on.pin={@pinning = value}/>
+              </div>
             </div>
             <Placement piece={piece}/>
           </li>
@@ -82,10 +88,15 @@ view Planned() {
   if projection.lineups.is_empty() {
     <p class="empty">"Plan an issue, and accepted pieces will be projected into its pages."</p>
   }
-  for lineup in projection.lineups key lineup.issue.month { <PlannedIssue lineup={lineup}/> }
+  for lineup in projection.lineups key lineup.issue.month {
+    <PlannedIssue lineup={lineup} on.pin={@pinning = value}/>
+  }
+  if @pinning is some(id) {
+    <PinDialog key={id} id={id} on.close={@pinning = none}/>
+  }
 }
 
-view PlannedIssue(lineup: Lineup) {
+view PlannedIssue(lineup: Lineup, on.pin: PieceId) {
   var is_editing = false
   var asking_about: List<Piece>? = none
 
@@ -117,7 +128,7 @@ view PlannedIssue(lineup: Lineup) {
     @asking_about = none
   }
 
-  <IssueCard lineup={lineup}>
+  <IssueCard lineup={lineup} on.pin={on.pin(value)}>
     if lineup.issue.month < store.this_month { <span class="badge danger">"Overdue"</span> }
     if lineup.number == store.register.schedule.next_number() {
       <button class="small" on.click={ask_to_print(lineup)}>"Send to press…"</button>

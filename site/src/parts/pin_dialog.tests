@@ -1,0 +1,127 @@
+import test_tabs { BrowserTab, css, open_tab }
+import ../driving { choose_issue, on_card, pick_for, pin_to }
+
+with test_tabs
+
+const widow = "The Locksmith's Widow"
+const absorption = "Absorption Center"
+
+fn weigh(title: Str) -> BrowserTab {
+  tab = open_tab("/issues")
+  tab.click("Pin {title} to an issue")
+  tab
+}
+
+fn cost(tab: BrowserTab) -> Text { tab.texts(css(".choice:has(:checked) small")).join(" ") }
+fn barred(tab: BrowserTab) -> List<Text> { tab.texts(css(".choice:has(:disabled)")) }
+
+test "no pin and every planned issue are offered, and saving the same pin changes nothing" {
+  tab = weigh("My Father's Three Alphabets")
+  expect tab.texts(css(".choice b")) == [
+    "No pin",
+    "No. 43, May 2027, “Keys”",
+    "No. 44, August 2027, “Mother Tongues”",
+    "No. 45, November 2027, “Harvest”",
+    "No. 46, February 2028, “Salt Water”",
+    "No. 47, May 2028",
+  ]
+  expect tab.is_checked("No pin")
+  choose_issue(tab, 44)
+  expect cost(tab) == "Moves nothing else"
+  expect tab.texts(css("#likely")) == ["No. 44, August 2027 A wait of 5 months"]
+  tab.click("Pin")
+
+  tab.reload()
+  tab.click("Pin My Father's Three Alphabets to an issue")
+  expect tab.is_checked("No. 44, August 2027, “Mother Tongues”")
+  tab.click("Pin")
+  expect tab.is_disabled("Undo")
+}
+
+test "a pin's threats are named in both lists, and it then holds its pages against a promise" {
+  tab = weigh("A History of the Stairwell")
+  choose_issue(tab, 43)
+  expect cost(tab) == "Threatens 2 promises"
+  expect tab.texts(css("#threats li"))
+    == ["{widow} Avner Kedem · promised by May 2027 No. 43, May 2027 → No. 44, August 2027"]
+  expect tab.texts(css("#if-permitted .title")) == ["Snow in Ashdod"]
+  expect tab.texts(css("#if-permitted .danger")) == ["No. 44, August 2027 → No. 45, November 2027"]
+  expect tab.texts(css("#moves li"))
+    == ["Reserve Duty Yonatan Peled No. 44, August 2027 → No. 45, November 2027"]
+  tab.click("Pin anyway")
+
+  tab.click("Pin {widow} to an issue")
+  expect barred(tab)
+    == ["No. 43, May 2027, “Keys” It would be blocked for lack of pages (30 pages of 18)"]
+}
+
+test "an issue that the writer has to sit out can't be chosen" {
+  expect barred(weigh("Reserve Duty"))
+    == ["No. 43, May 2027, “Keys” It would be blocked by the writer's limit"]
+}
+
+test "a pin that breaks the piece's own promise says so, and needs anyway" {
+  tab = weigh(widow)
+  choose_issue(tab, 47)
+  expect cost(tab) == "Its own promise can't be kept"
+  expect tab.texts(css(".broken")) == ["The promise to run “{widow}” by May 2027 can't be kept."]
+  expect tab.is_visible("Pin anyway")
+}
+
+test "the tick box pins all of a packet's accepted pieces, or none if one would be blocked" {
+  tab = weigh("Late Figs")
+  all = "Apply to all 2 accepted pieces in this packet"
+  expect not tab.is_checked(all)
+  tab.click(all)
+  choose_issue(tab, 45)
+  tab.click("Pin")
+  tab.click("Late Figs")
+  for poem in ["Late Figs", "Psalm for a Water Heater"] {
+    expect on_card(tab, poem, ".pin") == ["Pinned to No. 45"]
+  }
+
+  expect on_card(tab, "Sabbath Elevator", ":is(.pin, .placement)") == ["Ran in February 2027"]
+
+  tab.click("Desk")
+  tab.click("Almaz Tadesse")
+  letter = tab.texts(css(".sheet"))
+  pick_for(tab, "Grandmother Counts in Amharic", "Pin to an issue…")
+  choose_issue(tab, 45)
+  expect tab.texts(css("#moves li"))
+    == ["{absorption} Almaz Tadesse No. 44, August 2027 → Its writer would appear too often"]
+  expect tab.is_enabled("Pin")
+  tab.click(all)
+  expect cost(tab) == "“{absorption}” would be blocked for lack of pages (9 pages of 8)"
+  expect barred(tab).size == 1 and tab.is_disabled("Pin")
+
+  choose_issue(tab, 46)
+  tab.click("Pin")
+  expect tab.texts(css(".pin")) == ["Pinned to No. 46", "Pinned to No. 46"]
+  expect tab.texts(css(".sheet")) == letter
+  tab.click("Undo")
+  expect tab.count(css(".pin")) == 0
+  tab.click("Redo")
+  pick_for(tab, absorption, "Reopen the decision")
+  tab.click("Accept {absorption}")
+  tab.click("Accept")
+  expect on_card(tab, absorption, ".pin").is_empty() and tab.count(css(".pin")) == 1
+}
+
+test "the dialog outlasts another tab's moving the piece, and closes if it's withdrawn" {
+  (tab, other) = (weigh(absorption), open_tab("/issues"))
+  pin_to(other, absorption, 47)
+  expect tab.count(css("dialog")) == 1
+  other.click(absorption)
+  pick_for(other, absorption, "The writer withdrew it")
+  expect tab.count(css("dialog")) == 0
+  other.click("Undo")
+  expect tab.count(css("dialog")) == 0
+}
+
+test "nothing is saved for an issue that another tab has canceled" {
+  (tab, other) = (weigh(absorption), open_tab("/issues"))
+  choose_issue(tab, 47)
+  pick_for(other, "No. 47", "Cancel the issue")
+  expect tab.is_disabled("Pin") and tab.count(css(".choice :checked")) == 0
+  expect tab.has_text(css(".outcome"), "Choose again.")
+}
