@@ -1,5 +1,5 @@
 import test_tabs { BrowserTab, css, open_tab }
-import ../driving { choose_issue, on_card, pick_for, pin_to }
+import ../driving { choose_issue, on_card, pick_for, pin_to, saved_text }
 
 with test_tabs
 
@@ -101,6 +101,13 @@ test "the tick box pins all of a packet's accepted pieces, or none if one would 
   tab.click("Undo")
   expect tab.count(css(".pin")) == 0
   tab.click("Redo")
+
+  before = saved_text(tab)
+  pick_for(tab, absorption, "Remove from the packet")
+  expect tab.texts(css("dialog h2, dialog p"))
+    == ["Remove “{absorption}” from the packet?", "It has been accepted. It's pinned to No. 46."]
+  tab.click("Cancel")
+  expect saved_text(tab) == before
   pick_for(tab, absorption, "Reopen the decision")
   tab.click("Accept {absorption}")
   tab.click("Accept")

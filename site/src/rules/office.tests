@@ -153,11 +153,7 @@ fn Office.carry_out(edit self, step: Step) {
     }
     :readdress(pick, name) =>
       intake.correct_packet(edit @register, @packet(pick).id, name.name, today)
-    :remove_piece(pick) => {
-      id = @piece(pick)
-      edit packet = @register.packet_of(id) else panic("each piece is in a packet")
-      packet.remove_piece(id)
-    }
+    :remove_piece(pick) => @register.remove_piece(picked(@pieces(), pick))
     :remove_packet(pick) => @register.remove_packet(@packet(pick))
     :send_letter(pick) => @register.mark_sent(@packet(pick).id, today)
     :unsend_letter(pick) => @register.packet(@packet(pick).id).mark_unsent()

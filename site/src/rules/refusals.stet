@@ -12,6 +12,7 @@ pub table Refusal | message: Str {
   month_taken     | "Another issue is already planned for that month."
   month_printed   | "Choose a month after the last printed issue."
   packet_changed  | "That packet has just changed, so it wasn't deleted. Look it over again."
+  piece_changed   | "That piece has just changed, so it wasn't removed. Look it over again."
   lineup_changed  | "That issue has just changed. Look it over again before it goes to press."
   pins_changed    | "That issue's pins have just changed, so it wasn't canceled. Look it over again."
   out_of_date     | "Another tab has changed the register. Look it over, and then try again."

@@ -109,6 +109,13 @@ pub fn Register.remove_packet(edit self, shown: Packet) {
   @packets.retain(packet => packet != shown)
 }
 
+// Likewise, a piece is only removed as it was shown.
+pub fn Register.remove_piece(edit self, shown: Piece) {
+  edit packet = @packet_of(shown.id) else fail Refusal.gone
+  if not packet.pieces.has(shown) { fail Refusal.piece_changed }
+  packet.remove_piece(shown.id)
+}
+
 pub fn Register.pieces_where(self, is_wanted: fn(Piece) -> Bool) -> List<Piece> {
   @packets.flat_map(packet => packet.pieces.filter(is_wanted))
 }

@@ -1,5 +1,5 @@
 import test_tabs { BrowserTab, css, open_tab }
-import ../driving { on_card, open_packet, pick_for, saved_text }
+import ../driving { on_card, open_packet, pick_for, pin_to, saved_text }
 
 with test_tabs
 
@@ -150,4 +150,37 @@ test "a packet with a printed piece is refused without a question" {
   tab = try_to_delete("Yonatan Peled")
   expect tab.is_visible("A printed piece stays on record as it is.")
   expect tab.count(css("dialog")) == 0 and saved_text(tab) == ""
+}
+
+const balcony = "מרפסת בחיפה"
+
+fn try_to_remove_balcony() -> BrowserTab {
+  tab = open_packet("נועם שגיא")
+  pick_for(tab, balcony, "Remove from the packet")
+  tab
+}
+
+test "an accepted piece is removed only after a yes to a question that names its promise" {
+  tab = try_to_remove_balcony()
+  expect tab.texts(css("dialog h2, dialog p")) == [
+    "Remove “{balcony}” from the packet?",
+    "It has been accepted. It's promised by August 2027.",
+  ]
+  expect saved_text(tab) == ""
+  tab.click("Yes, remove it")
+  expect tab.has_text(css("#tally"), "· 1 declined")
+}
+
+test "a yes removes nothing if another tab has pinned the piece since the question" {
+  (tab, other) = (try_to_remove_balcony(), open_tab("/issues"))
+  pin_to(other, balcony, 44)
+  changed = saved_text(other)
+  tab.click("Yes, remove it")
+  expect tab.has_text(css(".toast"), "so it wasn't removed") and saved_text(tab) == changed
+}
+
+test "the question about removing closes if another tab removes the piece" {
+  (tab, other) = (try_to_remove_balcony(), try_to_remove_balcony())
+  other.click("Yes, remove it")
+  expect tab.count(css("dialog")) == 0
 }
