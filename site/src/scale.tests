@@ -1,6 +1,7 @@
 // A register of the size that a busy monthly has after a few years.
 import json
 import test_tabs { css, open_tab }
+import ./driving { choose_issue, pick_for }
 import ./rules/fixtures { accepted, day, month }
 import ./rules/intake { Entry }
 import ./rules/issues { Issue }
@@ -52,4 +53,11 @@ test "a thousand packets and two years of issues still give the right wait" with
   tab.click("Accept")
   tab.reload()
   expect tab.texts(css(".placement")) == ["Projected for No. 17, August 2028"]
+
+  // Each of the sixteen full issues passes its last poem on to the next.
+  pick_for(tab, "Dawn", "Pin to an issue…")
+  choose_issue(tab, 1)
+  expect tab.texts(css(".choice:has(:checked) small")) == ["Moves 16 pieces"]
+  tab.click("Pin")
+  expect tab.texts(css(".placement")) == ["Projected for No. 1, April 2027"]
 }

@@ -64,6 +64,8 @@ type Act =
   | write_note
   | delete
   | delete_answered
+  | pin
+  | remove_accepted
   | press
   | restore
   | erase
@@ -84,6 +86,13 @@ fn lead_up_to(tab: BrowserTab, act: Act) -> Text {
       "More for this packet",
       "Delete the packet",
       "Yes, delete it",
+    ]
+    :pin => ["Issues", "Pin Late Figs to an issue", "No. 47, May 2028", "Pin"]
+    :remove_accepted => [
+      "Almaz Tadesse",
+      "More for Absorption Center",
+      "Remove from the packet",
+      "Yes, remove it",
     ]
     :press => ["Issues", "Send to press…", "Send to press"]
     :restore => ["Settings", "Restore"]

@@ -1,5 +1,9 @@
+import json
 import test_tabs { BrowserTab, css, open_tab }
 import ../driving { choose_issue, on_card, pick_for, pin_to, saved_text }
+import ../rules/fixtures { a_piece, a_register, accepted, day, translated }
+import ../rules/packets { Packet, PacketId }
+import ../rules/people { Person, PersonId }
 
 with test_tabs
 
@@ -112,6 +116,31 @@ test "the tick box pins all of a packet's accepted pieces, or none if one would 
   tab.click("Accept {absorption}")
   tab.click("Accept")
   expect on_card(tab, absorption, ".pin").is_empty() and tab.count(css(".pin")) == 1
+}
+
+test "a promise that would be lost until the packet's other poem has permission is named" {
+  // March has four pages for promised poems of three pages and one.
+  var register = a_register([
+    a_piece(11, status: accepted(1), writer: 5),
+    translated(a_piece(12, status: accepted(2), writer: 5), false),
+  ])
+  register.packets.push(Packet(PacketId(2), PersonId(6), day("2027-01-05"), [
+    a_piece(13, status: accepted(3, by: "2027-03"), pages: 3, writer: 6),
+    a_piece(14, status: accepted(4, by: "2027-03"), writer: 7),
+  ]))
+  register.packets[0].sender = PersonId(5)
+  register.people = [5, 6, 7, 99].map(id => Person { id: PersonId(id), name: "Poet {id}" })
+
+  tab = open_tab("/issues")
+  tab.store(:unsent, "register", json.encode(register))
+  tab.click("Pin Piece 11 to an issue")
+  tab.click("Apply to all 2 accepted pieces in this packet")
+  choose_issue(tab, 1)
+  expect cost(tab) == "Threatens 2 promises"
+  expect tab.texts(css("#threats .title")) == ["Piece 13"]
+  expect tab.texts(css("#meanwhile .title")) == ["Piece 14"]
+  tab.click("Pin anyway")
+  expect tab.is_visible("The date promised for “Piece 14” is now threatened.")
 }
 
 test "the dialog outlasts another tab's moving the piece, and closes if it's withdrawn" {
