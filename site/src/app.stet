@@ -2,7 +2,10 @@
 import calls { CallError }
 import widgets/dialog
 import ./rules/packets { Packet }
+import ./rules/pins
 import ./rules/register { Register }
+import ./rules/schedule { Schedule }
+import ./sample
 import ./screens/desk
 import ./screens/flatplan
 import ./screens/layout { Layout, NotFound }
@@ -27,6 +30,19 @@ claim before Register.remove_packet(_, shown) {
   is_refused = any piece in shown.pieces { piece.status is :printed(_) }
   dialog.confirm returned true or is_refused or not has_commitments
 }
+
+// Nor is an accepted piece removed from its packet, or an issue canceled with its pins.
+claim never uses Packet.remove_piece except [Register.remove_piece]
+
+claim before Register.remove_piece(_, shown) {
+  dialog.confirm returned true or shown.status is not :accepted(_)
+}
+
+claim before pins.cancel_issue(_, _, shown) { dialog.confirm returned true or shown.is_empty() }
+
+// An issue is only moved or canceled by the functions that see to its pins.
+claim never uses Schedule.plan except [pins.plan_issue, sample.magazine]
+claim never uses Schedule.cancel except [pins.cancel_issue]
 
 // A letter is only ever recorded in the words that the register composes for it.
 claim never uses Packet.mark_sent except [Register.mark_sent]

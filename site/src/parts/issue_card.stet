@@ -17,7 +17,9 @@ pub view IssueCard(lineup: Lineup, children: view(), on.pin: PieceId) {
       <div class="row end">children()</div>
     </header>
     <div class="genres">
-      for genre in Genre.all { <GenrePages lineup={lineup} genre={genre} on.pin={on.pin(value)}/> }
+      for genre in Genre.all {
+        <GenrePages lineup={lineup} genre={genre} on.pin={on.pin(value)}/>
+      }
     </div>
   </article>
 }

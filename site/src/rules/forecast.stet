@@ -71,7 +71,8 @@ fn if_accepted(now: Outlook, piece: Piece, promised_by: YearMonth?) -> Outlook {
     }
   }
 
-  // It has the rest of the backlog as it is, and this piece at its own length, with this promise.
+  // It has the rest of the backlog as it is, and this piece at its own length, with this promise
+  // and any pin that it had.
   claim every other: Piece {
     other.id == piece.id or result.queue.count_of(other) == now.queue.count_of(other)
   }
@@ -81,6 +82,7 @@ fn if_accepted(now: Outlook, piece: Piece, promised_by: YearMonth?) -> Outlook {
     if it.id == piece.id {
       (it.writer, it.genre, it.pages) == (piece.writer, piece.genre, piece.pages)
         and it.promised_by() == promised_by
+        and it.pin() == now.queue.first_where(was => was.id == piece.id)?.pin()
     }
   }
 

@@ -120,7 +120,9 @@ fn Work.entry(self) -> Entry {
 pub fn Office.piece(self, pick: Pick) -> PieceId { picked(@pieces(), pick).id }
 pub fn Office.packet(self, pick: Pick) -> Packet { picked(@register.packets, pick) }
 
-pub fn Office.planned(self, pick: Pick) -> YearMonth { picked(@register.schedule.planned, pick).month }
+pub fn Office.planned(self, pick: Pick) -> YearMonth {
+  picked(@register.schedule.planned, pick).month
+}
 
 // The piece alone, or all the accepted pieces of its packet.
 pub fn Office.to_pin(self, id: PieceId, is_for_packet: Bool) -> List<PieceId> {
@@ -185,7 +187,12 @@ fn Office.carry_out(edit self, step: Step) {
     :press => {
       now = @outlook()
       next = picked(now.projection.lineups, 0)
-      go_to_press(edit @register, next, @this_month, left_behind: now.blocked_from(next.issue.month))
+      go_to_press(
+        edit @register,
+        next,
+        @this_month,
+        left_behind: now.blocked_from(next.issue.month),
+      )
     }
     :set_limit(issues_off, more) => @register.limit = WriterLimit {
       issues_off,

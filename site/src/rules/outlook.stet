@@ -46,6 +46,7 @@ pub type Outlook {
   claim every piece in @projection.left_out {
     every at in 0..@projection.lineups.size { @projection.rules_out(piece, at) }
   }
+  claim @projection.honors_pins()
   // What the screens say about a piece is what the projection did with it.
   claim every piece in @queue { @prospects.has(piece.id) }
   claim every id, prospect in @prospects { is_borne_out(@projection, id, prospect) }
@@ -200,6 +201,13 @@ pub fn go_to_press(
   this_month: YearMonth,
   left_behind: [Piece] = [],
 ) {
+  // No piece is printed in another issue than the one that it's pinned to.
+  claim if succeeds {
+    every piece in shown.pieces {
+      if piece.pin() is some(pin) { pin.month == shown.issue.month }
+    }
+  }
+
   now = Outlook(register, this_month)
   is_as_shown = now.projection.lineups.first() == shown
     and have_same_pins(now.blocked_from(shown.issue.month), left_behind)

@@ -1,9 +1,11 @@
 // What would happen if some pieces were pinned to an issue, or unpinned.
 import time { YearMonth }
-import ./forecast { Shift, threats_among }
+import ./fidelity { goes_by }
+import ./forecast { Shift, newly_threatens, threats_among }
 import ./outlook { Outlook }
 import ./pieces { Piece, PieceId }
 import ./pins { pin_for }
+import ./register { Register }
 
 // One way to pin some pieces, where no `month` means no pin. It supposes that they have permission.
 pub data PinChoice {
@@ -28,9 +30,35 @@ pub fn PinChoice.threats(self) -> List<Shift> {
 }
 
 // Every promise that the editor is warned of.
-pub fn PinChoice.warnings(self) -> List<Shift> { @own_promises_broken() + @threats() }
+pub fn PinChoice.warnings(self) -> List<Shift> {
+  claim every id: PieceId {
+    @warns_of(id) == any shift in result { shift.piece.id == id }
+  }
 
+  @own_promises_broken() + @threats()
+}
+
+spec fn PinChoice.warns_of(self, id: PieceId) -> Bool {
+  (any it in @own {
+    it.piece.id == id and it.to.threatens(it.piece.promised_by())
+  })
+    or (any it in @shifts { it.piece.id == id and it.breaks_promise() })
+    or (any it in @threats_meanwhile { it.piece.id == id })
+    or (any it in @threats_if_permitted { it.piece.id == id })
+}
+
+// What saving a choice would really do, with no permission supposed.
 fn if_pinned(now: Outlook, ids: [PieceId], month: YearMonth?) -> Outlook {
+  claim every register: Register {
+    every today: YearMonth {
+      if goes_by(now.projection, register, today) { goes_by(result.projection, register, today) }
+    }
+  }
+
+  claim every piece in result.queue {
+    if ids.has(piece.id) { piece.pin()?.month == month } else { now.queue.has(piece) }
+  }
+
   now.with_backlog(now.queue.map(piece => {
     at = ids.find(piece.id) else return piece
     piece.with_pin(pin_for(now.queue, piece.id, at, month))
@@ -38,6 +66,17 @@ fn if_pinned(now: Outlook, ids: [PieceId], month: YearMonth?) -> Outlook {
 }
 
 fn if_permitted(now: Outlook, ids: [PieceId]) -> Outlook {
+  claim every register: Register {
+    every today: YearMonth {
+      if goes_by(now.projection, register, today) { goes_by(result.projection, register, today) }
+    }
+  }
+
+  // Permission is supposed for these pieces, and for no other.
+  claim every piece in result.queue {
+    if ids.has(piece.id) { not piece.lacks_permission() } else { now.queue.has(piece) }
+  }
+
   if not now.queue.any(piece => piece.lacks_permission() and ids.has(piece.id)) { return now }
   now.with_backlog(now.queue.map(piece => if ids.has(piece.id) {
     Piece { ..piece, translation: none }
@@ -47,12 +86,22 @@ fn if_permitted(now: Outlook, ids: [PieceId]) -> Outlook {
 }
 
 fn PinChoice.not_named(self, pieces: [Piece]) -> List<Piece> {
+  claim every piece in pieces { result.has(piece) or @warns_of(piece.id) }
+
   named = @warnings().map(shift => shift.piece.id)
   pieces.filter(piece => not named.has(piece.id))
 }
 
 // Judges a choice as things stand `now`, and again with the missing permissions, as `permitted`.
 fn judge(now: Outlook, permitted: Outlook, pieces: [Piece], month: YearMonth?) -> PinChoice {
+  claim result.month == month
+
+  // No promise is newly threatened by saving the choice without a warning.
+  spec really = if_pinned(now, pieces.map(piece => piece.id), month)
+  claim every piece in now.queue {
+    if newly_threatens(now, really, piece) { result.warns_of(piece.id) }
+  }
+
   ids = pieces.map(piece => piece.id)
   saved = if_pinned(now, ids, month)
   first = if_permitted(saved, ids)
@@ -70,6 +119,10 @@ fn judge(now: Outlook, permitted: Outlook, pieces: [Piece], month: YearMonth?) -
   // Pages that are only supposed to be taken can push one piece out and so leave room for another,
   // which in fact would lose its place.
   choice.threats_meanwhile = threats_among(choice.not_named(now.queue), now, saved)
+  prove every piece in now.queue {
+    not newly_threatens(now, saved, piece) or choice.warns_of(piece.id)
+  }
+
   choice.threats_if_permitted = threats_among(choice.not_named(others), permitted, second)
     + threats_among(choice.not_named(pieces), first, second)
   choice
@@ -77,6 +130,13 @@ fn judge(now: Outlook, permitted: Outlook, pieces: [Piece], month: YearMonth?) -
 
 // The choice of no pin, and one for each planned issue.
 pub fn pin_choices(now: Outlook, pieces: [Piece]) -> List<PinChoice> {
+  claim every choice in result {
+    choice == judge(now, now.supposing_permissions(), pieces, choice.month)
+  }
+
+  claim result.size == now.projection.lineups.size + 1 and result[0].month is none
+  claim every at, lineup in now.projection.lineups { result[at + 1].month == lineup.issue.month }
+
   permitted = now.supposing_permissions()
   [judge(now, permitted, pieces, none)]
     + now.projection.lineups.map(lineup => judge(now, permitted, pieces, lineup.issue.month))

@@ -9,6 +9,15 @@ import ./register { Register }
 // The pin that a piece gets when it's at position `at` among those being pinned to `month`. A new
 // or moved pin is newer than any in the backlog, and an unchanged one keeps its age.
 pub fn pin_for(queue: [Piece], id: PieceId, at: Size, month: YearMonth?) -> Pin? {
+  spec was = queue.first_where(it => it.id == id)?.pin()
+  claim result?.month == month
+  claim if was?.month == month { result == was }
+  claim if was?.month != month and result is some(made) {
+    every piece in queue {
+      if piece.pin() is some(other) { other.order < made.order }
+    }
+  }
+
   wanted = try month
   if queue.first_where(it => it.id == id)?.pin() is some(pin) and pin.month == wanted { return pin }
   newest = queue.filter_map(it => it.pin()?.order).max() else 0
@@ -43,6 +52,9 @@ pub fn plan_issue(edit register: Register, issue: Issue, replacing: YearMonth?) 
 // The caller names the pinned pieces that it showed, so that no pin goes that the editor hasn't
 // seen.
 pub fn cancel_issue(edit register: Register, month: YearMonth, shown: [Piece]) {
+  // So an issue that has pins isn't canceled by a caller that showed none.
+  claim if succeeds { shown.size == pinned_to(old register, month).size }
+
   if not have_same_pins(pinned_to(register, month), shown) { fail Refusal.pins_changed }
   for piece in shown { register.set_pin(piece.id, none) }
   register.schedule.cancel(month)

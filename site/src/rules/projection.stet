@@ -96,6 +96,50 @@ pub spec fn Projection.rules_out(self, piece: Piece, at: Size) -> Bool {
     or (piece.pin() is some(pin) and pin.month != @lineups[at].issue.month)
 }
 
+// Whether `other` is pinned, and its pin is no newer than this piece's.
+pub spec fn is_pinned_ahead(other: Piece, piece: Piece) -> Bool {
+  other.pin() is some(theirs) and piece.pin() is some(own) and theirs.order <= own.order
+}
+
+// Whether this piece would be kept out of the lineup even if no unpinned piece or newer pin held
+// any place at all.
+pub spec fn Projection.older_pins_rule_out(self, piece: Piece, at: Size) -> Bool {
+  require at < @lineups.size
+
+  there = @lineups[at].pieces
+  pages = there.sum(it => if is_pinned_ahead(it, piece) and it.genre == piece.genre {
+    Int(it.pages)
+  } else {
+    0
+  })
+
+  places = there.count(it => is_pinned_ahead(it, piece) and it.writer == piece.writer)
+  is_too_close = any other, lineup in @lineups {
+    other != at
+      and max(other, at) - min(other, at) - 1 < @limit.issues_off
+      and any it in lineup.pieces { is_pinned_ahead(it, piece) and it.writer == piece.writer }
+  }
+
+  is_too_soon = any seen in @past {
+    seen.writer == piece.writer and seen.issues_ago - 1 + at < @limit.issues_off
+  }
+
+  piece.lacks_permission()
+    or pages + piece.pages > @lineups[at].issue.allowance.pages_for(piece.genre)
+    or places >= @limit.pieces_per_issue
+    or is_too_close
+    or is_too_soon
+}
+
+// No pinned piece has lost its place to an unpinned piece or a newer pin.
+pub spec fn Projection.honors_pins(self) -> Bool {
+  every piece in @left_out {
+    every at, lineup in @lineups {
+      if piece.pin()?.month == lineup.issue.month { @older_pins_rule_out(piece, at) }
+    }
+  }
+}
+
 // Whether the limit lets this writer have one more piece in the lineup at this position.
 fn Projection.admits(self, writer: PersonId, at: Size) -> Bool {
   require at < @lineups.size
@@ -161,6 +205,12 @@ fn Projection.place(edit self, piece: Piece) {
     @lineups[at].pieces == (old @lineups)[at].pieces + [piece]
   }
 
+  spec is_its_turn = every lineup in old @lineups {
+    every placed in lineup.pieces { piece.pin() is none or is_pinned_ahead(placed, piece) }
+  }
+
+  claim if is_its_turn and (old self).honors_pins() { @honors_pins() }
+
   if @best_issue(piece) is some(at) {
     @lineups[at].pieces.push(piece)
   } else {
@@ -177,6 +227,13 @@ pub fn project(
 ) -> Projection {
   require every lineup in lineups { lineup.pieces.is_empty() }
 
+  // The pinned pieces come first, beginning with the oldest pin.
+  proved require every later, piece in queue {
+    every earlier in 0..later {
+      piece.pin() is none or is_pinned_ahead(queue[earlier], piece)
+    }
+  }
+
   // The rules are kept for the issues, the history and the limit that were given.
   claim result.limit == limit and result.past == past and result.lineups.size == lineups.size
   claim every at, lineup in lineups { Lineup { ..result.lineups[at], pieces: [] } == lineup }
@@ -189,8 +246,21 @@ pub fn project(
     every at in 0..lineups.size { result.rules_out(piece, at) }
   }
 
+  claim result.honors_pins()
+
   var projection = Projection { limit, past, lineups }
-  for piece in queue { projection.place(piece) }
+  for turn, piece in queue {
+    invariant projection.honors_pins()
+    invariant every lineup in projection.lineups {
+      every placed in lineup.pieces { queue[..turn].has(placed) }
+    }
+
+    prove every lineup in projection.lineups {
+      every placed in lineup.pieces { piece.pin() is none or is_pinned_ahead(placed, piece) }
+    }
+
+    projection.place(piece)
+  }
 
   projection
 }

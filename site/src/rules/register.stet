@@ -111,6 +111,10 @@ pub fn Register.remove_packet(edit self, shown: Packet) {
 
 // Likewise, a piece is only removed as it was shown.
 pub fn Register.remove_piece(edit self, shown: Piece) {
+  claim if succeeds {
+    any packet in old @packets { packet.pieces.has(shown) }
+  }
+
   edit packet = @packet_of(shown.id) else fail Refusal.gone
   if not packet.pieces.has(shown) { fail Refusal.piece_changed }
   packet.remove_piece(shown.id)
