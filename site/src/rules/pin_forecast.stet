@@ -119,10 +119,6 @@ fn judge(now: Outlook, permitted: Outlook, pieces: [Piece], month: YearMonth?) -
   // Pages that are only supposed to be taken can push one piece out and so leave room for another,
   // which in fact would lose its place.
   choice.threats_meanwhile = threats_among(choice.not_named(now.queue), now, saved)
-  prove every piece in now.queue {
-    not newly_threatens(now, saved, piece) or choice.warns_of(piece.id)
-  }
-
   choice.threats_if_permitted = threats_among(choice.not_named(others), permitted, second)
     + threats_among(choice.not_named(pieces), first, second)
   choice

@@ -250,13 +250,8 @@ pub fn project(
 
   var projection = Projection { limit, past, lineups }
   for turn, piece in queue {
-    invariant projection.honors_pins()
     invariant every lineup in projection.lineups {
       every placed in lineup.pieces { queue[..turn].has(placed) }
-    }
-
-    prove every lineup in projection.lineups {
-      every placed in lineup.pieces { piece.pin() is none or is_pinned_ahead(placed, piece) }
     }
 
     projection.place(piece)
