@@ -85,8 +85,10 @@ view OpenPacket(packet: Packet) {
 // Says what would be deleted along with a packet.
 fn losses(packet: Packet) -> Text {
   accepted = packet.accepted_pieces().map(piece => {
-    promise = piece.promised_by().map(month => " (promised by {month_text(month)})") else ""
-    "“{piece.title}”{promise}"
+    var terms = List<Text>()
+    if piece.promised_by() is some(month) { terms.push("promised by {month_text(month)}") }
+    if store.pinned_number(piece) is some(number) { terms.push("pinned to No. {number}") }
+    if terms.is_empty() { "“{piece.title}”" } else { "“{piece.title}” ({terms.join(" and ")})" }
   })
 
   var sentences = List<Text>()

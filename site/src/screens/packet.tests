@@ -108,6 +108,25 @@ test "the question names each accepted piece, and no letter that hasn't gone" {
   ]
 }
 
+fn question_once_pinned(title: Str, number: Int) -> List<Text> {
+  tab = open_tab("/issues")
+  pin_to(tab, title, number)
+  tab.click(title)
+  pick_for(tab, "this packet", "Delete the packet")
+  tab.texts(css("dialog p"))
+}
+
+test "the question names the pin of each piece that has one, after any promise" {
+  expect question_once_pinned("Absorption Center", 46) == [
+    "Its accepted pieces will go with it: “Grandmother Counts in Amharic”, "
+      + "“Absorption Center” (pinned to No. 46).",
+  ]
+  expect question_once_pinned(widow, 43) == [
+    "Its accepted piece will go with it: “{widow}” (promised by May 2027 and pinned to No. 43). "
+      + "The sent letter will go too.",
+  ]
+}
+
 test "a sent letter is asked about, though nothing was accepted" {
   tab = open_packet("Michael Stern")
   tab.click("Mark as sent to Michael Stern")
