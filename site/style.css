@@ -42,6 +42,14 @@ a.title:hover, a.quiet:hover { text-decoration: underline }
 
 dialog.roomy { width: min(52rem, 100vw - 2rem); max-width: none }
 
+/* In a small window a toast would lie over the threats in a forecast. So only a refusal or a failure
+   shows then, in room that the dialog gives up. */
+@media (width < 44rem), (height < 35rem) {
+  dialog.roomy .toast:not([data-kind=error]) { display: none }
+  dialog.roomy .toasts { --toasts-inset: auto 1rem .5rem auto }
+  dialog.roomy:has(.toast[data-kind=error]) { max-height: calc(100dvh - 7.5rem) }
+}
+
 /* Two columns that become one on a narrow screen. */
 .spread {
   display: grid;

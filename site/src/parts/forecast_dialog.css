@@ -29,6 +29,8 @@ dialog { container-type: scroll-state }
   .more { visibility: visible }
 }
 .side .more { display: none }
+/* The dialog's own fits in its bottom padding, to cover as little as it can. */
+form + .more { bottom: -1.5rem; margin-top: -1.25rem; line-height: 1.25rem }
 
 /* In a large window each side scrolls by itself. In a small one, or a browser that can't show the
    notice, the whole dialog scrolls, and its buttons come after its last line. */
