@@ -218,11 +218,13 @@ pub fn go_to_press(
   register.schedule.close_next()
 }
 
-// The issues that have gone to press, with what ran in each.
+// The issues that have gone to press, with what ran in each. The pieces are in the order in which
+// they were logged, which joining their packets can't change.
 pub fn printed_lineups(register: Register) -> List<Lineup> {
   var lineups = List<Lineup>()
   for at, issue in register.schedule.printed {
     pieces = register.pieces_where(piece => piece.status == :printed(issue.month))
+      .sorted_by(piece => Int(piece.id))
     number = register.schedule.first_number + at
     lineups.push(Lineup { number, issue, expected: issue.month, pieces })
   }

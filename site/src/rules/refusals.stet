@@ -6,6 +6,7 @@ pub table Refusal | message: Str {
   letter_sent     | "This packet's letter has already been sent."
   last_piece      | "A packet needs at least one piece."
   same_title      | "Give each piece its own title or first line, so the letter can tell them apart."
+  not_a_pair      | "Only two packets from the same sender can be joined."
   in_print        | "A printed piece stays on record as it is."
   name_taken      | "Someone else in the register has that name."
   has_work        | "Someone who's named in a packet can't be removed."
