@@ -1,7 +1,8 @@
 import ./fixtures { a_piece, a_register, accepted, day, month }
+import ./office { Office, Story }
 import ./outlook { Outlook, go_to_press, printed_lineups }
-import ./people { PersonId }
 import ./packets { SentLetter }
+import ./people { PersonId }
 
 fn packet(id: Int, received_on: Str, pieces: [Piece], sender: Int = 1) -> Packet {
   Packet(PacketId(id), PersonId(sender), day(received_on), pieces)
@@ -102,4 +103,40 @@ test "a sender's other packets are listed earliest first" {
   )
   register = holding(packets + [packet(50, "2027-01-01", [a_piece(51)], sender: 2)])
   expect others_from_sender(register, packets[1]).map(it => Int(it.id)) == [30, 10, 40]
+}
+
+// The packets after a join, or none if it's refused. A story logs its packets in the register's
+// order, and its titles differ plainly.
+fn plain_join(packets: [Packet], one: Packet, other: Packet) -> List<Packet>? {
+  pair = packets.filter(it => it == one or it == other).sorted_by(it => it.received_on)
+  [first, second] = pair else return none
+  if first.sender != second.sender or pair.any(it => it.stage() == :answered) { return none }
+  if first.pieces.any(a => second.pieces.any(b => a.title == b.title)) { return none }
+  var whole = copy first
+  for piece in second.pieces { whole.add_piece(piece) }
+
+  packets.filter(it => it != second).map(it => if it == first { whole } else { it })
+}
+
+test "whatever the editor has done, joining any two packets moves nothing" (story: Story) {
+  var office = Office {}
+  for step in story.all_steps() { office.attempt(step) }
+
+  (before, outlook) = (office.register, office.outlook())
+  for one in before.packets {
+    for other in before.packets {
+      var after = copy before
+      join(edit after, one.id, other.id) catch Refusal(_) {
+        expect plain_join(before.packets, one, other) is none and after == before
+        continue
+      }
+
+      expect after.packets == plain_join(before.packets, one, other)
+      expect Register { ..after, packets: before.packets } == before
+      now = Outlook(after, office.this_month)
+      expect now.queue == outlook.queue and now.projection.lineups == outlook.projection.lineups
+      expect now.queue.all(piece => now.prospect(piece) == outlook.prospect(piece))
+      expect printed_lineups(after) == printed_lineups(before)
+    }
+  }
 }

@@ -5,6 +5,7 @@ import ./fixtures { day, month }
 import ./forecast
 import ./intake { Entry }
 import ./issues { Allowance, Issue, WriterLimit }
+import ./joining
 import ./outlook { Outlook, go_to_press }
 import ./packets { Packet, SentLetter }
 import ./people { Person }
@@ -37,6 +38,7 @@ pub type Step =
   | readdress(Pick, Name)
   | remove_piece(Pick)
   | remove_packet(Pick)
+  | join(Pick, Pick)
   | send_letter(Pick)
   | unsend_letter(Pick)
   | rename(Pick, Name)
@@ -157,6 +159,11 @@ fn Office.carry_out(edit self, step: Step) {
       intake.correct_packet(edit @register, @packet(pick).id, name.name, today)
     :remove_piece(pick) => @register.remove_piece(picked(@pieces(), pick))
     :remove_packet(pick) => @register.remove_packet(@packet(pick))
+    :join(pick, other) => {
+      packet = @packet(pick)
+      chosen = picked(joining.others_from_sender(@register, packet), other)
+      joining.join(edit @register, packet.id, chosen.id)
+    }
     :send_letter(pick) => @register.mark_sent(@packet(pick).id, today)
     :unsend_letter(pick) => @register.packet(@packet(pick).id).mark_unsent()
     :rename(pick, name) => @register.update_person(Person {

@@ -223,7 +223,8 @@ pub fn go_to_press(
 pub fn printed_lineups(register: Register) -> List<Lineup> {
   var lineups = List<Lineup>()
   for at, issue in register.schedule.printed {
-    pieces = register.pieces_where(piece => piece.status == :printed(issue.month))
+    pieces = register
+      .pieces_where(piece => piece.status == :printed(issue.month))
       .sorted_by(piece => Int(piece.id))
     number = register.schedule.first_number + at
     lineups.push(Lineup { number, issue, expected: issue.month, pieces })
