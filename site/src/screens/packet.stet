@@ -4,9 +4,11 @@ import router
 import widgets/dialog
 import widgets/menus { Menu, MenuItem }
 import ../parts/corrections { AddPieceDialog, CorrectPacketDialog }
+import ../parts/join_dialog { JoinDialog }
 import ../parts/letter { Letter }
 import ../parts/piece_card { PieceCard }
 import ../rules/dates { day_text, month_text }
+import ../rules/joining { others_from_sender }
 import ../rules/packets { Packet, PacketId }
 import ../store
 import ../words
@@ -23,6 +25,7 @@ view PacketScreen(id: Int) at "/packets/{id}" in Layout {
 view OpenPacket(packet: Packet) {
   var is_adding = false
   var is_correcting = false
+  var is_joining = false
   var asking_about: Packet? = none
   live sender = store.name_of(packet.sender)
 
@@ -65,6 +68,9 @@ view OpenPacket(packet: Packet) {
         <MenuItem on.click={@is_adding = true}>"Add a piece…"</MenuItem>
       }
       <MenuItem on.click={@is_correcting = true}>"Correct the sender or date…"</MenuItem>
+      if not others_from_sender(store.register, packet).is_empty() {
+        <MenuItem on.click={@is_joining = true}>"Join with another packet…"</MenuItem>
+      }
       <MenuItem on.click={ask_or_delete()}>"Delete the packet"</MenuItem>
     </Menu>
   </header>
@@ -79,6 +85,9 @@ view OpenPacket(packet: Packet) {
   }
   if @is_correcting {
     <CorrectPacketDialog packet={packet} on.close={@is_correcting = false}/>
+  }
+  if @is_joining {
+    <JoinDialog packet={packet} on.close={@is_joining = false}/>
   }
 }
 

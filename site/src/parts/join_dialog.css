@@ -1,0 +1,2 @@
+label { width: auto }
+.titles, small { display: block; font-weight: normal }
