@@ -61,3 +61,16 @@ test "a thousand packets and two years of issues still give the right wait" with
   tab.click("Pin")
   expect tab.texts(css(".placement")) == ["Projected for No. 1, April 2027"]
 }
+
+test "two packets are joined among a thousand" with test_tabs {
+  set_time_limit(120s)
+  var register = busy_monthly()
+  late = Entry { title: "Midnight", genre: :poetry, pages: 1, writer: "Poet 1001" }
+  id = intake.log_packet(edit register, late.writer, day("2026-12-08"), [late])
+  tab = open_tab("/packets/{Int(id)}")
+  tab.store(:unsent, "register", json.encode(register))
+  pick_for(tab, "this packet", "Join with another packet…")
+  tab.click(css("dialog input"))
+  tab.click("Join")
+  expect tab.texts(css("article h2")) == ["Dawn", "Noon", "Dusk", "Night", "Midnight"]
+}

@@ -64,6 +64,7 @@ type Act =
   | write_note
   | delete
   | delete_answered
+  | join
   | pin
   | remove_accepted
   | press
@@ -86,6 +87,16 @@ fn lead_up_to(tab: BrowserTab, act: Act) -> Text {
       "More for this packet",
       "Delete the packet",
       "Yes, delete it",
+    ]
+    :join => [
+      "Issues",
+      "Printed",
+      "Preserved Lemons",
+      "It wasn't sent",
+      "More for this packet",
+      "Join with another packet…",
+      css("dialog input"),
+      "Join",
     ]
     :pin => ["Issues", "Pin Late Figs to an issue", "No. 47, May 2028", "Pin"]
     :remove_accepted => [

@@ -1,5 +1,5 @@
 import test_tabs { BrowserTab, css, open_tab }
-import ../driving { on_card, open_packet, pick_for, saved_text }
+import ../driving { choose_file, choose_issue, on_card, open_packet, pick_for, saved_text }
 
 with test_tabs
 
@@ -151,4 +151,117 @@ test "a title that both packets have is named, and they can be joined once it's 
   tab.click("Save")
   join_with(tab, "Teff")
   expect titles(tab)[3..] == ["Teff", "Teff, revised"]
+}
+
+// The planned issues and the queue, as their screens show them.
+fn plans(tab: BrowserTab) -> List<Text> {
+  tab.click("Issues")
+  issues = tab.texts(css(".issue"))
+  tab.click("Queue")
+  issues + tab.texts(css(".queued"))
+}
+
+test "each piece keeps all that it had, and the join is undone, redone and backed up whole" {
+  (essay, poem) = ("Street Signs of Wadi Nisnas", "The Fig Tree")
+  tab = open_packet("Karim Mansour")
+  for step in ["Accept {essay}", "Accept", "More for {essay}", "Pin to an issue…"] {
+    tab.click(step)
+  }
+
+  choose_issue(tab, 46)
+  tab.click("Pin")
+  tab.visit("/packets/new")
+  tab.type("Writer", "Salma Khoury")
+  tab.type("Translator", "Karim Mansour")
+  tab.type("Title 1", poem)
+  tab.type("Pages 1", "2")
+  tab.click("Log 1 piece")
+  tab.click("Verdicts on {poem}")
+  tab.type("Yoav's verdict", "Yes")
+  tab.click("Save")
+  tab.click("Record permission for {poem}")
+  tab.type("Granted by", "Salma Khoury")
+  tab.click("Save")
+  for step in ["Accept {poem}", "Promise by November 2027", "Accept"] { tab.click(step) }
+
+  (planned, apart) = (plans(tab), saved_text(tab))
+  tab.click("Planned")
+  tab.click(poem)
+  join_with(tab, essay)
+  expect on_card(tab, essay, ":is(.pin, .placement)")
+    == ["Pinned to No. 46", "Projected for No. 46, February 2028"]
+  expect on_card(tab, poem, ":is(header small, .verdicts li, .placement, .permission)") == [
+    "2-page poem by Salma Khoury, tr. Karim Mansour",
+    "Yes Yoav",
+    "Projected for No. 45, November 2027 · promised by November 2027",
+    "Permission from Salma Khoury, 1 March 2027",
+  ]
+  expect plans(tab) == planned and planned.size > 5
+
+  joined = saved_text(tab)
+  tab.click("Undo")
+  expect saved_text(tab) == apart
+  tab.click("Redo")
+  tab.reload()
+  expect saved_text(tab) == joined
+
+  elsewhere = open_tab("/settings", browser: "another")
+  choose_file(elsewhere, joined)
+  elsewhere.click("Restore")
+  elsewhere.click("Desk")
+  elsewhere.click("Karim Mansour")
+  expect titles(elsewhere) == [essay, poem]
+}
+
+// The first tab has chosen "Low Tide" to join with "Jellyfish Season", and the second has it open.
+fn about_to_join() -> (BrowserTab, BrowserTab) {
+  (tab, other) = (open_packet("Shira Dagan"), open_tab("/"))
+  log(other, "Low Tide", "Shira Dagan", "2027-03-01")
+  choose(tab, "Low Tide")
+  expect tab.is_enabled("Join")
+  (tab, other)
+}
+
+fn readdress(tab: BrowserTab) {
+  pick_for(tab, "this packet", "Correct the sender or date…")
+  tab.type("From", "Karim Mansour")
+  tab.click("Save")
+}
+
+type Meddling = readdress | readdress_both | readdress_own | delete
+
+test "nothing is joined once another tab has deleted the chosen packet or changed a sender" {
+  (tab, other) = about_to_join()
+  meddling = each(Meddling.all)
+  if meddling == :delete { pick_for(other, "this packet", "Delete the packet") }
+  if meddling is :readdress | :readdress_both { readdress(other) }
+  if meddling is :readdress_own | :readdress_both {
+    other.visit(tab.address())
+    readdress(other)
+  }
+
+  expect tab.is_disabled("Join") and tab.count(css("dialog :checked")) == 0
+  expect tab.has_text(css("dialog .alert"), "the one that you chose can no longer be joined")
+  expect titles(tab) == ["Jellyfish Season"]
+  expect saved_text(tab).contains("Low Tide") == (meddling != :delete)
+}
+
+test "nor once another tab has sent its letter, though a mere decision is joined as it stands" {
+  (tab, other) = about_to_join()
+  other.click("Decline Low Tide")
+  other.click("Mark as sent to Shira Dagan")
+  expect tab.is_disabled("Join")
+  other.click("It wasn't sent")
+  tab.click("Join")
+  expect on_card(tab, "Low Tide", "header .badge") == ["Declined"]
+  expect other.is_visible("There's no such packet")
+}
+
+test "a yes to deleting a packet takes nothing that another tab has since joined to it" {
+  (tab, other) = (open_packet("Almaz Tadesse"), open_tab("/"))
+  log(other, "Injera", "Almaz Tadesse", "2026-12-10")
+  pick_for(tab, "this packet", "Delete the packet")
+  join_with(other, "Teff")
+  tab.click("Yes, delete it")
+  expect tab.has_text(css(".toast"), "so it wasn't deleted") and titles(tab).size == 5
 }
