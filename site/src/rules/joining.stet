@@ -1,6 +1,7 @@
 // Joins two packets from one sender, so that one letter answers both.
 import time { Date }
 import ./packets { Packet, PacketId }
+import ./people { PersonId }
 import ./pieces { Piece }
 import ./refusals { Refusal }
 import ./register { Register }
@@ -9,8 +10,29 @@ import ./spelling { looks_blank, spelling_key }
 // Ids are given out as packets are logged, so they settle which of a day's packets is the earlier.
 fn arrival(packet: Packet) -> (Date, Int) { (packet.received_on, Int(packet.id)) }
 
+spec fn came_before(a: Packet, b: Packet) -> Bool {
+  a.received_on < b.received_on or (a.received_on == b.received_on and Int(a.id) < Int(b.id))
+}
+
+spec fn can_be_joined(a: Packet, b: Packet) -> Bool {
+  a.id != b.id
+    and a.sender == b.sender
+    and a.letter is none
+    and b.letter is none
+    and every mine in a.pieces {
+      every theirs in b.pieces { spelling_key(mine.title) != spelling_key(theirs.title) }
+    }
+}
+
 // The sender's other packets, earliest first.
 pub fn others_from_sender(register: Register, packet: Packet) -> List<Packet> {
+  claim every other: Packet {
+    is_theirs = other.sender == packet.sender and other.id != packet.id
+    result.count_of(other) == if is_theirs { register.packets.count_of(other) } else { 0 }
+  }
+
+  claim every at in 1..result.size { not came_before(result[at], result[at - 1]) }
+
   register.packets
     .filter(other => other.sender == packet.sender and other.id != packet.id)
     .sorted_by(arrival)
@@ -22,8 +44,55 @@ pub fn repeated_in(other: Packet, packet: Packet) -> Piece? {
   other.pieces.first_where(piece => titles.has(spelling_key(piece.title)))
 }
 
+spec fn times_sent(packets: [Packet], sender: PersonId, piece: Piece) -> Int {
+  packets.sum(it => if it.sender == sender { it.pieces.count_of(piece) } else { 0 })
+}
+
 // The joined packet takes the earlier one's id, and its place in the register.
 pub fn join(edit register: Register, one: PacketId, other: PacketId) {
+  spec was = old register.packets
+  claim if fails { identical(register, old register) }
+  claim identical(register, Register { ..old register, packets: register.packets })
+
+  // It's refused only for a reason, and never joins two senders' packets.
+  claim succeeds
+    == (was.first_where(it => it.id == one) is some(a)
+      and was.first_where(it => it.id == other) is some(b)
+      and can_be_joined(a, b))
+
+  // One packet stands for the two, with the earlier's date and its pieces first.
+  claim if succeeds {
+    register.packets.size == was.size - 1 and any earlier in was {
+      any later in was {
+        ((earlier.id, later.id) == (one, other) or (earlier.id, later.id) == (other, one))
+          and came_before(earlier, later)
+          and any it in register.packets {
+            (it.id, it.sender, it.received_on) == (earlier.id, earlier.sender, earlier.received_on)
+              and it.pieces == earlier.pieces + later.pieces
+              and it.letter is none
+          }
+      }
+    }
+  }
+
+  // No piece is lost, repeated or changed, or comes to be answered to somebody else.
+  claim every piece: Piece {
+    register.packets.sum(it => it.pieces.count_of(piece))
+      == was.sum(it => it.pieces.count_of(piece))
+  }
+
+  claim every piece: Piece {
+    every sender: PersonId {
+      times_sent(register.packets, sender, piece) == times_sent(was, sender, piece)
+    }
+  }
+
+  // No other packet is touched, and nor is any whose letter has gone.
+  claim every packet in was {
+    register.packets.has(packet)
+      or (packet.letter is none and (packet.id == one or packet.id == other))
+  }
+
   here = register.packets.find_where(it => it.id == one) else fail Refusal.gone
   there = register.packets.find_where(it => it.id == other) else fail Refusal.gone
   if here == there { fail Refusal.not_a_pair }

@@ -2,7 +2,6 @@ import ./fixtures { a_piece, a_register, accepted, day, month }
 import ./office { Office, Story }
 import ./outlook { Outlook, go_to_press, printed_lineups }
 import ./packets { SentLetter }
-import ./people { PersonId }
 
 fn packet(id: Int, received_on: Str, pieces: [Piece], sender: Int = 1) -> Packet {
   Packet(PacketId(id), PersonId(sender), day(received_on), pieces)
