@@ -1,5 +1,6 @@
 // Joins two packets from one sender, so that one letter answers both.
-import time { Date }
+import time { Date, YearMonth }
+import ./outlook { Outlook, has_distinct_ids, regrouping_moves_nothing }
 import ./packets { Packet, PacketId }
 import ./people { PersonId }
 import ./pieces { Piece }
@@ -85,6 +86,17 @@ pub fn join(edit register: Register, one: PacketId, other: PacketId) {
     every sender: PersonId {
       times_sent(register.packets, sender, piece) == times_sent(was, sender, piece)
     }
+  }
+
+  // Nothing moves in the projection.
+  claim every month: YearMonth {
+    if has_distinct_ids(old register)
+        and Outlook(old register, month) returns before
+        and Outlook(register, month) returns after {
+      after.queue == before.queue and after.projection == before.projection
+    }
+  } by {
+    if has_distinct_ids(old register) { regrouping_moves_nothing(old register, register, month) }
   }
 
   // No other packet is touched, and nor is any whose letter has gone.

@@ -1,6 +1,6 @@
 import ./fixtures { a_piece, a_register, accepted, day, month }
 import ./office { Office, Story }
-import ./outlook { Outlook, go_to_press, printed_lineups }
+import ./outlook { go_to_press, printed_lineups }
 import ./packets { SentLetter }
 
 fn packet(id: Int, received_on: Str, pieces: [Piece], sender: Int = 1) -> Packet {

@@ -1,12 +1,14 @@
 // Where the register's accepted pieces are likely to run, and which promises that would break.
 import time { YearMonth }
 import ./fidelity { are_planned_in, goes_by, is_history_of }
-import ./issues { WriterLimit }
+import ./issues { Issue, WriterLimit }
 import ./pieces { Piece, PieceId, Pin }
 import ./pins { have_same_pins }
 import ./projection { Appearance, Lineup, Projection, project }
 import ./refusals { Refusal }
 import ./register { Register }
+
+part proofs/regrouping
 
 pub data Slot { number: Int, month: YearMonth }
 
@@ -81,6 +83,16 @@ pub fn backlog(register: Register) -> List<Piece> {
 
 pub fn Outlook.new(register: Register, this_month: YearMonth) -> Outlook {
   claim goes_by(result.projection, register, this_month)
+
+  // It's worked out from these alone, none of which depends on how the pieces are grouped.
+  claim is_in_turn(result.queue)
+  claim result.projection.past == appearances(register)
+  claim result.projection == project(
+    result.queue,
+    empty_lineups(register, this_month),
+    appearances(register),
+    register.limit,
+  )
 
   // It lists each of the register's accepted pieces once, and no other piece.
   claim every piece: Piece {
@@ -218,14 +230,12 @@ pub fn go_to_press(
   register.schedule.close_next()
 }
 
-// The issues that have gone to press, with what ran in each. The pieces are in the order in which
-// they were logged, which joining their packets can't change.
+// The issues that have gone to press, with what ran in each.
 pub fn printed_lineups(register: Register) -> List<Lineup> {
+  printed = in_print(register)
   var lineups = List<Lineup>()
   for at, issue in register.schedule.printed {
-    pieces = register
-      .pieces_where(piece => piece.status == :printed(issue.month))
-      .sorted_by(piece => Int(piece.id))
+    pieces = printed.filter(piece => piece.status == :printed(issue.month))
     number = register.schedule.first_number + at
     lineups.push(Lineup { number, issue, expected: issue.month, pieces })
   }
@@ -269,6 +279,16 @@ fn outlook_of(
 fn turn(piece: Piece) -> (Bool, Int, Int, Int, Int) {
   pin = piece.pin()
   (pin is none, pin?.order else 0, deadline(piece), piece.rank(), Int(piece.id))
+}
+
+// The same as `turn`, for proofs, which can't use a function that may panic.
+spec fn turn_of(piece: Piece) -> (Bool, Int, Int, Int, Int) {
+  rank = if piece.status is :accepted(terms) { terms.rank } else { 0 }
+  (piece.pin() is none, piece.pin()?.order else 0, deadline(piece), rank, Int(piece.id))
+}
+
+spec fn is_in_turn(queue: [Piece]) -> Bool {
+  every at in 1..queue.size { not (turn_of(queue[at]) < turn_of(queue[at - 1])) }
 }
 
 fn deadline(piece: Piece) -> Int {
@@ -316,18 +336,71 @@ fn empty_lineups(register: Register, this_month: YearMonth) -> List<Lineup> {
 
 fn appearances(register: Register) -> List<Appearance> {
   claim is_history_of(result, register)
+  claim result == appearances_of(in_print(register), register.schedule.printed, register.limit)
 
-  printed = register.schedule.printed
+  appearances_of(in_print(register), register.schedule.printed, register.limit)
+}
+
+// The printed pieces in the order in which they were logged, which joining packets can't change.
+fn in_print(register: Register) -> List<Piece> {
+  claim every piece: Piece {
+    result.count_of(piece)
+      == if piece.status is :printed(_) { times_entered(register, piece) } else { 0 }
+  }
+
+  claim every packet in register.packets {
+    every piece in packet.pieces {
+      if piece.status is :printed(_) { result.has(piece) }
+    }
+  }
+
+  claim every piece in result {
+    any packet in register.packets { packet.pieces.has(piece) }
+  }
+
+  claim every at in 1..result.size { Int(result[at - 1].id) <= Int(result[at].id) }
+
+  register.pieces_where(piece => piece.status is :printed(_)).sorted_by(piece => Int(piece.id))
+}
+
+fn appearances_of(pieces: [Piece], printed: [Issue], limit: WriterLimit) -> List<Appearance> {
+  claim every piece in pieces {
+    if piece.status is :printed(month) {
+      ago = printed.count(issue => issue.month >= month)
+      ago > limit.issues_off
+        or any seen in result { seen.writer == piece.writer and seen.issues_ago == ago }
+    }
+  }
+
+  claim every seen in result {
+    any piece in pieces {
+      piece.writer == seen.writer
+        and piece.status is :printed(month)
+        and seen.issues_ago == printed.count(issue => issue.month >= month)
+    }
+  }
+
   var found = List<Appearance>()
-  for packet in register.packets {
-    for piece in packet.pieces {
-      :printed(month) = piece.status else continue
-      issues_ago = printed.count(issue => issue.month >= month)
-      if issues_ago <= register.limit.issues_off {
-        found.push(Appearance { writer: piece.writer, issues_ago })
-      }
+  for piece in pieces {
+    :printed(month) = piece.status else continue
+    issues_ago = printed.count(issue => issue.month >= month)
+    if issues_ago <= limit.issues_off {
+      found.push(Appearance { writer: piece.writer, issues_ago })
     }
   }
 
   found
+}
+
+spec fn times_entered(register: Register, piece: Piece) -> Int {
+  register.packets.sum(it => it.pieces.count_of(piece))
+}
+
+// No two different pieces share an id, as is checked whenever a register is read.
+pub spec fn has_distinct_ids(register: Register) -> Bool {
+  every a: Piece {
+    every b: Piece {
+      a.id != b.id or a == b or times_entered(register, a) <= 0 or times_entered(register, b) <= 0
+    }
+  }
 }
