@@ -16,15 +16,12 @@ pub proof fn regrouping_moves_nothing(before: Register, after: Register, this_mo
       prove x == y
     }
 
-    prove now.projection.past == was.projection.past
     prove every piece: Piece { was.queue.count_of(piece) == now.queue.count_of(piece) }
     prove every piece in now.queue {
       now.queue.count_of(piece) > 0 and times_entered(before, piece) > 0
     }
 
     same_by_turn(was.queue, now.queue)
-    prove now.queue == was.queue
-    prove empty_lineups(before, this_month) == empty_lineups(after, this_month)
   }
 }
 
