@@ -64,3 +64,70 @@ I saw each of these. They may be deliberate, but could hurt.
   last change's notice covers most of "Cancel" and "Pin anyway".
 - **Should a letter set off a title that's in the other direction?** In an English letter,
   מה עכשיו? has its question mark at the wrong end, though its card has it right.
+
+## 9 January 2027, a second look
+
+This one kept mostly to one tab, and drove the built page in Chromium. I tried names and titles,
+corrections, the readers in Settings, searching, reordering the queue by mouse and keyboard, held
+keys, Back and Escape over a form, bad addresses, 50 undos, and an empty register through to the
+press. I also tried Hebrew, Arabic, Persian and Thai browsers, storage that's blocked, a browser
+killed just after a save, a backup that a text editor had reformatted, and a window 360 wide.
+With 4,000 people and 600 letters owed, no step took much more than a second.
+
+The code hasn't changed since the review above, so its bugs and questions are still open.
+
+### Bugs
+
+Both need only one tab, and start from the sample on 1 March 2027.
+
+1. **A space between initials makes one writer into two, who then get past the limit.**
+   - Input: log "First Notice", a 3-page review by "S. Y. Levin", and accept it with "Promise by May
+     2027". Log "Second Notice", a 3-page review by "S.Y. Levin", and accept it with no date.
+   - Right: it runs in No. 46, February 2028, as it does if the name is typed as before. README.md
+     says that two names are one person when they differ only in "case, spacing, or characters that
+     can't be seen". Its list of what makes a second person doesn't have a missing space.
+   - Seen: the name is "New to the register", and the first isn't suggested. The review is projected
+     for No. 44, August 2027, which the writer has to sit out. Renaming the second person to match
+     is refused. "א. ב. לוי" and "א.ב. לוי" do the same.
+   - Likewise, one packet takes both "Poem No. 1" and "Poem No.1" as titles.
+   - A test in intake.tests keeps "Ruth Al Magor" apart from "Ruth Almagor", so a space between two
+     letters counts on purpose. README.md doesn't say that either.
+2. **Back and a reload drop a reader's name that's being typed, without asking.** This one is small.
+   - Input: open Settings from the Desk, and type "Amos" in Readers without pressing Enter. With the
+     cursor still there, reload or go back.
+   - Right: the page asks, as it does after typing in Editor. README.md says "Back and a reload ask
+     before they drop what you've typed."
+   - Seen: there's no question, and the name is gone.
+
+### For the owner to decide
+
+I saw each of these. They may be deliberate, but could hurt.
+
+- **Should a correction warn that it will drop a permission?** Record one for "Geese", accept it
+  with no date, and correct its writer's spelling to "Rokhl Fishbein". Who granted it and when are
+  erased, and the poem leaves No. 44. README.md gives the rule, but the form doesn't, and the only
+  notice is "Corrected “Geese”."
+- **Should correcting a misspelled sender carry the rest with it?** Log a poem from "Olga Lnid",
+  with an address and letters in Hebrew, and correct the sender to "Olga Lind". Her letter turns to
+  English and loses its Email button. The pieces keep the misspelled writer too: after correcting
+  "Ruth Almagro" to "Ruth Almagor", her review is offered No. 43, which Ruth has to sit out.
+- **Should a pin warn that a missing permission would block it?** Pin "Snow in Ashdod" to No. 45.
+  Pinning "A History of the Stairwell" there then reads "Moves nothing else", with a plain "Pin".
+  Record the permission, and the second pin is blocked. No notice says so, though the Desk lists it.
+- **Should a withdrawal ask first once the letter has gone?** One click withdraws "The Locksmith's
+  Widow" and drops its promise. After a reload, the only way back begins with "It wasn't sent",
+  which drops the letter.
+- **Should the question before going to press name the promises that it breaks for good?** Send
+  No. 43 to press, and then No. 44. The question doesn't mention "Snow in Ashdod", which is promised
+  by that issue and held for permission.
+- **Should logging a piece warn that the writer has sent that title before?** Ruth Almagor's
+  "Sabbath Elevator", which ran in No. 42, can be logged and accepted again, and is projected for
+  No. 45 without a word.
+- **Should two titles be the same if only the kind of apostrophe differs?** They're two today, so
+  one letter can accept "Father's Day" and decline "Father’s Day".
+- **Should the form show whose address a known name has?** A packet from a second Michael Stern
+  goes to the first. The form says "Already in the register" and hides the address field, and the
+  letter's Email link is to the first one's address.
+- **Should searching Packets find a translation's author, or a date as it's shown?** "Rokhl" finds
+  nothing, though two of her poems are being read. "December" finds nothing either, though three
+  rows show it.
