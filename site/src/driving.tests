@@ -56,3 +56,12 @@ pub fn pin_to(tab: BrowserTab, title: Str, number: Int) {
   choose_issue(tab, number)
   tab.click("Pin")
 }
+
+// The button that saves the open dialog, whatever it reads.
+pub fn save_button() -> Text { css("dialog footer button:last-child") }
+
+// Whether the open dialog says that another tab has changed its subject, and can't be saved.
+pub fn is_outdated(tab: BrowserTab) -> Bool {
+  tab.count(css("dialog [role=alert]"), showing: "Another tab has changed this") == 1
+    and tab.is_disabled(save_button())
+}

@@ -1,6 +1,6 @@
 import json
 import test_tabs { BoundingBox, BrowserTab, becomes_true, css, open_tab, wait }
-import ../driving { log_and_weigh, on_card, open_packet, pick_for }
+import ../driving { is_outdated, log_and_weigh, on_card, open_packet, pick_for }
 import ../rules/fixtures { an_issue }
 import ../rules/register { Register }
 
@@ -80,6 +80,45 @@ test "a poem that's withdrawn while the dialog is open isn't accepted" {
   tab.click("Accept")
   expect tab.is_visible("That piece's status has changed, so this no longer applies.")
   expect on_card(tab, "Salt", "header .badge") == ["Withdrawn"]
+}
+
+const jellyfish = "Jellyfish Season"
+const for_november = "Projected for No. 45, November 2027 · promised by November 2027"
+
+test "a dialog that was left open doesn't erase the promise in another tab's letter" {
+  (tab, other) = (open_packet("Shira Dagan"), open_packet("Shira Dagan"))
+  for it in [tab, other] { it.click("Accept {jellyfish}") }
+  for step in ["Promise by November 2027", "Accept", "Mark as sent to Shira Dagan"] {
+    other.click(step)
+  }
+
+  tab.press_in("Promise no date", "enter")
+  expect on_card(other, jellyfish, ".placement") == [for_november]
+  expect is_outdated(tab)
+}
+
+test "nor a promise that another tab has changed" {
+  stairwell = "A History of the Stairwell"
+  (tab, other) = (open_tab("/issues"), open_tab("/issues"))
+  for it in [tab, other] {
+    it.click(stairwell)
+    pick_for(it, stairwell, "Change the promise…")
+  }
+
+  other.click("Promise by November 2027")
+  other.click("Save")
+  tab.press_in("Promise no date", "enter")
+  expect on_card(other, stairwell, ".placement") == [for_november]
+  expect is_outdated(tab)
+}
+
+test "a promise is still made after another tab has decided some other piece" {
+  (tab, other) = (open_packet("Shira Dagan"), open_packet("Miriam Azoulay"))
+  tab.click("Accept {jellyfish}")
+  tab.click("Promise by November 2027")
+  other.click("Decline Salt")
+  tab.click("Accept")
+  expect on_card(tab, jellyfish, ".placement") == [for_november]
 }
 
 test "the forecast follows a limit that the editor has changed" {

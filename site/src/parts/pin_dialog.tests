@@ -1,6 +1,6 @@
 import json
 import test_tabs { BrowserTab, css, open_tab }
-import ../driving { choose_issue, on_card, pick_for, pin_to, saved_text }
+import ../driving { choose_issue, is_outdated, on_card, pick_for, pin_to, saved_text }
 import ../rules/fixtures { a_piece, a_register, accepted, day, translated }
 import ../rules/packets { Packet, PacketId }
 import ../rules/people { Person, PersonId }
@@ -152,6 +152,31 @@ test "the dialog outlasts another tab's moving the piece, and closes if it's wit
   expect tab.count(css("dialog")) == 0
   other.click("Undo")
   expect tab.count(css("dialog")) == 0
+}
+
+test "a dialog that was left open doesn't erase another tab's pin" {
+  alphabets = "My Father's Three Alphabets"
+  (tab, other) = (weigh(alphabets), open_tab("/issues"))
+  pin_to(other, alphabets, 44)
+  tab.press_in("No pin", "enter")
+  expect other.texts(css(".item:has(.pin) :is(.title, .pin)")) == [alphabets, "Pinned to No. 44"]
+  expect is_outdated(tab)
+}
+
+test "nor does it move another tab's pin along with the rest of the packet" {
+  (tab, other) = (weigh("Grandmother Counts in Amharic"), open_tab("/issues"))
+  all = "Apply to all 2 accepted pieces in this packet"
+  tab.click(all)
+  choose_issue(tab, 46)
+  pin_to(other, absorption, 47)
+  tab.press_in(css(".choice :checked"), "enter")
+  expect other.texts(css(".item:has(.pin) :is(.title, .pin)")) == [absorption, "Pinned to No. 47"]
+  expect is_outdated(tab)
+
+  // The other poem alone hasn't been changed.
+  tab.click(all)
+  tab.click("No pin")
+  expect tab.is_enabled("Save")
 }
 
 test "nothing is saved for an issue that another tab has canceled" {
