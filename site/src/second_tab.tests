@@ -1,0 +1,162 @@
+// What an open dialog makes of another tab's work, which is drawn from all that an editor can do.
+import json
+import test_tabs { BrowserTab, css, open_tab }
+import time { YearMonth }
+import ./driving { is_outdated, pick_for, save_button, saved_text }
+import ./rules/backup
+import ./rules/fixtures { day, month }
+import ./rules/forecast
+import ./rules/intake { Entry }
+import ./rules/office { Office, Step }
+import ./rules/packets { PacketId }
+import ./rules/pieces { Piece, PieceId }
+import ./rules/pins
+import ./words
+
+with test_tabs
+
+type Deed = step(Step) | undo
+
+// The register knows an issue only by its month. Here each has a tag, which says which it truly is.
+data Version { office: Office, tags: Map<YearMonth, Int> = Map() }
+
+type OtherTab { now: Version, earlier: List<Version> = [], deeds_done: Int = 0 }
+
+fn OtherTab.carry_out(edit self, deed: Deed) {
+  @deeds_done += 1
+  :step(step) = deed else {
+    if @earlier.pop() is some(version) { @now = version }
+    return
+  }
+
+  before = copy @now
+  if not @now.office.attempt(step) { return }
+  @earlier.push(before)
+  if step is :plan(months, _, replacing) {
+    tag = if replacing is some(pick) { before.tags.get(before.office.planned(pick)) } else { none }
+    @now.tags[@now.office.month_in(months)] = tag else @deeds_done
+  }
+
+  planned = @now.office.register.schedule.planned.map(it => it.month)
+  @now.tags.retain((when, _) => planned.has(when))
+}
+
+fn OtherTab.save_for(self, tab: BrowserTab) {
+  tab.store(:unsent, "register", json.encode(@now.office.register))
+}
+
+// The one packet at the start, and its pieces.
+const packet = PacketId(1)
+const undecided = PieceId(2)
+const promised = PieceId(4)
+const pinned = PieceId(5)
+
+// Nos. 1 to 3 are planned for May, July and September 2027, and differ in nothing else.
+fn small_magazine() -> OtherTab {
+  var office = Office { this_month: month("2027-03") }
+  entries = ["Undecided", "Promised", "Pinned"].map(title => Entry {
+    title,
+    genre: :poetry,
+    pages: 1,
+    writer: "ada",
+  })
+
+  _ = intake.log_packet(edit office.register, "ada", day("2027-01-05"), entries)
+  var other = OtherTab { now: Version { office } }
+  for months in [2, 4, 6] { other.carry_out(:step(:plan(months, 3, none))) }
+
+  edit register = other.now.office.register
+  forecast.accept(edit register, promised, month("2027-07"))
+  forecast.accept(edit register, pinned, none)
+  pins.pin(edit register, [pinned], month("2027-07"))
+  other.earlier.clear()
+  other
+}
+
+fn open_beside(other: OtherTab, address: Str) -> BrowserTab {
+  tab = open_tab(address)
+  other.save_for(tab)
+  tab
+}
+
+table Dialog     | piece: PieceId | plain_choice: Str {
+  accept         | undecided      | "Promise no date"
+  promise        | promised       | "Promise no date"
+  pinned_promise | pinned         | "Promise no date"
+  pin            | promised       | "No pin"
+  moved_pin      | pinned         | "No pin"
+  whole_packet   | promised       | "No pin"
+}
+
+fn Dialog.is_for_pins(self) -> Bool { self is :pin | :moved_pin | :whole_packet }
+
+fn Dialog.open_in(self, tab: BrowserTab) {
+  title = if @piece == pinned { "Pinned" } else { "Promised" }
+  match self {
+    :accept => tab.click("Accept Undecided")
+    :promise | :pinned_promise => pick_for(tab, title, "Change the promise…")
+    else => pick_for(tab, title, "Pin to an issue…")
+  }
+
+  if self == :whole_packet { tab.click(css("dialog [type=checkbox]")) }
+}
+
+// The pieces that the dialog would save, which are none once its subject has gone.
+fn Dialog.subject_in(self, version: Version) -> List<Piece> {
+  holder = version.office.register.packet_of(@piece) else return []
+  pieces = if @is_for_pins() { holder.accepted_pieces() } else { holder.pieces }
+  if holder.id != packet or not pieces.any(it => it.id == @piece) { return [] }
+  pieces.filter(it => self == :whole_packet or it.id == @piece)
+}
+
+// A pin is its issue's tag and its age.
+data Settled { id: PieceId, decision: Text, promised_by: YearMonth?, pin: (Int?, Int)? }
+
+fn Dialog.settled_in(self, version: Version) -> List<Settled> {
+  @subject_in(version).map(piece => Settled {
+    id: piece.id,
+    decision: words.status_label(piece.status),
+    promised_by: piece.promised_by(),
+    pin: piece.pin().map(it => (version.tags.get(it.month), it.order)),
+  })
+}
+
+test "a dialog is saved unless another tab has changed the decision, promise or pin that it saves" (
+  dialog: Dialog,
+  deeds: [Deed; 8],
+) {
+  var other = small_magazine()
+  tab = open_beside(other, "/packets/1")
+  dialog.open_in(tab)
+  settled = dialog.settled_in(other.now)
+
+  var has_changed = false
+  for deed in deeds {
+    other.carry_out(deed)
+    other.save_for(tab)
+    if dialog.subject_in(other.now).is_empty() {
+      expect tab.count(css("dialog")) == 0
+      return
+    }
+
+    if dialog.settled_in(other.now) != settled { has_changed = true }
+    expect is_outdated(tab) == has_changed
+  }
+
+  tab.click(dialog.plain_choice)
+  tab.press_in(dialog.plain_choice, "enter")
+  saved = backup.read_register(saved_text(tab)) else panic("the page saves a sound register")
+  if has_changed {
+    expect saved == other.now.office.register
+    return
+  }
+
+  var expected = copy other.now.office.register
+  if dialog.is_for_pins() {
+    pins.pin(edit expected, dialog.subject_in(other.now).map(it => it.id), none)
+  } else {
+    forecast.accept(edit expected, dialog.piece, none)
+  }
+
+  expect saved == expected and tab.count(css("dialog")) == 0
+}
