@@ -7,12 +7,14 @@ import ../store
 import ../words
 import ./forecast_dialog { ChoiceButton, Consequences, ForecastDialog, Likely }
 import ./links { Byline }
+import ./other_tabs { terms_watch }
 
 pub view AcceptDialog(piece: Piece, is_answered: Bool, on.close) {
+  var is_new = piece.status is not :accepted(_)
   var promised_by: YearMonth? = piece.promised_by()
   live offered = choices(store.outlook, piece)
   live chosen = @offered.first_where(it => it.promised_by == @promised_by) else @offered[0]
-  live is_new = piece.status is not :accepted(_)
+  live terms = terms_watch([piece])
   live is_risky = @chosen.forecast.breaks_own_promise() or not @chosen.threats().is_empty()
 
   fn confirm() {
@@ -27,6 +29,7 @@ pub view AcceptDialog(piece: Piece, is_answered: Bool, on.close) {
     chosen={@chosen.promised_by}
     verb={if @is_new { "Accept" } else { "Save" }}
     is_risky={@is_risky}
+    is_outdated={@terms.has_changed}
     on.submit={confirm()}
     on.close={on.close()}
   >

@@ -77,8 +77,8 @@ test "a poem that's withdrawn while the dialog is open isn't accepted" {
   (tab, other) = (open_packet("Miriam Azoulay"), open_packet("Miriam Azoulay"))
   tab.click("Accept Salt")
   pick_for(other, "Salt", "The writer withdrew it")
-  tab.click("Accept")
-  expect tab.is_visible("That piece's status has changed, so this no longer applies.")
+  expect is_outdated(tab)
+  tab.press_in("Promise no date", "enter")
   expect on_card(tab, "Salt", "header .badge") == ["Withdrawn"]
 }
 

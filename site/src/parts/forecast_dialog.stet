@@ -7,14 +7,17 @@ import ../rules/outlook { Prospect }
 import ../store
 import ../words
 import ./links { Byline }
+import ./other_tabs { OutdatedAlert }
 
-// `children` come above the two sides.
+// `children` come above the two sides. The dialog `is_outdated` if another tab has changed what it
+// would save, and can then only be read and closed.
 pub view ForecastDialog(
   label: Str,
   choices_label: Str,
   chosen: YearMonth?,
   verb: Str,
   is_risky: Bool,
+  is_outdated: Bool,
   can_submit: Bool = true,
   children: view(),
   choices: view(),
@@ -35,9 +38,13 @@ pub view ForecastDialog(
           <div class="side" key={chosen}><div class="outcome">outcome()</div><More/></div>
         </div>
       </div>
+      if is_outdated { <OutdatedAlert/> }
       <footer>
         <button type="button" on.click={on.close()}>"Cancel"</button>
-        <button class={if is_risky { "danger" } else { "primary" }} disabled={not can_submit}>
+        <button
+          class={if is_risky { "danger" } else { "primary" }}
+          disabled={is_outdated or not can_submit}
+        >
           {verb}
           if is_risky { " anyway" }
         </button>

@@ -1,5 +1,6 @@
 // A small form over the page. Neither Back nor a stray click throws away what's been typed.
 import widgets/dialog { AlertDialog }
+import ./other_tabs { OutdatedAlert }
 import ./unsaved { UnsavedGuard }
 
 // `saved` is what the register now has for all that the form relies on. If another tab changes
@@ -21,12 +22,7 @@ pub view FormDialog<T: Equal + Copy + Owned>(
     <form on.input={@is_begun = true} on.submit={on.submit()}>
       <h2>{heading}</h2>
       children()
-      if @is_outdated {
-        <p class="alert warning" role="alert">
-          "Another tab has changed this since you opened the form. Copy anything that you need, and "
-          "open it again."
-        </p>
-      }
+      if @is_outdated { <OutdatedAlert/> }
       <footer>
         <button type="button" on.click={on.close()}>"Cancel"</button>
         <button class="primary" disabled={@is_outdated or not can_submit}>{submit_label}</button>

@@ -8,6 +8,7 @@ import ../store
 import ../words
 import ./forecast_dialog { ChoiceButton, Consequences, ForecastDialog, Likely, Shifts }
 import ./links { Byline }
+import ./other_tabs { terms_watch }
 
 // It closes if another tab takes the piece out of the backlog.
 pub view PinDialog(id: PieceId, on.close) {
@@ -32,6 +33,8 @@ view PinForm(piece: Piece, accepted: [Piece], on.close) {
   live pieces = accepted.filter(it => @is_for_packet or it.id == piece.id)
   live offered = pin_choices(store.outlook, @pieces)
   live chosen: PinChoice? = @offered.first_where(it => it.month == @month)
+  live own_terms = terms_watch([piece])
+  live packet_terms = terms_watch(accepted)
   live can_save = @chosen is some(choice) and choice.blocked().is_empty()
 
   fn save() {
@@ -49,6 +52,7 @@ view PinForm(piece: Piece, accepted: [Piece], on.close) {
     chosen={@month}
     verb={if @month is none { "Save" } else { "Pin" }}
     is_risky={@can_save and @chosen is some(choice) and not choice.warnings().is_empty()}
+    is_outdated={if @is_for_packet { @packet_terms.has_changed } else { @own_terms.has_changed }}
     can_submit={@can_save}
     on.submit={save()}
     on.close={on.close()}
