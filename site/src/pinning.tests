@@ -195,6 +195,16 @@ test "a yes cancels nothing if another tab has changed the issue's pins" {
   expect tab.has_text(css(".toast"), "so it wasn't canceled") and saved_text(tab) == changed
 }
 
+test "nor if another tab has changed the issue itself" {
+  (tab, other) = (open_pinned(alphabets, 44), open_tab("/issues"))
+  pick_for(tab, "No. 44", "Cancel the issue")
+  (field, value) = each(("Theme, if it has one", "Exile"), ("Pages of essays", "20"))
+  change_issue(other, 44, field, value)
+  changed = saved_text(other)
+  tab.click("Yes, cancel it")
+  expect saved_text(tab) == changed and tab.has_text(css(".toast"), "so it wasn't canceled")
+}
+
 test "the question about canceling closes if another tab cancels the issue" {
   (tab, other) = (open_pinned(alphabets, 44), open_tab("/issues"))
   for it in [tab, other] { pick_for(it, "No. 44", "Cancel the issue") }
