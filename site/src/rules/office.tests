@@ -187,8 +187,8 @@ fn Office.carry_out(edit self, step: Step) {
       pins.plan_issue(edit @register, Issue { month: @month_in(months), allowance }, old_month)
     }
     :cancel(pick) => {
-      canceled = @planned(pick)
-      shown = pins.pinned_to(@register, canceled)
+      canceled = picked(@register.schedule.planned, pick)
+      shown = pins.pinned_to(@register, canceled.month)
       pins.cancel_issue(edit @register, canceled, shown)
     }
     :press => {

@@ -49,13 +49,16 @@ pub fn plan_issue(edit register: Register, issue: Issue, replacing: YearMonth?) 
   }
 }
 
-// The caller names the pinned pieces that it showed, so that no pin goes that the editor hasn't
-// seen.
-pub fn cancel_issue(edit register: Register, month: YearMonth, shown: [Piece]) {
-  // So an issue that has pins isn't canceled by a caller that showed none.
-  claim if succeeds { shown.size == pinned_to(old register, month).size }
+// The caller names the issue and its pinned pieces as it showed them, so that nothing goes that the
+// editor hasn't seen.
+pub fn cancel_issue(edit register: Register, issue: Issue, shown: [Piece]) {
+  claim if succeeds { (old register).schedule.planned.has(issue) }
 
-  if not have_same_pins(pinned_to(register, month), shown) { fail Refusal.pins_changed }
+  // So an issue that has pins isn't canceled by a caller that showed none.
+  claim if succeeds { shown.size == pinned_to(old register, issue.month).size }
+
+  if not register.schedule.planned.has(issue) { fail Refusal.issue_changed }
+  if not have_same_pins(pinned_to(register, issue.month), shown) { fail Refusal.pins_changed }
   for piece in shown { register.set_pin(piece.id, none) }
-  register.schedule.cancel(month)
+  register.schedule.cancel(issue.month)
 }

@@ -81,10 +81,10 @@ test "canceling an issue unpins its pieces, blocked or not, but only those that 
   earlier = pinned_to(register, march)
   pin(edit register, ids([2]), march)
   pin(edit register, ids([3]), june)
-  expect cancel_issue(edit register, march, earlier) fails Refusal.pins_changed
+  expect cancel_issue(edit register, an_issue("2027-03"), earlier) fails Refusal.pins_changed
 
   shown = pinned_to(register, march)
   reorder(edit register, ids([3, 2, 1]))
-  cancel_issue(edit register, march, shown)
+  cancel_issue(edit register, an_issue("2027-03"), shown)
   expect pins_of(register) == "3 to 2027-06" and register.schedule.planned.size == 2
 }

@@ -15,6 +15,7 @@ pub table Refusal | message: Str {
   packet_changed  | "That packet has just changed, so it wasn't deleted. Look it over again."
   piece_changed   | "That piece has just changed, so it wasn't removed. Look it over again."
   lineup_changed  | "That issue has just changed. Look it over again before it goes to press."
+  issue_changed   | "That issue has just changed, so it wasn't canceled. Look it over again."
   pins_changed    | "That issue's pins have just changed, so it wasn't canceled. Look it over again."
   out_of_date     | "Another tab has changed the register. Look it over, and then try again."
   unreadable      | "Nothing is saved until you discard the register that couldn't be read."

@@ -10,6 +10,7 @@ import ../parts/piece_card { Placement }
 import ../parts/pin_dialog { PinButton, PinDialog }
 import ../parts/queue { Queue }
 import ../rules/dates { month_text }
+import ../rules/issues { Issue }
 import ../rules/outlook { go_to_press, printed_lineups }
 import ../rules/pieces { Piece, PieceId }
 import ../rules/pins { cancel_issue, pinned_to }
@@ -98,31 +99,34 @@ view Planned() {
 
 view PlannedIssue(lineup: Lineup, on.pin: PieceId) {
   var is_editing = false
-  var asking_about: List<Piece>? = none
+  var asking_about: (Issue, List<Piece>)? = none
 
-  fn cancel(shown: [Piece]) {
-    month = lineup.issue.month
-    notice = "Canceled the issue for {month_text(month)}."
-    store.change(notice, it => cancel_issue(edit it, month, shown))
+  fn cancel(issue: Issue, shown: [Piece]) {
+    notice = "Canceled the issue for {month_text(issue.month)}."
+    store.change(notice, it => cancel_issue(edit it, issue, shown))
   }
 
   fn ask_or_cancel() {
     pinned = pinned_to(store.register, lineup.issue.month)
-    if pinned.is_empty() { cancel(pinned) } else { @asking_about = pinned }
+    if pinned.is_empty() {
+      cancel(lineup.issue, pinned)
+    } else {
+      @asking_about = (lineup.issue, pinned)
+    }
   }
 
   // A task stops with its view, so the question closes if the issue goes.
   task ask_to_cancel {
-    run while @asking_about is some(shown)
+    run while @asking_about is some((issue, shown))
 
     if await dialog.confirm(
-      "Cancel No. {lineup.number}, {month_text(lineup.issue.month)}?",
+      "Cancel No. {lineup.number}, {month_text(issue.month)}?",
       "This will unpin {words.titles(shown)}.",
       accept: "Yes, cancel it",
       decline: "Keep it",
       is_destructive: true,
     ) {
-      cancel(shown)
+      cancel(issue, shown)
     }
 
     @asking_about = none
