@@ -1,4 +1,4 @@
-import test_tabs { css, open_tab, role }
+import test_tabs { css, open_tab, role, wait }
 import ../driving { log_and_weigh, on_card }
 
 with test_tabs
@@ -73,6 +73,43 @@ test "a writer sits out his issues when a geresh is typed for each apostrophe" {
   tab.click("Accept")
   log_and_weigh(tab, "Second Notice", "ג׳ורג׳ חדאד", "Reviews", 3)
   expect tab.texts(css("#likely strong")) == ["No. 46, February 2028"]
+}
+
+test "a writer sits out their issues, with or without a space between their initials" {
+  (first, again) = each(("S. Y. Levin", "S.Y. Levin"), ("א. ב. לוי", "א.ב. לוי"))
+  tab = open_tab("/")
+  log_and_weigh(tab, "First Notice", first, "Reviews", 3)
+  tab.click("Promise by May 2027")
+  tab.click("Accept")
+  log_and_weigh(tab, "Second Notice", again, "Reviews", 3)
+  tab.click("Accept")
+  expect on_card(tab, "Second Notice", ".placement") == ["Projected for No. 46, February 2028"]
+
+  tab.visit("/people")
+  tab.type(css("input[type=search]"), first.cut_last(' ').1 else first)
+  wait(1s)
+  expect tab.texts(css(".row-link")) == [first]
+  tab.visit("/packets/new")
+  tab.type("Writer", again)
+  expect tab.is_visible("Already in the register") and tab.texts(role(:option, first)) == [first]
+}
+
+test "a space between two letters, or a hyphen there, still makes another person" {
+  (name, other) = each(("Ruth Al Magor", "Ruth Almagor"), ("Tamar BenHorin", "Tamar Ben-Horin"))
+  tab = open_tab("/packets/new")
+  tab.type("Writer", other)
+  expect tab.is_visible("Already in the register")
+  tab.type("Writer", name)
+  expect tab.is_visible("New to the register")
+}
+
+test "a packet can't have one title with and without a space after its period" {
+  tab = open_tab("/packets/new")
+  tab.type("Writer", "Olga Lind")
+  tab.type("Title 1", "Poem No. 1")
+  tab.type("Title 2", "Poem No.1")
+  tab.click("Log 2 pieces")
+  expect tab.has_text(css(".toast"), "Give each piece its own title") and tab.is_disabled("Undo")
 }
 
 test "a direction mark that's left in an emptied field is neither a translator nor a title" {
