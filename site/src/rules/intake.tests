@@ -1,6 +1,7 @@
 import json
 import ./backup
 import ./fixtures { day, month, accepted }
+import ./joining
 import ./packets { SentLetter }
 import ./people { Person }
 import ./pieces { Permission, Verdict }
@@ -248,4 +249,87 @@ test "two spellings that were saved as two people are restored as two, and each 
   }
 
   expect register == before
+}
+
+// Each of Unicode's kinds of punctuation, and the marks that Hebrew and Arabic have of their own.
+const punctuation = ".,:?/&…_()«»'’\"-—\u{5f3}\u{5f4}\u{5be}\u{60c}"
+const letters = "aSéבش7"
+
+// A letter or a mark, and what comes before it in each of two spellings.
+data Sign { is_mark: Bool, pick: u8, gaps: (Gap?, Gap?) }
+
+// Two spellings that differ only in spaces, and whether any of those is between two letters.
+data Respaced { first: Text = "x", second: Text = "x", is_another: Bool = false }
+
+fn respaced(signs: [Sign]) -> Respaced {
+  var pair = Respaced {}
+  for at, sign in signs {
+    pool = unicode.graphemes(if sign.is_mark { punctuation } else { letters }).list()
+    pair.first += "{sign.gaps.0?.text else ""}{pool[sign.pick % pool.size]}"
+    pair.second += "{sign.gaps.1?.text else ""}{pool[sign.pick % pool.size]}"
+    is_between_letters = not sign.is_mark and (at == 0 or not signs[at - 1].is_mark)
+    if is_between_letters and (sign.gaps.0 is none) != (sign.gaps.1 is none) {
+      pair.is_another = true
+    }
+  }
+
+  pair
+}
+
+// Each way for a name to get into the register.
+type Naming = writer | translator | sender | corrected_writer | corrected_sender | renamed
+
+test "a space makes a second person only between two letters" (signs: [Sign; 6], naming: Naming) {
+  Respaced { first, second, is_another } = respaced(signs)
+  var register = with_one_translation()
+  _ = register.enroll(first)
+  today = day("2027-01-09")
+  match naming {
+    :writer => add_piece(edit register, packet, Entry { ..entry, title: "Rain", writer: second })
+    :translator =>
+      _ = log_packet(edit register, "Lev", today, [Entry { ..entry, translator: second }])
+    :sender => _ = log_packet(edit register, second, today, [entry])
+    :corrected_writer => {
+      register.amend(piece, it => it.set_permission(none))
+      correct_piece(edit register, piece, Entry { ..entry, writer: second })
+    }
+    :corrected_sender => correct_packet(edit register, packet, second, today)
+    :renamed => {
+      stranger = register.enroll("Olga")
+      register.update_person(Person { id: stranger, name: second }) catch Refusal(_) {
+        register.remove_person(stranger)
+      }
+    }
+  }
+
+  expect register.people[2..].map(it => it.name)
+    == if is_another { [first, second] } else { [first] }
+}
+
+// Each way for two titles to meet in a packet.
+type Meeting = logged | added | corrected | joined
+
+fn bring_together(first: Entry, second: Entry, meeting: Meeting) {
+  var register = Register()
+  today = day("2027-01-05")
+  _ = log_packet(edit register, "Lev", today, [entry, first])
+  match meeting {
+    :logged => _ = log_packet(edit register, "Lev", today, [first, second])
+    :added => add_piece(edit register, packet, second)
+    :corrected => correct_piece(edit register, piece, second)
+    :joined => {
+      later = log_packet(edit register, "Lev", today, [second])
+      joining.join(edit register, packet, later)
+    }
+  }
+}
+
+test "a space makes a second title only between two letters" (signs: [Sign; 6], meeting: Meeting) {
+  pair = respaced(signs)
+  (first, second) = (Entry { ..entry, title: pair.first }, Entry { ..entry, title: pair.second })
+  if pair.is_another {
+    bring_together(first, second, meeting)
+  } else {
+    expect bring_together(first, second, meeting) fails Refusal.same_title
+  }
 }
