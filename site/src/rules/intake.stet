@@ -5,7 +5,7 @@ import ./packets { Packet, PacketId }
 import ./pieces { Genre, Pages, Piece, PieceId, Translation }
 import ./refusals { Refusal }
 import ./register { Register }
-import ./spelling { looks_blank, spelling_key }
+import ./spelling { looks_blank, title_key }
 
 // `translator` is blank for original work.
 pub data Entry { title: Text, genre: Genre, pages: Pages, writer: Text, translator: Text = "" }
@@ -38,9 +38,13 @@ fn new_piece(edit register: Register, entry: Entry) -> Piece {
   piece_from(edit register, id, entry)
 }
 
-// A letter that accepted "Untitled" and declined "Untitled" would account for neither.
-fn check_titles(titles: [Text]) {
-  if Set.of(titles.map(title => spelling_key(title))).size < titles.size { fail Refusal.same_title }
+// A letter that accepted "Untitled" and declined "Untitled" would account for neither. Only new
+// titles are checked, so that look-alikes which are already saved don't lock their packet.
+fn check_titles(titles: [Text], beside: [Piece] = []) {
+  var taken = Set.of(beside.map(piece => title_key(piece.title)))
+  for title in titles {
+    if not taken.add(title_key(title)) { fail Refusal.same_title }
+  }
 }
 
 pub fn log_packet(
@@ -59,7 +63,7 @@ pub fn log_packet(
 }
 
 pub fn add_piece(edit register: Register, packet: PacketId, entry: Entry) {
-  check_titles(register.packet(packet).pieces.map(it => it.title) + [entry.title])
+  check_titles([entry.title], beside: register.packet(packet).pieces)
   piece = new_piece(edit register, entry)
   register.packet(packet).add_piece(piece)
 }
@@ -77,7 +81,10 @@ pub fn correct_piece(edit register: Register, id: PieceId, entry: Entry) {
   }
 
   packet = register.packet_of(id) else fail Refusal.gone
-  check_titles(packet.pieces.map(it => if it.id == id { entry.title } else { it.title }))
+  if unicode.trim(entry.title) != packet.pieces[packet.position_of(id)].title {
+    check_titles([entry.title], beside: packet.pieces.filter(it => it.id != id))
+  }
+
   corrected = piece_from(edit register, id, entry)
   register.amend(id, piece => {
     has_same_people = piece.writer == corrected.writer

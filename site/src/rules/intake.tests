@@ -236,7 +236,12 @@ test "two saved people whose names look the same each keep their own work" {
 }
 
 test "two spellings that were saved as two people are restored as two, and each is still found" {
-  names = each(["ג'ורג' חדאד", "ג׳ורג׳ חדאד"], ["Ben-Horin", "Ben Horin"], ["נועם", "נוֹעַם"])
+  names = each(
+    ["ג'ורג' חדאד", "ג׳ורג׳ חדאד"],
+    ["Ben-Horin", "Ben Horin"],
+    ["נועם", "נוֹעַם"],
+    ["S. Y. Levin", "S.Y. Levin"],
+  )
   var register = with_one_translation()
   for at, name in names { register.people[at].name = name }
 
@@ -249,6 +254,28 @@ test "two spellings that were saved as two people are restored as two, and each 
   }
 
   expect register == before
+}
+
+test "a space beside a period doesn't pass a name from one saved look-alike to the other" {
+  var register = with_one_translation()
+  for at, name in ["T. Ben-Horin", "T. Ben Horin"] { register.people[at].name = name }
+
+  expect register.person_named("T.Ben Horin") == register.people[1]
+}
+
+test "two titles that were saved in one packet are restored, and don't stop other work on it" {
+  var register = Register()
+  (first, second) = (Entry { ..entry, title: "Poem No. 1" }, Entry { ..entry, title: "Poem No.1" })
+  _ = log_packet(edit register, "Lev", day("2027-01-05"), [entry, first])
+  register.amend(piece, it => it.title = second.title)
+  expect backup.read_backup(json.encode(register)) == register
+
+  correct_piece(edit register, piece, Entry { ..second, pages: 3 })
+  add_piece(edit register, packet, entry)
+  expect register.packets[0].pieces.map(it => "{it.title}, {it.pages}")
+    == ["Poem No.1, 3", "Poem No. 1, 2", "Snow, 2"]
+  expect correct_piece(edit register, piece, first) fails Refusal.same_title
+  expect add_piece(edit register, packet, second) fails Refusal.same_title
 }
 
 // Each of Unicode's kinds of punctuation, and the marks that Hebrew and Arabic have of their own.

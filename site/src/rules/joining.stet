@@ -6,7 +6,7 @@ import ./people { PersonId }
 import ./pieces { Piece }
 import ./refusals { Refusal }
 import ./register { Register }
-import ./spelling { looks_blank, spelling_key }
+import ./spelling { looks_blank, title_key }
 
 // Ids are given out as packets are logged, so they settle which of a day's packets is the earlier.
 fn arrival(packet: Packet) -> (Date, Int) { (packet.received_on, Int(packet.id)) }
@@ -21,7 +21,7 @@ spec fn can_be_joined(a: Packet, b: Packet) -> Bool {
     and a.letter is none
     and b.letter is none
     and every mine in a.pieces {
-      every theirs in b.pieces { spelling_key(mine.title) != spelling_key(theirs.title) }
+      every theirs in b.pieces { title_key(mine.title) != title_key(theirs.title) }
     }
 }
 
@@ -41,8 +41,8 @@ pub fn others_from_sender(register: Register, packet: Packet) -> List<Packet> {
 
 // A piece of `other` that a letter couldn't tell from one in `packet`.
 pub fn repeated_in(other: Packet, packet: Packet) -> Piece? {
-  titles = Set.of(packet.pieces.map(piece => spelling_key(piece.title)))
-  other.pieces.first_where(piece => titles.has(spelling_key(piece.title)))
+  titles = Set.of(packet.pieces.map(piece => title_key(piece.title)))
+  other.pieces.first_where(piece => titles.has(title_key(piece.title)))
 }
 
 spec fn times_sent(packets: [Packet], sender: PersonId, piece: Piece) -> Int {

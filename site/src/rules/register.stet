@@ -9,7 +9,7 @@ import ./people { Language, Person, PersonId }
 import ./pieces { Acceptance, Piece, PieceId, Pin, Status }
 import ./refusals { Refusal }
 import ./schedule { Schedule }
-import ./spelling { looks_blank, person_key, spelling_key }
+import ./spelling { looks_blank, person_key, spelling_key, title_key }
 import ./wording { Signature }
 
 pub data Masthead {
@@ -55,9 +55,11 @@ pub fn Register.person(self, id: PersonId) -> read Person {
 // A saved register may have one name as two people, so the closest spelling comes first.
 pub fn Register.person_named(self, name: Str) -> read Person? {
   if @people.first_where(person => person.name == name) is some(person) { return person }
-  (wanted, spelling) = (person_key(name), spelling_key(name))
+  (wanted, spelling, unspaced) = (person_key(name), spelling_key(name), title_key(name))
   at = try @people.find_where(person => person_key(person.name) == wanted)
-  @people[at..].first_where(person => spelling_key(person.name) == spelling) else @people[at]
+  @people[at..].first_where(person => spelling_key(person.name) == spelling)
+    else @people[at..].first_where(person => title_key(person.name) == unspaced)
+    else @people[at]
 }
 
 // Returns the person who has this name, and adds them first if they're new.

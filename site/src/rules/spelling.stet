@@ -2,7 +2,8 @@
 // direction marks in it, and a word processor adds soft hyphens and no-break spaces.
 import unicode
 
-// Two texts have the same key if they differ only in case, in spacing or in what can't be seen.
+// Two texts have the same key if they differ only in case, in the width of a space or in what can't
+// be seen.
 pub fn spelling_key(text: Str) -> Text {
   var seen = ""
   for char in text.chars {
@@ -14,6 +15,25 @@ pub fn spelling_key(text: Str) -> Text {
 
 pub fn looks_blank(text: Str) -> Bool { spelling_key(text).is_empty() }
 
+// Two titles are the same if they have the same key. It also ignores a space beside punctuation.
+pub fn title_key(title: Str) -> Text {
+  var key = "", follows_space = false, follows_punctuation = false
+  for char in spelling_key(title).chars {
+    if char == ' ' {
+      follows_space = true
+      continue
+    }
+
+    is_punctuation = unicode.category(char).label.starts_with("P")
+    if follows_space and not follows_punctuation and not is_punctuation { key.push(' ') }
+    key.push_char(char)
+    follows_space = false
+    follows_punctuation = is_punctuation
+  }
+
+  key
+}
+
 // Two names are one person's if they have the same key. It also ignores Hebrew vowel points and
 // cantillation, and which kind of apostrophe, double quote or hyphen was typed. Titles don't go by
 // this, since their points may be all that tells two apart.
@@ -23,7 +43,7 @@ pub fn person_key(name: Str) -> Text {
     if not is_hebrew_mark(char) { plain.push_char(plain_form(char)) }
   }
 
-  spelling_key(plain)
+  title_key(plain)
 }
 
 fn is_hebrew_mark(char: Char) -> Bool {
