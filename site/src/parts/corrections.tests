@@ -1,5 +1,5 @@
-import test_tabs { css }
-import ../driving { on_card, open_packet, pick_for }
+import test_tabs { BrowserTab, css }
+import ../driving { on_card, open_packet, pick_for, saved_text }
 
 with test_tabs
 
@@ -48,4 +48,124 @@ test "a form that was left open doesn't turn a translation back into original wo
   tab.press("enter")
   expect on_card(other, poem, ".placement") == ["Held for permission"]
   expect tab.has_text(css("dialog .alert"), "Another tab has changed this")
+}
+
+const yes = "Yes, drop the permission"
+const no = "No, go back"
+
+const as_permitted: List<Text> = [
+  "1-page poem by Rokhl Fishbeyn, tr. Eli Navon",
+  "Projected for No. 44, August 2027",
+  "Permission from The Fishbeyn estate, 1 March 2027",
+]
+
+fn about_geese(tab: BrowserTab) -> List<Text> {
+  on_card(tab, "Geese", ":is(header small, .placement, .permission)")
+}
+
+fn permit_geese(tab: BrowserTab) {
+  tab.click("Record permission for Geese")
+  tab.type("Granted by", "The Fishbeyn estate")
+  tab.click("Save")
+  tab.click("Accept Geese")
+  tab.click("Accept")
+}
+
+// Presses Save on a correction to "Geese", which has its permission.
+fn correct_geese(field: Str, typed: Str) -> BrowserTab {
+  tab = open_packet("Eli Navon")
+  permit_geese(tab)
+  pick_for(tab, "Geese", "Correct the details…")
+  tab.type(field, typed)
+  tab.click("Save")
+  tab
+}
+
+test "a correction drops a permission only after a yes, and one Undo brings it back" {
+  tab = correct_geese("Writer", "Rokhl Fishbein")
+  expect about_geese(tab) == as_permitted
+  expect tab.texts(css("dialog:not(:has(input)) :is(h2, p)")) == [
+    "Drop the permission for “Geese”?",
+    "The Fishbeyn estate granted it on 1 March 2027, and it lapses if the writer or the translator "
+      + "changes. To mend a spelling and keep the permission, change the person's name under People.",
+  ]
+  tab.click(no)
+  expect tab.value("Writer") == "Rokhl Fishbein" and not saved_text(tab).contains("Fishbein")
+  expect about_geese(tab) == as_permitted
+
+  before = saved_text(tab)
+  tab.click("Save")
+  tab.click(yes)
+  expect tab.count(css("dialog")) == 0
+  expect about_geese(tab) == [
+    "1-page poem by Rokhl Fishbein, tr. Eli Navon",
+    "Held for permission",
+    "No permission yet. Record permission",
+  ]
+  tab.click("Undo")
+  expect about_geese(tab) == as_permitted and saved_text(tab) == before
+}
+
+test "another translator, or none, is asked about too, and Escape is a no" {
+  typed = each("Lev Gurvich", "")
+  tab = correct_geese("Translator", typed)
+  expect tab.is_visible(yes)
+  tab.press("escape")
+  expect about_geese(tab) == as_permitted and not tab.is_visible(yes)
+  expect tab.value("Translator") == typed
+}
+
+test "a correction that keeps the permission asks nothing" {
+  (field, typed) = each(("Title", "Wild Geese"), ("Pages", "2"), ("Writer", "rokhl-fishbeyn"))
+  tab = correct_geese(field, typed)
+  expect tab.count(css("dialog")) == 0 and tab.texts(css(".permission")).has(as_permitted[2])
+}
+
+test "nor does one to a translation that has none" {
+  tab = open_packet("Eli Navon")
+  pick_for(tab, "A Coat from Lublin", "Correct the details…")
+  tab.type("Writer", "Rokhl Fishbein")
+  tab.click("Save")
+  expect on_card(tab, "A Coat from Lublin", "header small")
+    == ["2-page poem by Rokhl Fishbein, tr. Eli Navon"]
+}
+
+test "a permission that another tab has recorded since the form was opened is asked about" {
+  (tab, other) = (open_packet("Eli Navon"), open_packet("Eli Navon"))
+  pick_for(tab, "Geese", "Correct the details…")
+  tab.type("Translator", "Lev Gurvich")
+  permit_geese(other)
+  tab.click("Save")
+  expect about_geese(other) == as_permitted and tab.is_visible(yes)
+}
+
+test "a yes changes nothing if another tab has changed the piece or its people's names" {
+  (tab, other) = (correct_geese("Writer", "Rokhl Fishbein"), open_packet("Eli Navon"))
+  steps: List<Text> = each(
+    ["More for Geese", "Remove the permission"],
+    ["More for Geese", "Change the promise…", "Promise by May 2028", "Save"],
+    ["People", "Eli Navon", "Change details…"],
+  )
+  for step in steps { other.click(step) }
+
+  if steps[0] == "People" {
+    other.type("Name", "Eliyahu Navon")
+    other.click("Save")
+  }
+
+  changed = saved_text(other)
+  tab.click(yes)
+  expect saved_text(tab) == changed and tab.has_text(css(".toast"), "so it wasn't corrected")
+  expect tab.value("Writer") == "Rokhl Fishbein"
+}
+
+test "a spelling that's mended under People keeps the permission, as the question says" {
+  tab = open_packet("Eli Navon")
+  permit_geese(tab)
+  for step in ["People", "Rokhl Fishbeyn", "Change details…"] { tab.click(step) }
+
+  tab.type("Name", "Rokhl Fishbein")
+  tab.click("Save")
+  tab.click("Geese")
+  expect about_geese(tab) == as_permitted.map(it => it.replace("Rokhl Fishbeyn", "Rokhl Fishbein"))
 }
