@@ -80,6 +80,15 @@ pub fn correct_piece(edit register: Register, id: PieceId, entry: Entry) {
     }
   }
 
+  // No permission is lost that the editor hasn't agreed to lose.
+  claim every i, packet in (old register).packets {
+    every j, was in packet.pieces {
+      if was.translation?.permission is not none {
+        register.packets[i].pieces[j].translation == was.translation
+      }
+    }
+  }
+
   packet = register.packet_of(id) else fail Refusal.gone
   if unicode.trim(entry.title) != packet.pieces[packet.position_of(id)].title {
     check_titles([entry.title], beside: packet.pieces.filter(it => it.id != id))
