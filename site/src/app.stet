@@ -1,6 +1,7 @@
 // The rules are in rules/, the state is in store.stet, and the views are in screens/ and parts/.
 import calls { CallError }
 import widgets/dialog
+import ./rules/intake
 import ./rules/packets { Packet }
 import ./rules/pins
 import ./rules/register { Register }
@@ -39,6 +40,11 @@ claim before Register.remove_piece(_, shown) {
 }
 
 claim before pins.cancel_issue(_, _, shown) { dialog.confirm returned true or shown.is_empty() }
+
+// A correction only has the editor's consent to drop a permission if she said yes.
+claim before intake.correct_piece(_, _, _, consent) {
+  dialog.confirm returned true or consent is none
+}
 
 // An issue is only moved or canceled by the functions that see to its pins.
 claim never uses Schedule.plan except [pins.plan_issue, sample.magazine]

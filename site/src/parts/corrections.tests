@@ -77,6 +77,9 @@ fn correct_geese(field: Str, typed: Str) -> BrowserTab {
   permit_geese(tab)
   pick_for(tab, "Geese", "Correct the details…")
   tab.type(field, typed)
+
+  // An emptied name's suggestions lie over the button until the focus leaves.
+  tab.focus("Pages")
   tab.click("Save")
   tab
 }
@@ -128,6 +131,13 @@ test "nor does one to a translation that has none" {
   tab.click("Save")
   expect on_card(tab, "A Coat from Lublin", "header small")
     == ["2-page poem by Rokhl Fishbein, tr. Eli Navon"]
+}
+
+test "nor does one that's refused anyway" {
+  tab = correct_geese("Title", "A Coat from Lublin")
+  tab.type("Writer", "Rokhl Fishbein")
+  tab.click("Save")
+  expect tab.count(css("dialog")) == 1 and about_geese(tab) == as_permitted
 }
 
 test "a permission that another tab has recorded since the form was opened is asked about" {

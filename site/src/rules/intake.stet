@@ -68,9 +68,17 @@ pub fn add_piece(edit register: Register, packet: PacketId, entry: Entry) {
   register.packet(packet).add_piece(piece)
 }
 
+// The editor's yes to losing a permission, which holds for the piece and its people's names as she
+// saw them.
+pub data Consent { piece: Piece, names: List<Text> }
+
+pub fn Consent.new(register: Register, piece: Piece) -> Consent {
+  Consent { piece, names: piece.people().map(id => register.person(id).name) }
+}
+
 // Permission is given for one writer's work in one person's translation, so it lapses if either of
-// them is changed.
-pub fn correct_piece(edit register: Register, id: PieceId, entry: Entry) {
+// them is changed. That takes the editor's consent.
+pub fn correct_piece(edit register: Register, id: PieceId, entry: Entry, consent: Consent? = none) {
   claim every i, packet in register.packets {
     every j, piece in packet.pieces {
       if piece.translation?.permission is not none {
@@ -83,24 +91,35 @@ pub fn correct_piece(edit register: Register, id: PieceId, entry: Entry) {
   // No permission is lost that the editor hasn't agreed to lose.
   claim every i, packet in (old register).packets {
     every j, was in packet.pieces {
-      if was.translation?.permission is not none {
+      if was.translation?.permission is not none and consent?.piece != was {
         register.packets[i].pieces[j].translation == was.translation
       }
     }
   }
 
   packet = register.packet_of(id) else fail Refusal.gone
-  if unicode.trim(entry.title) != packet.pieces[packet.position_of(id)].title {
+  saved = packet.pieces[packet.position_of(id)]
+  if saved.status is :printed(_) { fail Refusal.in_print }
+  if consent is some(given) and given != Consent(register, saved) { fail Refusal.consent_outdated }
+  if unicode.trim(entry.title) != saved.title {
     check_titles([entry.title], beside: packet.pieces.filter(it => it.id != id))
   }
 
   corrected = piece_from(edit register, id, entry)
-  register.amend(id, piece => {
-    has_same_people = piece.writer == corrected.writer
-      and piece.translation?.translator == corrected.translation?.translator
-    translation = if has_same_people { piece.translation } else { corrected.translation }
-    piece = Piece { ..corrected, translation, verdicts: piece.verdicts }
-  })
+  has_same_people = saved.writer == corrected.writer
+    and saved.translation?.translator == corrected.translation?.translator
+  if not has_same_people and saved.translation?.permission is not none and consent is none {
+    fail Refusal.consent_needed
+  }
+
+  translation = if has_same_people { saved.translation } else { corrected.translation }
+  register.amend(id, piece => piece = Piece { ..corrected, translation, verdicts: piece.verdicts })
+}
+
+// Tries the correction on a copy, so that the editor isn't asked about one that would be refused.
+pub fn needs_consent(take register: Register, id: PieceId, entry: Entry) -> Bool {
+  correct_piece(edit register, id, entry) catch refusal { return refusal == :consent_needed }
+  false
 }
 
 pub fn correct_packet(edit register: Register, id: PacketId, sender: Str, received_on: Date) {

@@ -18,6 +18,8 @@ fn with_one_translation() -> Register {
   register
 }
 
+fn consent_for(register: Register) -> Consent { Consent(register, register.packets[0].pieces[0]) }
+
 test "a name in another case is the same person" {
   var register = with_one_translation()
   _ = log_packet(edit register, " vera ", day("2027-01-09"), [Entry { ..entry, translator: "" }])
@@ -34,13 +36,16 @@ test "a correction keeps the verdicts, and the permission unless the people chan
   expect not register.packets[0].pieces[0].lacks_permission()
   expect register.packets[0].pieces[0].verdicts == [Verdict { reader: "Noa", vote: :yes }]
 
-  correct_piece(edit register, piece, Entry { ..entry, writer: "Olga" })
+  olgas = Entry { ..entry, writer: "Olga" }
+  expect correct_piece(edit register, piece, olgas) fails Refusal.consent_needed
+  correct_piece(edit register, piece, olgas, consent: consent_for(register))
   expect register.packets[0].pieces[0].lacks_permission()
 }
 
 test "a new translator is recorded, and needs a permission of their own" {
   var register = with_one_translation()
-  correct_piece(edit register, piece, Entry { ..entry, translator: "Eli" })
+  elis = Entry { ..entry, translator: "Eli" }
+  correct_piece(edit register, piece, elis, consent: consent_for(register))
   translation = register.packets[0].pieces[0].translation else panic("it's still a translation")
   expect register.person(translation.translator).name == "Eli" and translation.permission is none
 }

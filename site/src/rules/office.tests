@@ -3,7 +3,7 @@
 import time { YearMonth }
 import ./fixtures { day, month }
 import ./forecast
-import ./intake { Entry }
+import ./intake { Consent, Entry }
 import ./issues { Allowance, Issue, WriterLimit }
 import ./joining
 import ./outlook { Outlook, go_to_press }
@@ -109,7 +109,7 @@ fn picked<T: Copy>(items: [T], pick: Pick) -> T {
   items[pick % items.size]
 }
 
-fn Work.entry(self) -> Entry {
+pub fn Work.entry(self) -> Entry {
   Entry {
     title: @title.name,
     genre: @genre,
@@ -142,7 +142,11 @@ fn Office.carry_out(edit self, step: Step) {
   match step {
     :log(work) => _ = intake.log_packet(edit @register, work.writer.name, today, [work.entry()])
     :add(pick, work) => intake.add_piece(edit @register, @packet(pick).id, work.entry())
-    :correct(pick, work) => intake.correct_piece(edit @register, @piece(pick), work.entry())
+    :correct(pick, work) => {
+      piece = picked(@pieces(), pick)
+      consent = Consent(@register, piece)
+      intake.correct_piece(edit @register, piece.id, work.entry(), consent: consent)
+    }
     :accept(pick, months) =>
       forecast.accept(edit @register, @piece(pick), months.map(it => @month_in(it)))
     :decline(pick) => @move(pick, :declined)

@@ -1,5 +1,6 @@
 // Rules about the register as a whole, which are checked after each step of a drawn story.
 import ./backup { read_backup }
+import ./intake
 import ./office { Office, Step, Story }
 import ./outlook { backlog, printed_lineups }
 
@@ -91,6 +92,18 @@ test "a permission lasts until it's removed, or the piece's people change" (stor
       }
     }
   })
+}
+
+test "a correction is asked about exactly when it would drop a permission" (story: Story) {
+  for_each_change(story, (before, step, after) => {
+    :correct(pick, work) = step else return
+    (was, now) = (permissions_in(before), permissions_in(after))
+    expect intake.needs_consent(before.register, before.piece(pick), work.entry()) == (now < was)
+  })
+}
+
+fn permissions_in(office: Office) -> Int {
+  office.pieces().count(it => it.translation?.permission is not none)
 }
 
 // The claims about the projection take a piece's word for whose it is, and whether it's translated.
