@@ -57,8 +57,30 @@ pub fn pin_to(tab: BrowserTab, title: Str, number: Int) {
   tab.click("Pin")
 }
 
+// Changes one field of a planned issue, from the Issues screen.
+pub fn change_issue(tab: BrowserTab, number: Int, field: Str, value: Str) {
+  pick_for(tab, "No. {number}", "Change its pages or month…")
+  tab.type(field, value)
+  tab.click("Save")
+}
+
 // The button that saves the open dialog, whatever it reads.
 pub fn save_button() -> Text { css("dialog footer button:last-child") }
+
+// Whether the open dialog has no choice selected, asks for one, and can't be saved.
+pub fn asks_again(tab: BrowserTab) -> Bool {
+  tab.count(css("dialog [type=radio]:checked")) == 0
+    and tab.count(css("dialog .alert"), showing: "Choose again.") == 1
+    and tab.is_disabled(save_button())
+}
+
+// Does some steps in another browser, and then gives this tab all their changes at once, as it gets
+// them when it wakes from being frozen.
+pub fn while_frozen(tab: BrowserTab, steps: fn(BrowserTab)) {
+  elsewhere = open_tab("/", browser: "another")
+  steps(elsewhere)
+  tab.store(:unsent, "register", saved_text(elsewhere))
+}
 
 // Whether the open dialog says that another tab has changed its subject, and can't be saved.
 pub fn is_outdated(tab: BrowserTab) -> Bool {

@@ -1,7 +1,7 @@
 // Pins, as the editor meets them across the screens.
 import test_tabs { BrowserTab, css, in_row, open_tab }
 import ./driving {
-  choose_file, choose_issue, log_and_weigh, on_card, open_packet, pick_for, pin_to, saved_text,
+  change_issue, choose_file, choose_issue, log_and_weigh, on_card, open_packet, pick_for, pin_to, saved_text,
 }
 
 with test_tabs
@@ -16,12 +16,6 @@ fn open_pinned(title: Str, number: Int) -> BrowserTab {
 
 fn titles_in(tab: BrowserTab, number: Int, genre: Str) -> List<Text> {
   tab.texts(css("#issue-{number} .genre-{genre} .title"))
-}
-
-fn change_issue(tab: BrowserTab, number: Int, field: Str, value: Str) {
-  pick_for(tab, "No. {number}", "Change its pages or month…")
-  tab.type(field, value)
-  tab.click("Save")
 }
 
 fn question(tab: BrowserTab) -> List<Text> { tab.texts(css("dialog h2, dialog p")) }

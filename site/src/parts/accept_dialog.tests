@@ -1,6 +1,9 @@
 import json
 import test_tabs { BoundingBox, BrowserTab, becomes_true, css, open_tab, wait }
-import ../driving { is_outdated, log_and_weigh, on_card, open_packet, pick_for }
+import ../driving {
+  asks_again, change_issue, is_outdated, log_and_weigh, on_card, open_packet, pick_for, saved_text,
+  while_frozen,
+}
 import ../rules/fixtures { an_issue }
 import ../rules/register { Register }
 
@@ -112,13 +115,52 @@ test "nor a promise that another tab has changed" {
   expect is_outdated(tab)
 }
 
-test "a promise is still made after another tab has decided some other piece" {
-  (tab, other) = (open_packet("Shira Dagan"), open_packet("Miriam Azoulay"))
+fn choose_november() -> BrowserTab {
+  tab = open_packet("Shira Dagan")
   tab.click("Accept {jellyfish}")
   tab.click("Promise by November 2027")
+  tab
+}
+
+test "a promise is still made after another tab has decided some other piece" {
+  (tab, other) = (choose_november(), open_packet("Miriam Azoulay"))
   other.click("Decline Salt")
   tab.click("Accept")
   expect on_card(tab, jellyfish, ".placement") == [for_november]
+}
+
+test "or has cut its issue's pages, which shows in the forecast" {
+  (tab, other) = (choose_november(), open_tab("/issues"))
+  change_issue(other, 45, "Pages of fiction", "0")
+  tab.click("Accept")
+  expect on_card(tab, jellyfish, ".placement")
+    == ["Projected for No. 44, August 2027 · promised by November 2027"]
+}
+
+test "a promise whose issue is canceled has to be chosen again, even if the issue comes back" {
+  (tab, other) = (choose_november(), open_tab("/issues"))
+  pick_for(other, "No. 45", "Cancel the issue")
+  expect asks_again(tab)
+  canceled = saved_text(other)
+  tab.press_in("Promise no date", "enter")
+  expect saved_text(tab) == canceled
+
+  other.click("Undo")
+  expect asks_again(tab)
+  tab.click("Promise by November 2027")
+  tab.click("Accept")
+  expect on_card(tab, jellyfish, ".placement") == [for_november]
+}
+
+test "or if another issue takes its month while the tab is frozen" {
+  tab = choose_november()
+  while_frozen(tab, elsewhere => {
+    elsewhere.click("Issues")
+    pick_for(elsewhere, "No. 45", "Cancel the issue")
+    change_issue(elsewhere, 44, "Month", "November")
+  })
+
+  expect asks_again(tab)
 }
 
 test "the forecast follows a limit that the editor has changed" {

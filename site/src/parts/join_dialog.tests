@@ -1,5 +1,7 @@
 import test_tabs { BrowserTab, css, open_tab }
-import ../driving { choose_file, choose_issue, on_card, open_packet, pick_for, saved_text }
+import ../driving {
+  asks_again, choose_file, choose_issue, on_card, open_packet, pick_for, saved_text, while_frozen,
+}
 
 with test_tabs
 
@@ -255,6 +257,26 @@ test "nor once another tab has sent its letter, though a mere decision is joined
   tab.click("Join")
   expect on_card(tab, "Low Tide", "header .badge") == ["Declined"]
   expect other.is_visible("There's no such packet")
+}
+
+test "the choice doesn't pass to a packet that's logged after the chosen one is undone" {
+  (tab, other) = about_to_join()
+  other.click("Undo")
+  log(other, "Breakwater", "Shira Dagan", "2027-03-01")
+  expect listed(tab) == ["Received 1 March 2027 Breakwater"] and asks_again(tab)
+
+  tab.click(css("dialog label bdi", text: "Breakwater"))
+  expect tab.count(css("dialog .alert")) == 0
+  tab.click("Join")
+  expect titles(tab) == ["Jellyfish Season", "Breakwater"]
+}
+
+test "nor to one that takes the place of either packet while the tab is frozen" {
+  (tab, other) = about_to_join()
+  choose(other, "Jellyfish Season")
+  while_frozen(tab, elsewhere => log(elsewhere, "Breakwater", "Shira Dagan", "2027-03-01"))
+  other.store(:unsent, "register", saved_text(tab))
+  expect titles(other) == ["Breakwater"] and asks_again(tab) and asks_again(other)
 }
 
 test "a yes to deleting a packet takes nothing that another tab has since joined to it" {

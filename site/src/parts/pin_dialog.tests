@@ -1,6 +1,9 @@
 import json
 import test_tabs { BrowserTab, css, open_tab }
-import ../driving { choose_issue, is_outdated, on_card, pick_for, pin_to, saved_text }
+import ../driving {
+  asks_again, change_issue, choose_issue, is_outdated, on_card, pick_for, pin_to, saved_text,
+  while_frozen,
+}
 import ../rules/fixtures { a_piece, a_register, accepted, day, translated }
 import ../rules/packets { Packet, PacketId }
 import ../rules/people { Person, PersonId }
@@ -185,4 +188,34 @@ test "nothing is saved for an issue that another tab has canceled" {
   pick_for(other, "No. 47", "Cancel the issue")
   expect tab.is_disabled("Pin") and tab.count(css(".choice :checked")) == 0
   expect tab.has_text(css(".outcome"), "Choose again.")
+}
+
+fn put_harvest_in_august(tab: BrowserTab) {
+  tab.visit("/issues")
+  change_issue(tab, 44, "Month", "September")
+  change_issue(tab, 45, "Month", "August")
+}
+
+test "the choice doesn't pass to another issue that's moved into its month" {
+  tab = weigh("My Father's Three Alphabets")
+  choose_issue(tab, 44)
+  is_frozen = each(false, true)
+  if is_frozen {
+    while_frozen(tab, put_harvest_in_august)
+  } else {
+    put_harvest_in_august(open_tab("/"))
+  }
+
+  expect asks_again(tab)
+
+  tab.click("No. 45, September 2027, “Mother Tongues”")
+  tab.click("Pin")
+  expect tab.texts(css(".issue:has(.pin) .theme")) == ["Mother Tongues"]
+}
+
+test "it stays with an issue that only gets another number" {
+  (tab, other) = (weigh(absorption), open_tab("/issues"))
+  choose_issue(tab, 47)
+  pick_for(other, "No. 46", "Cancel the issue")
+  expect tab.is_checked("No. 46, May 2028") and tab.is_enabled("Pin")
 }
