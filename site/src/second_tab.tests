@@ -2,13 +2,14 @@
 import json
 import test_tabs { BrowserTab, css, open_tab }
 import time { YearMonth }
-import ./driving { is_outdated, pick_for, save_button, saved_text }
+import ./driving { choose_issue, is_outdated, pick_for, save_button, saved_text }
 import ./rules/backup
 import ./rules/fixtures { day, month }
 import ./rules/forecast
 import ./rules/intake { Entry }
-import ./rules/office { Office, Step }
-import ./rules/packets { PacketId }
+import ./rules/issues { Issue }
+import ./rules/office { Office, Step, Work }
+import ./rules/packets { Packet, PacketId }
 import ./rules/pieces { Piece, PieceId }
 import ./rules/pins
 import ./words
@@ -17,8 +18,13 @@ with test_tabs
 
 type Deed = step(Step) | undo
 
-// The register knows an issue only by its month. Here each has a tag, which says which it truly is.
-data Version { office: Office, tags: Map<YearMonth, Int> = Map() }
+// The register knows an issue only by its month, and Undo frees a packet's id for another. Here
+// each has a tag, which says which it truly is.
+data Version {
+  office: Office,
+  tags: Map<YearMonth, Int> = Map(),
+  packet_tags: Map<PacketId, Int> = Map(),
+}
 
 type OtherTab { now: Version, earlier: List<Version> = [], deeds_done: Int = 0 }
 
@@ -35,6 +41,10 @@ fn OtherTab.carry_out(edit self, deed: Deed) {
   if step is :plan(months, _, replacing) {
     tag = if replacing is some(pick) { before.tags.get(before.office.planned(pick)) } else { none }
     @now.tags[@now.office.month_in(months)] = tag else @deeds_done
+  }
+
+  if step is :log(_) and @now.office.register.packets.last() is some(logged) {
+    @now.packet_tags[logged.id] = @deeds_done
   }
 
   planned = @now.office.register.schedule.planned.map(it => it.month)
@@ -159,4 +169,69 @@ test "a dialog is saved unless another tab has changed the decision, promise or 
   }
 
   expect saved == expected and tab.count(css("dialog")) == 0
+}
+
+// July's issue is chosen for a promise or a pin, or a late packet for joining.
+type Chosen = promise | issue | packet
+
+const july = month("2027-07")
+const late_packet = PacketId(6)
+
+fn Chosen.choose_in(self, tab: BrowserTab) {
+  match self {
+    :promise => for step in ["Accept Undecided", "Promise by July 2027"] { tab.click(step) }
+    :issue => {
+      pick_for(tab, "Promised", "Pin to an issue…")
+      choose_issue(tab, 2)
+    }
+    :packet => {
+      pick_for(tab, "this packet", "Join with another packet…")
+      tab.click(css("dialog input"))
+    }
+  }
+}
+
+// The tag of whatever is in the chosen thing's place.
+fn Chosen.tag_in(self, version: Version) -> Int? {
+  if self != :packet { return version.tags.get(july) }
+  [one, other] = @looks_in(version).1 else return none
+  if one.sender == other.sender { version.packet_tags.get(late_packet) } else { none }
+}
+
+fn Chosen.looks_in(self, version: Version) -> (List<Issue>, List<Packet>) {
+  register = version.office.register
+  if self != :packet {
+    return (register.schedule.planned.filter(it => it.month == july), [])
+  }
+
+  ([], register.packets.filter(it => it.id == packet or it.id == late_packet))
+}
+
+test "a choice stays with what was chosen, and once that has gone nothing takes its place" (
+  chosen: Chosen,
+  deeds: [Deed; 8],
+) {
+  var other = small_magazine()
+  late = Work { title: :dawn, genre: :poetry, length: 0, writer: :ada, translator: none }
+  other.carry_out(:step(:log(late)))
+  tab = open_beside(other, "/packets/1")
+  chosen.choose_in(tab)
+  (tag, looks) = (chosen.tag_in(other.now), chosen.looks_in(other.now))
+
+  var has_gone = false, is_edited = false
+  for deed in deeds {
+    other.carry_out(deed)
+    other.save_for(tab)
+    if tab.count(css("dialog")) == 0 { return }
+    if chosen.tag_in(other.now) != tag { has_gone = true }
+    if chosen.looks_in(other.now) != looks { is_edited = true }
+
+    // After an edit, the dialog may either keep the choice or ask again.
+    selected = tab.texts(css("dialog label:has([type=radio]:checked)"))
+    if has_gone {
+      expect selected.is_empty() and tab.is_disabled(save_button())
+    } else if not is_edited {
+      expect selected is [label] and label.contains(if chosen == :packet { "dawn" } else { "July" })
+    }
+  }
 }
