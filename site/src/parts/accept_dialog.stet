@@ -7,18 +7,23 @@ import ../store
 import ../words
 import ./forecast_dialog { ChoiceButton, Consequences, ForecastDialog, Likely }
 import ./links { Byline }
-import ./other_tabs { terms_watch }
+import ./other_tabs { selection_among, terms_watch }
 
 pub view AcceptDialog(piece: Piece, is_answered: Bool, on.close) {
   var is_new = piece.status is not :accepted(_)
-  var promised_by: YearMonth? = piece.promised_by()
-  live offered = choices(store.outlook, piece)
-  live chosen = @offered.first_where(it => it.promised_by == @promised_by) else @offered[0]
   live terms = terms_watch([piece])
-  live is_risky = @chosen.forecast.breaks_own_promise() or not @chosen.threats().is_empty()
+  live offered = choices(store.outlook, piece)
+  live selection = selection_among(
+    @offered.map(it => with_theme(it.promised_by)),
+    start: with_theme(piece.promised_by()),
+  )
+  live chosen: Choice? = @selection.position.map(at => @offered[at])
+  live is_risky =
+    @chosen is some(it) and (it.forecast.breaks_own_promise() or not it.threats().is_empty())
 
   fn confirm() {
-    (id, month) = (piece.id, @chosen.promised_by)
+    choice = @chosen else return
+    (id, month) = (piece.id, choice.promised_by)
     verb = if @is_new { "Accepted" } else { "Changed the promise for" }
     if store.change("{verb} “{piece.title}”.", it => accept(edit it, id, month)) { on.close() }
   }
@@ -26,10 +31,11 @@ pub view AcceptDialog(piece: Piece, is_answered: Bool, on.close) {
   <ForecastDialog
     label="When it would run"
     choices_label="Promise"
-    chosen={@chosen.promised_by}
+    chosen={@chosen?.promised_by}
     verb={if @is_new { "Accept" } else { "Save" }}
     is_risky={@is_risky}
     is_outdated={@terms.has_changed}
+    can_submit={@chosen is not none}
     on.submit={confirm()}
     on.close={on.close()}
   >
@@ -49,19 +55,31 @@ pub view AcceptDialog(piece: Piece, is_answered: Bool, on.close) {
       </p>
     }
     view choices() {
-      for choice in @offered {
+      for at, choice in @offered {
         <PromiseButton
           choice={choice}
-          is_chosen={choice.promised_by == @chosen.promised_by}
-          on.pick={@promised_by = choice.promised_by}
+          is_chosen={at == @selection.position}
+          on.pick={@selection.choose(with_theme(choice.promised_by))}
         />
       }
     }
     view outcome() {
-      <Likely prospect={@chosen.forecast.prospect} is_late={@chosen.forecast.breaks_own_promise()}/>
-      <Consequences shifts={@chosen.forecast.shifts} if_permitted={@chosen.threats_if_permitted}/>
+      if @chosen is some(choice) {
+        <Likely prospect={choice.forecast.prospect} is_late={choice.forecast.breaks_own_promise()}/>
+        <Consequences shifts={choice.forecast.shifts} if_permitted={choice.threats_if_permitted}/>
+      } else {
+        <p class="alert warning">
+          "The issue for the month that you chose has gone, moved or changed. Choose again."
+        </p>
+      }
     }
   </ForecastDialog>
+}
+
+// A promise is of a month, whatever its issue's pages. The theme shows if another issue has taken
+// it.
+fn with_theme(month: YearMonth?) -> (YearMonth?, Text?) {
+  (month, store.outlook.projection.lineups.first_where(it => it.expected == month)?.issue.theme)
 }
 
 view PromiseButton(choice: Choice, is_chosen: Bool, on.pick) {

@@ -18,7 +18,7 @@ pub view ForecastDialog(
   verb: Str,
   is_risky: Bool,
   is_outdated: Bool,
-  can_submit: Bool = true,
+  can_submit: Bool,
   children: view(),
   choices: view(),
   outcome: view(),

@@ -3,15 +3,14 @@ import router
 import widgets/dialog { Dialog }
 import ../rules/dates { day_text }
 import ../rules/joining { join, others_from_sender, repeated_in }
-import ../rules/packets { Packet, PacketId }
-import ../rules/people { PersonId }
+import ../rules/packets { Packet }
 import ../store
+import ./other_tabs { selection_among }
 
 pub view JoinDialog(packet: Packet, on.close) {
-  // The choice lapses if its packet gets another sender, even one that this packet gets too.
-  var choice: (PacketId, PersonId)? = none
   live others = others_from_sender(store.register, packet)
-  live chosen: Packet? = @others.first_where(it => (it.id, it.sender) == @choice)
+  live selection = selection_among(@others.map(it => pair_of(packet, it)))
+  live chosen: Packet? = @selection.position.map(at => @others[at])
   live sender = store.name_of(packet.sender)
   live is_answered = packet.letter is not none
   live can_join = not @is_answered and @chosen is some(it) and objection_to(it, packet) is none
@@ -45,7 +44,7 @@ pub view JoinDialog(packet: Packet, on.close) {
               name="packet"
               checked={other.id == @chosen?.id}
               disabled={@is_answered or objection is not none}
-              on.change={@choice = (other.id, other.sender)}
+              on.change={@selection.choose(pair_of(packet, other))}
             />
             <span>
               <b>"Received {day_text(other.received_on)}"</b>
@@ -60,9 +59,10 @@ pub view JoinDialog(packet: Packet, on.close) {
           </label>
         }
       </div>
-      if @choice is not none and @chosen is none {
+      if @selection.has_lapsed {
         <p class="alert warning" role="alert">
-          "Another tab has changed the packets, and the one that you chose can no longer be joined."
+          "Another tab has changed the packets, and the one that you chose can no longer be joined "
+          "as it was. Choose again."
         </p>
       } else if @others.is_empty() {
         <p class="alert warning" role="alert">
@@ -75,6 +75,12 @@ pub view JoinDialog(packet: Packet, on.close) {
       </footer>
     </form>
   </Dialog>
+}
+
+// Undo gives a packet's id to the next one that's logged, so only all that was logged tells them
+// apart.
+fn pair_of(packet: Packet, other: Packet) -> (Packet, Packet) {
+  (packet.as_logged(), other.as_logged())
 }
 
 fn objection_to(other: Packet, packet: Packet) -> Text? {

@@ -23,3 +23,24 @@ pub helper terms_watch(pieces: [Piece]) {
     @last_seen = if @has_changed { none } else { @now }
   }
 }
+
+// The editor's choice among things that another tab can take away. A month or an id may pass from
+// one thing to another, so a T has to hold all that tells them apart. Once the chosen one isn't on
+// offer, nothing is selected until she chooses again.
+pub helper selection_among<T: Equal + Copy + Owned>(offered: [T], start: T? = none) {
+  var picked = start
+  var has_chosen = start is not none
+  pub live position: Size? = if @picked is some(it) { offered.find(it) } else { none }
+  pub live has_lapsed = @has_chosen and @position is none
+
+  pub fn choose(thing: T) {
+    @picked = some(thing)
+    @has_chosen = true
+  }
+
+  task forget {
+    run while @has_lapsed
+
+    @picked = none
+  }
+}

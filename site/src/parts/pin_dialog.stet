@@ -1,6 +1,7 @@
 // Lays out every issue that a piece could be pinned to, with what each would cost.
 import time { YearMonth }
 import ../rules/dates { month_text }
+import ../rules/issues { Issue }
 import ../rules/pieces { Piece, PieceId }
 import ../rules/pin_forecast { PinChoice, pin_choices }
 import ../rules/pins
@@ -8,7 +9,7 @@ import ../store
 import ../words
 import ./forecast_dialog { ChoiceButton, Consequences, ForecastDialog, Likely, Shifts }
 import ./links { Byline }
-import ./other_tabs { terms_watch }
+import ./other_tabs { selection_among, terms_watch }
 
 // It closes if another tab takes the piece out of the backlog.
 pub view PinDialog(id: PieceId, on.close) {
@@ -28,18 +29,21 @@ pub view PinDialog(id: PieceId, on.close) {
 
 // `accepted` has all the accepted pieces of this one's packet.
 view PinForm(piece: Piece, accepted: [Piece], on.close) {
-  var month: YearMonth? = piece.pin()?.month
   var is_for_packet = false
   live pieces = accepted.filter(it => @is_for_packet or it.id == piece.id)
   live offered = pin_choices(store.outlook, @pieces)
-  live chosen: PinChoice? = @offered.first_where(it => it.month == @month)
+  live selection = selection_among(
+    @offered.map(it => issue_in(it.month)),
+    start: some(issue_in(piece.pin()?.month)),
+  )
+  live chosen: PinChoice? = @selection.position.map(at => @offered[at])
   live own_terms = terms_watch([piece])
   live packet_terms = terms_watch(accepted)
   live can_save = @chosen is some(choice) and choice.blocked().is_empty()
 
   fn save() {
     if not @can_save { return }
-    (ids, to, titles) = (@pieces.map(it => it.id), @month, words.titles(@pieces))
+    (ids, to, titles) = (@pieces.map(it => it.id), @chosen?.month, words.titles(@pieces))
     notice = to.map(it => "Pinned {titles} to {month_text(it)}.") else "Unpinned {titles}."
     if store.change(notice, it => pins.pin(edit it, ids, to)) { on.close() }
   }
@@ -49,8 +53,8 @@ view PinForm(piece: Piece, accepted: [Piece], on.close) {
   <ForecastDialog
     label="Pin to an issue"
     choices_label="Issue"
-    chosen={@month}
-    verb={if @month is none { "Save" } else { "Pin" }}
+    chosen={@chosen?.month}
+    verb={if @chosen is some(choice) and choice.month is none { "Save" } else { "Pin" }}
     is_risky={@can_save and @chosen is some(choice) and not choice.warnings().is_empty()}
     is_outdated={if @is_for_packet { @packet_terms.has_changed } else { @own_terms.has_changed }}
     can_submit={@can_save}
@@ -74,16 +78,16 @@ view PinForm(piece: Piece, accepted: [Piece], on.close) {
       </p>
     }
     view choices() {
-      for choice in @offered {
+      for at, choice in @offered {
         <ChoiceButton
           name={name_of(choice)}
           objection={objection_to(choice)}
           threats={choice.threats().size}
           has_place={choice.own.all(it => it.to is :runs(_))}
           moves={choice.shifts.size}
-          checked={choice.month == @month}
+          checked={at == @selection.position}
           disabled={not choice.blocked().is_empty()}
-          on.change={@month = choice.month}
+          on.change={@selection.choose(issue_in(choice.month))}
         />
       }
     }
@@ -91,10 +95,17 @@ view PinForm(piece: Piece, accepted: [Piece], on.close) {
       if @chosen is some(choice) {
         <Outcome choice={choice}/>
       } else {
-        <p class="alert warning">"That issue is no longer planned for that month. Choose again."</p>
+        <p class="alert warning">
+          "The issue that you chose has gone, moved or changed. Choose again."
+        </p>
       }
     }
   </ForecastDialog>
+}
+
+// An issue has no id, so only the whole of it tells it from another that takes its month.
+fn issue_in(month: YearMonth?) -> Issue? {
+  store.register.schedule.planned.first_where(it => it.month == month)
 }
 
 fn name_of(choice: PinChoice) -> Text {

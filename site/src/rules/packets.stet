@@ -3,7 +3,7 @@
 import json { Json }
 import time { Date }
 import ./people { PersonId }
-import ./pieces { Piece, PieceId, Status }
+import ./pieces { Piece, PieceId, Status, Translation }
 import ./refusals { Refusal }
 
 pub type PacketId = distinct Int
@@ -73,6 +73,16 @@ pub fn Packet.has_printed_work(self) -> Bool { @pieces.any(piece => piece.status
 
 pub fn Packet.accepted_pieces(self) -> List<Piece> {
   @pieces.filter(piece => piece.status is :accepted(_))
+}
+
+// The packet without its verdicts, permissions, decisions, note and letter.
+pub fn Packet.as_logged(self) -> Packet {
+  Packet(@id, @sender, @received_on, @pieces.map(piece => Piece {
+    ..piece,
+    translation: piece.translation.map(it => Translation { translator: it.translator }),
+    verdicts: [],
+    status: :reading,
+  }))
 }
 
 // One with printed work can't be deleted at all, so there's nothing to ask.
