@@ -1,5 +1,5 @@
 import test_tabs { BrowserTab, css, in_row, open_tab, wait }
-import ../driving { pick_for }
+import ../driving { change_issue, is_outdated, pick_for }
 
 with test_tabs
 
@@ -118,4 +118,25 @@ test "an issue isn't printed if another tab withdraws one of its pieces in the m
   expect tab.is_visible("That issue has just changed. Look it over again before it goes to press.")
   tab.click("Printed")
   expect tab.texts(css(".issue h2")) == ["No. 42", "No. 41"]
+}
+
+test "an issue's form keeps its typing when another tab moves the issue, and can't be saved" {
+  (tab, other) = (open_tab("/issues"), open_tab("/issues"))
+  theme = "Theme, if it has one"
+  pick_for(tab, "No. 44", "Change its pages or month…")
+  tab.type(theme, "Exile")
+  change_issue(other, 44, "Month", "September")
+  expect is_outdated(tab) and tab.value(theme) == "Exile"
+  tab.press_in(theme, "enter")
+  expect other.texts(css("#issue-44 :is(.month, .theme)")) == ["September 2027", "Mother Tongues"]
+}
+
+test "nor is it saved over an issue just like it that takes its month" {
+  (tab, other) = (open_tab("/issues"), open_tab("/issues"))
+  other.click("Plan an issue")
+  other.click("Save")
+  pick_for(tab, "No. 47", "Change its pages or month…")
+  change_issue(other, 47, "Month", "June")
+  change_issue(other, 48, "Month", "May")
+  expect is_outdated(tab)
 }
