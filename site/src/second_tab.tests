@@ -235,3 +235,55 @@ test "a choice stays with what was chosen, and once that has gone nothing takes 
     }
   }
 }
+
+table Form   | address: Str   | field: Str {
+  piece      | "/packets/1"   | "Title"
+  verdicts   | "/packets/1"   | "Noa's comment"
+  packet     | "/packets/1"   | "From"
+  new_piece  | "/packets/1"   | "Title"
+  person     | "/people/3"    | "Name"
+  issue      | "/issues"      | "Theme, if it has one"
+  new_issue  | "/issues"      | "Theme, if it has one"
+  new_packet | "/packets/new" | "Title 1"
+  settings   | "/settings"    | "Editor"
+}
+
+fn Form.open_in(self, tab: BrowserTab) {
+  match self {
+    :piece => pick_for(tab, "Undecided", "Correct the details…")
+    :verdicts => tab.click("Verdicts on Undecided")
+    :packet => pick_for(tab, "this packet", "Correct the sender or date…")
+    :new_piece => pick_for(tab, "this packet", "Add a piece…")
+    :person => tab.click("Change details…")
+    :issue => pick_for(tab, "No. 2", "Change its pages or month…")
+    :new_issue => tab.click("Plan an issue")
+    :new_packet | :settings => {}
+  }
+}
+
+fn Form.has_subject_in(self, version: Version, issue_tag: Int?) -> Bool {
+  register = version.office.register
+  match self {
+    :piece | :verdicts => register.packet_of(undecided)?.id == packet
+    :packet | :new_piece => register.packets.any(it => it.id == packet)
+    :person => register.people.any(it => Int(it.id) == 3)
+    :issue => version.tags.any((_, tag) => tag == issue_tag)
+    :new_issue | :new_packet | :settings => true
+  }
+}
+
+test "a form keeps its typing for as long as its subject is there" (form: Form, deeds: [Deed; 8]) {
+  var other = small_magazine()
+  other.now.office.register.readers = ["Noa"]
+  tab = open_beside(other, form.address)
+  form.open_in(tab)
+  tab.type(form.field, "Mine")
+  issue_tag = other.now.tags.get(july)
+  for deed in deeds {
+    other.carry_out(deed)
+    other.save_for(tab)
+    if not form.has_subject_in(other.now, issue_tag) { return }
+    expect tab.value(form.field) == "Mine"
+    if form == :issue and other.now.tags.get(july) != issue_tag { expect is_outdated(tab) }
+  }
+}
