@@ -1,7 +1,8 @@
 // Pins, as the editor meets them across the screens.
 import test_tabs { BrowserTab, css, in_row, open_tab }
 import ./driving {
-  change_issue, choose_file, choose_issue, log_and_weigh, on_card, open_packet, pick_for, pin_to, saved_text,
+  change_issue, choose_file, choose_issue, log_and_weigh, on_card, open_packet, pick_for, pin_to,
+  saved_text,
 }
 
 with test_tabs

@@ -62,8 +62,9 @@ view Flatplan(edit show: Tab = :planned) at "/issues" in Layout {
 }
 
 view Planned() {
-  // The dialog is drawn here, so that it stays open if another tab moves the piece.
+  // The dialogs are drawn here, so that they stay open if another tab moves the piece or the issue.
   var pinning: PieceId? = none
+  var editing: Issue? = none
 
   projection = store.outlook.projection
 
@@ -90,15 +91,17 @@ view Planned() {
     <p class="empty">"Plan an issue, and accepted pieces will be projected into its pages."</p>
   }
   for lineup in projection.lineups key lineup.issue.month {
-    <PlannedIssue lineup={lineup} on.pin={@pinning = value}/>
+    <PlannedIssue lineup={lineup} on.pin={@pinning = value} on.change={@editing = lineup.issue}/>
   }
   if @pinning is some(id) {
     <PinDialog key={id} id={id} on.close={@pinning = none}/>
   }
+  if @editing is some(issue) {
+    <IssueDialog key={issue.month} start={issue} is_new={false} on.close={@editing = none}/>
+  }
 }
 
-view PlannedIssue(lineup: Lineup, on.pin: PieceId) {
-  var is_editing = false
+view PlannedIssue(lineup: Lineup, on.pin: PieceId, on.change) {
   var asking_about: (Issue, List<Piece>)? = none
 
   fn cancel(issue: Issue, shown: [Piece]) {
@@ -139,18 +142,10 @@ view PlannedIssue(lineup: Lineup, on.pin: PieceId) {
     }
     <Menu class="ghost icon small" aria-label="More for No. {lineup.number}">
       view label() { <Icon name={icons.ellipsis}/> }
-      <MenuItem on.click={@is_editing = true}>"Change its pages or month…"</MenuItem>
+      <MenuItem on.click={on.change()}>"Change its pages or month…"</MenuItem>
       <MenuItem on.click={ask_or_cancel()}>"Cancel the issue"</MenuItem>
     </Menu>
   </IssueCard>
-  if @is_editing {
-    <IssueDialog
-      key={lineup.issue.month}
-      start={lineup.issue}
-      is_new={false}
-      on.close={@is_editing = false}
-    />
-  }
 }
 
 action ask_to_print(lineup: Lineup) {
