@@ -6,6 +6,7 @@ import ./rules/fixtures { accepted, day, month }
 import ./rules/intake { Entry }
 import ./rules/issues { Issue }
 import ./rules/packets { SentLetter }
+import ./rules/pieces { Permission }
 import ./rules/register { Register }
 
 // One poem is accepted from every fifth packet, and the last packet is still being read.
@@ -73,4 +74,20 @@ test "two packets are joined among a thousand" with test_tabs {
   tab.click(css("dialog input"))
   tab.click("Join")
   expect tab.texts(css("article h2")) == ["Dawn", "Noon", "Dusk", "Night", "Midnight"]
+}
+
+test "a correction among a thousand packets asks before it drops a permission" with test_tabs {
+  set_time_limit(120s)
+  var register = busy_monthly()
+  poem = Entry { title: "Snow", genre: :poetry, pages: 1, writer: "Poet 1", translator: "Poet 2" }
+  id = intake.log_packet(edit register, poem.translator, day("2026-12-08"), [poem])
+  permission = Permission { granted_by: "Poet 1", granted_on: day("2026-12-09") }
+  register.amend(register.packet(id).pieces[0].id, it => it.set_permission(permission))
+  tab = open_tab("/packets/{Int(id)}")
+  tab.store(:unsent, "register", json.encode(register))
+  pick_for(tab, "Snow", "Correct the details…")
+  tab.type("Writer", "Olga Lind")
+  tab.click("Save")
+  tab.click("Yes, drop the permission")
+  expect tab.texts(css(".permission")) == ["No permission yet. Record permission"]
 }
