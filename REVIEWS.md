@@ -1,5 +1,9 @@
 # Reviews
 
+The bugs below have since been fixed, but for the reader's name, which README.md now gives as a
+limit. Of the questions, a month that goes now has to be chosen again, and a correction asks before
+it drops a permission. On the rest, the owner chose to leave the page as it is.
+
 ## 9 January 2027, after joining was added
 
 I drove the page in the simulated browser and in Chromium: two tabs against the dialogs, full
