@@ -200,6 +200,18 @@ test "nor if another tab has changed the issue itself" {
   expect saved_text(tab) == changed and tab.has_text(css(".toast"), "so it wasn't canceled")
 }
 
+test "a yes still cancels the issue after another tab withdraws a piece that isn't pinned to it" {
+  (tab, other) = (open_pinned(alphabets, 44), open_tab("/issues"))
+  pick_for(tab, "No. 44", "Cancel the issue")
+  other.click("Hamsin")
+  pick_for(other, "Hamsin", "The writer withdrew it")
+  tab.click("Yes, cancel it")
+  expect not saved_text(tab).contains(`"pin"`)
+  expect tab.texts(css(".issue h2")) == ["No. 43", "No. 44", "No. 45", "No. 46"]
+  expect tab.texts(css(".issue .month"))
+    == ["May 2027", "November 2027", "February 2028", "May 2028"]
+}
+
 test "the question about canceling closes if another tab cancels the issue" {
   (tab, other) = (open_pinned(alphabets, 44), open_tab("/issues"))
   for it in [tab, other] { pick_for(it, "No. 44", "Cancel the issue") }

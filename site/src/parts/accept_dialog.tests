@@ -65,6 +65,24 @@ test "a translation is accepted but held, as the dialog warns" {
   expect on_card(tab, "Geese", ".placement") == ["Held for permission"]
 }
 
+test "a story that's too long for every issue finds no place, and can still be accepted" {
+  story = "The Long Winter"
+  tab = open_tab("/")
+  log_and_weigh(tab, story, "Olga Lind", "Fiction", 19)
+  expect tab.texts(css(".choice"))[0] == "Promise no date Finds no place"
+  expect tab.texts(css(".choice small"))[1..] == List.filled(5, "Can't be kept")
+  expect tab.texts(css("#likely")) == ["In no planned issue Too long for any planned issue"]
+  tab.click("Accept")
+  expect on_card(tab, story, ".placement") == ["Too long for any planned issue"]
+}
+
+test "changing a promise after its letter has gone reminds the editor to tell the writer" {
+  tab = open_tab("/issues")
+  tab.click(snow)
+  pick_for(tab, snow, "Change the promise…")
+  expect tab.is_visible("The letter has gone, so you'll need to tell the writer about a new date.")
+}
+
 test "looking at the choices, or saving the same terms, changes nothing" {
   tab = open_packet("Almaz Tadesse")
   pick_for(tab, "Grandmother Counts in Amharic", "Change the promise…")

@@ -169,6 +169,26 @@ test "a yes changes nothing if another tab has changed the piece or its people's
   expect tab.value("Writer") == "Rokhl Fishbein"
 }
 
+test "the question and its form both close if another tab removes the piece" {
+  (tab, other) = (correct_geese("Writer", "Rokhl Fishbein"), open_packet("Eli Navon"))
+  pick_for(other, "Geese", "Remove from the packet")
+  other.click("Yes, remove it")
+  expect tab.count(css("dialog")) == 0
+  tab.click("People")
+  expect tab.is_visible("Rokhl Fishbeyn") and not saved_text(tab).contains("Fishbein")
+}
+
+test "a yes to dropping a permission still counts after another tab declines some other piece" {
+  coat = "A Coat from Lublin"
+  (tab, other) = (correct_geese("Writer", "Rokhl Fishbein"), open_packet("Eli Navon"))
+  other.click("Decline {coat}")
+  tab.click(yes)
+  expect on_card(tab, "Geese", ":is(header small, .permission)")
+    == ["1-page poem by Rokhl Fishbein, tr. Eli Navon", "No permission yet. Record permission"]
+  expect on_card(tab, coat, "header :is(small, .badge)")
+    == ["2-page poem by Rokhl Fishbeyn, tr. Eli Navon", "Declined"]
+}
+
 test "a spelling that's mended under People keeps the permission, as the question says" {
   tab = open_packet("Eli Navon")
   permit_geese(tab)

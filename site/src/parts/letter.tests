@@ -104,3 +104,14 @@ test "Back doesn't throw away a personal note without asking" {
   tab.click("Save")
   expect tab.has_text(css(".sheet"), "We argued for a week.")
 }
+
+test "a note's form closes when another tab reopens a decision" {
+  (tab, other) = (open_packet("Michael Stern"), open_packet("Michael Stern"))
+  tab.click("Personal note…")
+  pick_for(other, "Against Nostalgia", "Reopen the decision")
+  expect tab.count(css("dialog")) == 0
+  expect tab.texts(css(".unwritten :is(p, .title)")) == [
+    "One letter will answer the whole packet. It's waiting for a decision on:",
+    "Against Nostalgia",
+  ]
+}

@@ -75,6 +75,34 @@ test "a pin that breaks the piece's own promise says so, and needs anyway" {
   expect tab.is_visible("Pin anyway")
 }
 
+test "a pin that breaks two of a packet's own promises names both" {
+  tab = weigh("Hamsin")
+  tab.click("Apply to all 2 accepted pieces in this packet")
+  choose_issue(tab, 47)
+  expect cost(tab) == "2 of their own promises can't be kept"
+  expect tab.texts(css(".broken")) == [
+    "The promise to run “Inventory of a Rented Flat” by May 2027 can't be kept.",
+    "The promise to run “Hamsin” by May 2027 can't be kept.",
+  ]
+  expect tab.texts(css("#moves li")) == [
+    "Grandmother Counts in Amharic Almaz Tadesse No. 44, August 2027 → No. 43, May 2027",
+    "{absorption} Almaz Tadesse No. 44, August 2027 → No. 43, May 2027",
+  ]
+  tab.click("Pin anyway")
+  tab.click("Desk")
+  expect tab.texts(css("#threatened a"))
+    == ["Inventory of a Rented Flat", "Hamsin", "Snow in Ashdod"]
+}
+
+test "a translation's pin is forecast with its permission, as the dialog warns" {
+  tab = weigh("Snow in Ashdod")
+  expect tab.texts(css("dialog .alert")) == [
+    "No issue takes “Snow in Ashdod” until permission is recorded, even with a pin. "
+      + "The dates below suppose that it came today.",
+  ]
+  expect tab.is_checked("No pin") and tab.texts(css("#likely strong")) == ["No. 44, August 2027"]
+}
+
 test "the tick box pins all of a packet's accepted pieces, or none if one would be blocked" {
   tab = weigh("Late Figs")
   all = "Apply to all 2 accepted pieces in this packet"

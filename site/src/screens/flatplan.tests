@@ -140,3 +140,17 @@ test "nor is it saved over an issue just like it that takes its month" {
   change_issue(other, 48, "Month", "May")
   expect is_outdated(tab)
 }
+
+test "an issue's form can't be saved once another tab prints or cancels it, even after Undo" {
+  (tab, other) = (open_tab("/issues"), open_tab("/issues"))
+  theme = "Theme, if it has one"
+  pick_for(tab, "No. 43", "Change its pages or month…")
+  tab.type(theme, "Exile")
+  for step in each(["Send to press…", "Send to press"], ["More for No. 43", "Cancel the issue"]) {
+    other.click(step)
+  }
+
+  expect is_outdated(tab) and tab.value(theme) == "Exile"
+  other.click("Undo")
+  expect is_outdated(tab) and tab.value(theme) == "Exile"
+}

@@ -190,6 +190,15 @@ test "an accepted piece is removed only after a yes to a question that names its
   expect tab.has_text(css("#tally"), "· 1 declined")
 }
 
+test "the question about removing names a piece's pin after its promise" {
+  tab = open_tab("/issues")
+  pin_to(tab, balcony, 44)
+  tab.click(balcony)
+  pick_for(tab, balcony, "Remove from the packet")
+  expect tab.texts(css("dialog p"))
+    == ["It has been accepted. It's promised by August 2027. It's pinned to No. 44."]
+}
+
 test "a yes removes nothing if another tab has pinned the piece since the question" {
   (tab, other) = (try_to_remove_balcony(), open_tab("/issues"))
   pin_to(other, balcony, 44)
