@@ -2,7 +2,6 @@
 // part, and this checks that the parts agree with each other.
 import json
 import unicode
-import ./outlook { backlog }
 import ./pieces { Piece }
 import ./register { Register }
 
@@ -37,7 +36,7 @@ fn are_clear(names: [Text]) -> Bool {
 const largest_number = 1_000_000_000_000_000
 
 fn has_numbers_to_spare(register: Register) -> Bool {
-  pieces = backlog(register)
+  pieces = register.backlog()
   numbers = pieces.map(piece => piece.rank()) + pieces.filter_map(piece => piece.pin()?.order)
   register.last_id <= largest_number and numbers.all(it => -largest_number <= it <= largest_number)
 }

@@ -64,7 +64,7 @@ test "a backup is refused if it leaves no number for the next packet or acceptan
 
 fn sample_with(status: Status) -> Register {
   var register = sample.magazine(day("2027-03-01"))
-  register.set_status(backlog(register)[0].id, status)
+  register.set_status(register.backlog()[0].id, status)
   register
 }
 
@@ -80,7 +80,7 @@ test "a backup from before there were pins opens with none" {
   text = json.encode(sample.magazine(day("2027-03-01")))
   expect not text.contains(`"pin"`)
   restored = read_backup(text) else panic("the sample is sound")
-  expect backlog(restored).all(piece => piece.pin() is none)
+  expect restored.backlog().all(piece => piece.pin() is none)
 }
 
 test "a backup is refused if a title would add lines of its own to a letter" {

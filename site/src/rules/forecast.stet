@@ -1,7 +1,7 @@
 // What would happen if a piece were accepted, and then accepting it on the same terms.
 import time { YearMonth }
 import ./fidelity { goes_by }
-import ./outlook { Outlook, Prospect, backlog, is_borne_out }
+import ./outlook { Outlook, Prospect, is_borne_out }
 import ./people { PersonId }
 import ./pieces { Acceptance, Genre, Permission, Piece, PieceId }
 import ./register { Register }
@@ -48,13 +48,13 @@ fn terms_for(queue: [Piece], id: PieceId, promised_by: YearMonth?) -> Acceptance
 
 // This also changes the promise for a piece that's already accepted.
 pub fn accept(edit register: Register, id: PieceId, promised_by: YearMonth?) {
-  terms = terms_for(backlog(register), id, promised_by)
+  terms = terms_for(register.backlog(), id, promised_by)
   register.set_status(id, :accepted(terms))
 }
 
 // Puts pieces that have no promised date in a new order.
 pub fn reorder(edit register: Register, order: [PieceId]) {
-  for piece in backlog(register) {
+  for piece in register.backlog() {
     if piece.promised_by() is none and order.find(piece.id) is some(rank) {
       register.set_status(piece.id, :accepted(Acceptance { rank, pin: piece.pin() }))
     }

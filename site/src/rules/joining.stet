@@ -78,8 +78,7 @@ pub fn join(edit register: Register, one: PacketId, other: PacketId) {
 
   // No piece is lost, repeated or changed, or comes to be answered to somebody else.
   claim every piece: Piece {
-    register.packets.sum(it => it.pieces.count_of(piece))
-      == was.sum(it => it.pieces.count_of(piece))
+    register.times_entered(piece) == (old register).times_entered(piece)
   }
 
   claim every piece: Piece {

@@ -64,23 +64,6 @@ pub spec fn is_borne_out(projection: Projection, id: PieceId, prospect: Prospect
   }
 }
 
-pub fn backlog(register: Register) -> List<Piece> {
-  claim every piece in result { piece.status is :accepted(_) }
-  claim every packet in register.packets {
-    every piece in packet.pieces {
-      if piece.status is :accepted(_) { result.has(piece) }
-    }
-  }
-
-  claim every piece: Piece {
-    if piece.status is :accepted(_) {
-      result.count_of(piece) == register.packets.sum(packet => packet.pieces.count_of(piece))
-    }
-  }
-
-  register.pieces_where(piece => piece.status is :accepted(_))
-}
-
 pub fn Outlook.new(register: Register, this_month: YearMonth) -> Outlook {
   claim goes_by(result.projection, register, this_month)
 
@@ -96,13 +79,12 @@ pub fn Outlook.new(register: Register, this_month: YearMonth) -> Outlook {
 
   // It lists each of the register's accepted pieces once, and no other piece.
   claim every piece: Piece {
-    times_entered = register.packets.sum(packet => packet.pieces.count_of(piece))
     result.projection.times_listed(piece)
-      == if piece.status is :accepted(_) { times_entered } else { 0 }
+      == if piece.status is :accepted(_) { register.times_entered(piece) } else { 0 }
   }
 
   lineups = empty_lineups(register, this_month)
-  outlook_of(backlog(register), lineups, appearances(register), register.limit)
+  outlook_of(register.backlog(), lineups, appearances(register), register.limit)
 }
 
 // Returns the outlook if this piece joined the backlog, in place of any version that's there.
@@ -345,7 +327,7 @@ fn appearances(register: Register) -> List<Appearance> {
 fn in_print(register: Register) -> List<Piece> {
   claim every piece: Piece {
     result.count_of(piece)
-      == if piece.status is :printed(_) { times_entered(register, piece) } else { 0 }
+      == if piece.status is :printed(_) { register.times_entered(piece) } else { 0 }
   }
 
   claim every packet in register.packets {
@@ -392,15 +374,11 @@ fn appearances_of(pieces: [Piece], printed: [Issue], limit: WriterLimit) -> List
   found
 }
 
-spec fn times_entered(register: Register, piece: Piece) -> Int {
-  register.packets.sum(it => it.pieces.count_of(piece))
-}
-
 // No two different pieces share an id, as is checked whenever a register is read.
 pub spec fn has_distinct_ids(register: Register) -> Bool {
   every a: Piece {
     every b: Piece {
-      a.id != b.id or a == b or times_entered(register, a) <= 0 or times_entered(register, b) <= 0
+      a.id != b.id or a == b or register.times_entered(a) <= 0 or register.times_entered(b) <= 0
     }
   }
 }

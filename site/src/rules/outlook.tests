@@ -104,7 +104,7 @@ test "printing an issue leaves the later ones as they were, and can't be done tw
   before = Outlook(register, now).projection.lineups
   go_to_press(edit register, before[0], now)
   expect Outlook(register, now).projection.lineups == before[1..]
-  expect backlog(register).size == shapes.size - before[0].pieces.size
+  expect register.backlog().size == shapes.size - before[0].pieces.size
   expect go_to_press(edit register, before[0], now) fails Refusal.lineup_changed
 }
 
@@ -124,5 +124,5 @@ test "the press unpins the pieces that are blocked from its issue, and only if t
   shown = Outlook(register, now).projection.lineups[0]
   expect go_to_press(edit register, shown, now) fails Refusal.lineup_changed
   go_to_press(edit register, shown, now, left_behind: pieces[..1])
-  expect backlog(register).map(it => it.status) == [accepted(0), pieces[1].status]
+  expect register.backlog().map(it => it.status) == [accepted(0), pieces[1].status]
 }

@@ -1,6 +1,5 @@
 import ./fixtures { a_piece, a_register, accepted, month, translated }
 import ./office { Office, Story, newly_threatened }
-import ./outlook { backlog }
 
 fn ids_of(shifts: [Shift]) -> List<Int> { shifts.map(it => Int(it.piece.id)) }
 
@@ -58,7 +57,7 @@ test "whatever the editor has done, every pin that she's offered comes true" (st
 
   // A story's packets are mostly of one piece, so this groups the pieces itself.
   now = office.outlook()
-  for pieces in now.queue.chunks(1).list() + backlog(office.register).chunks(3).list() {
+  for pieces in now.queue.chunks(1).list() + office.register.backlog().chunks(3).list() {
     offered = pin_choices(now, pieces)
     expect offered.map(it => it.month)
       == [none] + office.register.schedule.planned.map(it => some(it.month))

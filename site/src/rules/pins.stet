@@ -1,7 +1,6 @@
 // Pinning pieces to an issue, and what becomes of the pins when the issue is moved or canceled.
 import time { YearMonth }
 import ./issues { Issue }
-import ./outlook { backlog }
 import ./pieces { Piece, PieceId, Pin }
 import ./refusals { Refusal }
 import ./register { Register }
@@ -27,7 +26,7 @@ pub fn pin_for(queue: [Piece], id: PieceId, at: Size, month: YearMonth?) -> Pin?
 // Pins these pieces in the order given, or unpins them if there's no month.
 pub fn pin(edit register: Register, ids: [PieceId], month: YearMonth?) {
   if month is some(it) and register.schedule.number_of(it) is none { fail Refusal.gone }
-  queue = backlog(register)
+  queue = register.backlog()
   for at, id in ids { register.set_pin(id, pin_for(queue, id, at, month)) }
 }
 

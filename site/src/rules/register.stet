@@ -126,6 +126,27 @@ pub fn Register.pieces_where(self, is_wanted: fn(Piece) -> Bool) -> List<Piece> 
   @packets.flat_map(packet => packet.pieces.filter(is_wanted))
 }
 
+// How many times this very piece is in the packets.
+pub spec fn Register.times_entered(self, piece: Piece) -> Int {
+  @packets.sum(packet => packet.pieces.count_of(piece))
+}
+
+// The pieces that are accepted and not yet printed.
+pub fn Register.backlog(self) -> List<Piece> {
+  claim every piece in result { piece.status is :accepted(_) }
+  claim every packet in @packets {
+    every piece in packet.pieces {
+      if piece.status is :accepted(_) { result.has(piece) }
+    }
+  }
+
+  claim every piece: Piece {
+    if piece.status is :accepted(_) { result.count_of(piece) == @times_entered(piece) }
+  }
+
+  @pieces_where(piece => piece.status is :accepted(_))
+}
+
 pub fn Register.set_status(edit self, id: PieceId, status: Status) {
   edit packet = @packet_of(id) else fail Refusal.gone
   packet.set_status(id, status)

@@ -2,7 +2,7 @@
 import ./backup { read_backup }
 import ./intake
 import ./office { Office, Step, Story }
-import ./outlook { backlog, printed_lineups }
+import ./outlook { printed_lineups }
 
 // Calls `check` for each step that isn't refused, with the office before and after it.
 fn for_each_change(story: Story, check: fn(Office, Step, Office)) {
@@ -68,8 +68,8 @@ test "pinning changes no letter, promise or place in the queue" (story: Story) {
     if step is not :pin(_, _, _) { return }
     expect after.register.packets.map(it => (it.letter, after.register.letter_for(it)))
       == before.register.packets.map(it => (it.letter, before.register.letter_for(it)))
-    expect backlog(after.register).map(it => (it.id, it.promised_by(), it.rank()))
-      == backlog(before.register).map(it => (it.id, it.promised_by(), it.rank()))
+    expect after.register.backlog().map(it => (it.id, it.promised_by(), it.rank()))
+      == before.register.backlog().map(it => (it.id, it.promised_by(), it.rank()))
   })
 }
 

@@ -3,7 +3,7 @@ part of outlook
 // The projection doesn't depend on which packets the pieces are in.
 pub proof fn regrouping_moves_nothing(before: Register, after: Register, this_month: YearMonth) {
   require identical(after, Register { ..before, packets: after.packets })
-  require every piece: Piece { times_entered(after, piece) == times_entered(before, piece) }
+  require every piece: Piece { after.times_entered(piece) == before.times_entered(piece) }
   require has_distinct_ids(before)
 
   claim if Outlook(before, this_month) returns was and Outlook(after, this_month) returns now {
@@ -18,7 +18,7 @@ pub proof fn regrouping_moves_nothing(before: Register, after: Register, this_mo
 
     prove every piece: Piece { was.queue.count_of(piece) == now.queue.count_of(piece) }
     prove every piece in now.queue {
-      now.queue.count_of(piece) > 0 and times_entered(before, piece) > 0
+      now.queue.count_of(piece) > 0 and before.times_entered(piece) > 0
     }
 
     same_by_turn(was.queue, now.queue)
