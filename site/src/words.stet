@@ -2,9 +2,9 @@
 import time { Date, YearMonth }
 import ./rules/dates { month_name, month_text }
 import ./rules/issues { WriterLimit }
-import ./rules/outlook { Bar, Prospect }
 import ./rules/packets { Packet }
 import ./rules/pieces { Piece, Status }
+import ./rules/prospects { Bar, Prospect }
 
 pub fn short_month(month: YearMonth) -> Text {
   "{month_name(month.month).first_bytes(3)} {month.year}"

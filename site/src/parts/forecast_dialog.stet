@@ -3,7 +3,7 @@ import time { YearMonth }
 import widgets/dialog { Dialog }
 import ../rules/dates { month_text }
 import ../rules/forecast { Shift }
-import ../rules/outlook { Prospect }
+import ../rules/prospects { Prospect }
 import ../store
 import ../words
 import ./links { Byline }

@@ -1,8 +1,8 @@
 // Shows how full each planned issue is in each genre, and marks where a new piece would land.
 import ../rules/forecast { newcomer_prospect }
-import ../rules/outlook { Slot }
 import ../rules/pieces { Genre }
 import ../rules/projection { Lineup }
+import ../rules/prospects { Slot }
 import ../store
 import ../words
 

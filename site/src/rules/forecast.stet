@@ -1,9 +1,10 @@
 // What would happen if a piece were accepted, and then accepting it on the same terms.
 import time { YearMonth }
 import ./fidelity { goes_by }
-import ./outlook { Outlook, Prospect, is_borne_out }
+import ./outlook { Outlook }
 import ./people { PersonId }
 import ./pieces { Acceptance, Genre, Permission, Piece, PieceId }
+import ./prospects { Prospect, is_borne_out }
 import ./register { Register }
 
 // How an acceptance would move a piece that's already in the backlog.

@@ -1,7 +1,7 @@
 import ./fixtures { a_piece, a_register, accepted, month, translated }
 import ./issues { WriterLimit }
 import ./office { Office, Story, newly_threatened }
-import ./outlook { go_to_press }
+import ./press { go_to_press }
 
 const today = month("2027-01")
 

@@ -1,12 +1,16 @@
 // Joins two packets from one sender, so that one letter answers both.
 import time { Date, YearMonth }
-import ./outlook { Outlook, has_distinct_ids, regrouping_moves_nothing }
+import ./history { appearances, in_print }
+import ./outlook { Outlook }
 import ./packets { Packet, PacketId }
 import ./people { PersonId }
 import ./pieces { Piece }
 import ./refusals { Refusal }
 import ./register { Register }
 import ./spelling { looks_blank, title_key }
+import ./turns { is_in_turn, turn_of }
+
+part proofs/regrouping
 
 // Ids are given out as packets are logged, so they settle which of a day's packets is the earlier.
 fn arrival(packet: Packet) -> (Date, Int) { (packet.received_on, Int(packet.id)) }
@@ -47,6 +51,15 @@ pub fn repeated_in(other: Packet, packet: Packet) -> Piece? {
 
 spec fn times_sent(packets: [Packet], sender: PersonId, piece: Piece) -> Int {
   packets.sum(it => if it.sender == sender { it.pieces.count_of(piece) } else { 0 })
+}
+
+// No two different pieces share an id, as is checked whenever a register is read.
+spec fn has_distinct_ids(register: Register) -> Bool {
+  every a: Piece {
+    every b: Piece {
+      a.id != b.id or a == b or register.times_entered(a) <= 0 or register.times_entered(b) <= 0
+    }
+  }
 }
 
 // The joined packet takes the earlier one's id, and its place in the register.

@@ -1,7 +1,8 @@
 import ./fixtures { a_piece, a_register, accepted, day, month }
+import ./history { printed_lineups }
 import ./office { Office, Story }
-import ./outlook { go_to_press, printed_lineups }
 import ./packets { SentLetter }
+import ./press { go_to_press }
 
 fn packet(id: Int, received_on: Str, pieces: [Piece], sender: Int = 1) -> Packet {
   Packet(PacketId(id), PersonId(sender), day(received_on), pieces)

@@ -2,8 +2,8 @@
 // the queue and the pins as lists of its own, so it doesn't rely on what the pieces have recorded.
 import time { YearMonth }
 import ./office { Office, Step, Story }
-import ./outlook { Bar, Block, Slot }
 import ./pieces { Piece, PieceId }
+import ./prospects { Bar, Block, Slot }
 
 // `at` counts from the first printed issue.
 data Placed { piece: Piece, at: Int }

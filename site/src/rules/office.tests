@@ -6,11 +6,12 @@ import ./forecast
 import ./intake { Consent, Entry }
 import ./issues { Allowance, Issue, WriterLimit }
 import ./joining
-import ./outlook { Outlook, go_to_press }
+import ./outlook { Outlook }
 import ./packets { Packet, SentLetter }
 import ./people { Person }
 import ./pieces { Genre, Permission, Piece, PieceId, Status }
 import ./pins
+import ./press { go_to_press }
 import ./refusals { Refusal }
 import ./register { Register }
 

@@ -1,8 +1,8 @@
 // Rules about the register as a whole, which are checked after each step of a drawn story.
 import ./backup { read_backup }
+import ./history { printed_lineups }
 import ./intake
 import ./office { Office, Step, Story }
-import ./outlook { printed_lineups }
 
 // Calls `check` for each step that isn't refused, with the office before and after it.
 fn for_each_change(story: Story, check: fn(Office, Step, Office)) {

@@ -10,10 +10,11 @@ import ../parts/piece_card { Placement }
 import ../parts/pin_dialog { PinButton, PinDialog }
 import ../parts/queue { Queue }
 import ../rules/dates { month_text }
+import ../rules/history { printed_lineups }
 import ../rules/issues { Issue }
-import ../rules/outlook { go_to_press, printed_lineups }
 import ../rules/pieces { Piece, PieceId }
 import ../rules/pins { cancel_issue, pinned_to }
+import ../rules/press { go_to_press }
 import ../rules/projection { Lineup }
 import ../store
 import ../words

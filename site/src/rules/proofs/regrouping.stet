@@ -1,4 +1,4 @@
-part of outlook
+part of joining
 
 // The projection doesn't depend on which packets the pieces are in.
 pub proof fn regrouping_moves_nothing(before: Register, after: Register, this_month: YearMonth) {
