@@ -1,7 +1,7 @@
 // An invented quarterly for the first visit. Its dates are counted from today, so that it always
 // has letters owed, an argument under way and a promise at risk.
 import time { Date, YearMonth }
-import ./rules/forecast
+import ./rules/accepting
 import ./rules/intake { Entry }
 import ./rules/issues { Allowance, Issue }
 import ./rules/packets { SentLetter }
@@ -196,10 +196,10 @@ fn Sample.decide(edit self, id: PieceId, fate: Fate) {
     :reading => {}
     :declined => @register.set_status(id, :declined)
     :withdrawn => @register.set_status(id, :withdrawn)
-    :queued => forecast.accept(edit @register, id, none)
-    :promised(months) => forecast.accept(edit @register, id, @month(months))
+    :queued => accepting.accept(edit @register, id, none)
+    :promised(months) => accepting.accept(edit @register, id, @month(months))
     :printed(months) => {
-      forecast.accept(edit @register, id, none)
+      accepting.accept(edit @register, id, none)
       @register.set_status(id, :printed(@month(months)))
     }
   }

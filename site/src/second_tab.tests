@@ -3,9 +3,9 @@ import json
 import test_tabs { BrowserTab, css, open_tab }
 import time { YearMonth }
 import ./driving { choose_issue, is_outdated, pick_for, save_button, saved_text }
+import ./rules/accepting
 import ./rules/backup
 import ./rules/fixtures { day, month }
-import ./rules/forecast
 import ./rules/intake { Entry }
 import ./rules/issues { Issue }
 import ./rules/office { Office, Step, Work }
@@ -76,8 +76,8 @@ fn small_magazine() -> OtherTab {
   for months in [2, 4, 6] { other.carry_out(:step(:plan(months, 3, none))) }
 
   edit register = other.now.office.register
-  forecast.accept(edit register, promised, month("2027-07"))
-  forecast.accept(edit register, pinned, none)
+  accepting.accept(edit register, promised, month("2027-07"))
+  accepting.accept(edit register, pinned, none)
   pins.pin(edit register, [pinned], month("2027-07"))
   other.earlier.clear()
   other
@@ -165,7 +165,7 @@ test "a dialog is saved unless another tab has changed the decision, promise or 
   if dialog.is_for_pins() {
     pins.pin(edit expected, dialog.subject_in(other.now).map(it => it.id), none)
   } else {
-    forecast.accept(edit expected, dialog.piece, none)
+    accepting.accept(edit expected, dialog.piece, none)
   }
 
   expect saved == expected and tab.count(css("dialog")) == 0

@@ -1,7 +1,8 @@
 // Lays out every way to accept a piece, with when it would run and what each would cost.
 import time { YearMonth }
+import ../rules/accepting { accept }
 import ../rules/dates { month_text }
-import ../rules/forecast { Choice, accept, choices }
+import ../rules/forecast { Choice, choices }
 import ../rules/pieces { Piece }
 import ../store
 import ../words

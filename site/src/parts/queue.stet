@@ -1,6 +1,6 @@
 // The pieces that have no promised date, in the order in which they get pages.
 import extra/sortable { Sortable }
-import ../rules/forecast
+import ../rules/accepting
 import ../rules/pieces { PieceId }
 import ../store
 import ../words
@@ -13,7 +13,7 @@ pub view Queue() {
     var moved = @waiting.map(piece => piece.id)
     made.apply(edit moved, id => id)
     order = moved
-    store.change("Reordered the queue.", it => forecast.reorder(edit it, order))
+    store.change("Reordered the queue.", it => accepting.reorder(edit it, order))
   }
 
   <p class="muted">

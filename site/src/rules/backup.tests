@@ -1,4 +1,5 @@
 import ../sample
+import ./accepting
 import ./fixtures { day, month, pinned }
 import ./forecast
 import ./intake { Entry }
@@ -115,7 +116,7 @@ fn expect_to_be_usable(take register: Register) {
   packet = intake.log_packet(edit register, "Olga", day("2027-03-01"), entries)
   for at, piece in copy register.packet(packet).pieces {
     offered = forecast.choices(Outlook(register, month("2027-03")), piece)
-    forecast.accept(edit register, piece.id, offered[at].promised_by)
+    accepting.accept(edit register, piece.id, offered[at].promised_by)
   }
 
   expect read_backup(json.encode(register)) == register

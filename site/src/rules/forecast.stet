@@ -1,9 +1,10 @@
-// What would happen if a piece were accepted, and then accepting it on the same terms.
+// What would happen if a piece were accepted.
 import time { YearMonth }
+import ./accepting { acceptance_for }
 import ./fidelity { goes_by }
 import ./outlook { Outlook }
 import ./people { PersonId }
-import ./pieces { Acceptance, Genre, Permission, Piece, PieceId }
+import ./pieces { Genre, Piece, PieceId }
 import ./prospects { Prospect, is_borne_out }
 import ./register { Register }
 
@@ -32,36 +33,6 @@ pub data Choice {
 
 pub fn Choice.threats(self) -> List<Shift> { @forecast.threats() + @threats_if_permitted }
 
-// A promise takes its pages ahead of any other for the same month, which is how it can threaten
-// them. Without one, a piece joins the back of the queue, or keeps its place if it has one. It
-// keeps any pin.
-fn terms_for(queue: [Piece], id: PieceId, promised_by: YearMonth?) -> Acceptance {
-  pin = queue.first_where(piece => piece.id == id)?.pin()
-  waiting: read Piece? = queue.first_where(piece => piece.id == id and piece.promised_by() is none)
-  if promised_by is none and waiting is some(piece) {
-    return Acceptance { rank: piece.rank(), pin }
-  }
-
-  ranks = queue.map(piece => piece.rank())
-  rank = if promised_by is none { (ranks.max() else 0) + 1 } else { (ranks.min() else 0) - 1 }
-  Acceptance { rank, promised_by, pin }
-}
-
-// This also changes the promise for a piece that's already accepted.
-pub fn accept(edit register: Register, id: PieceId, promised_by: YearMonth?) {
-  terms = terms_for(register.backlog(), id, promised_by)
-  register.set_status(id, :accepted(terms))
-}
-
-// Puts pieces that have no promised date in a new order.
-pub fn reorder(edit register: Register, order: [PieceId]) {
-  for piece in register.backlog() {
-    if piece.promised_by() is none and order.find(piece.id) is some(rank) {
-      register.set_status(piece.id, :accepted(Acceptance { rank, pin: piece.pin() }))
-    }
-  }
-}
-
 // A translation is forecast as if it had its permission. Otherwise it would seem to threaten
 // nothing, right up to the day that the permission came.
 fn if_accepted(now: Outlook, piece: Piece, promised_by: YearMonth?) -> Outlook {
@@ -87,8 +58,8 @@ fn if_accepted(now: Outlook, piece: Piece, promised_by: YearMonth?) -> Outlook {
     }
   }
 
-  terms = terms_for(now.queue, piece.id, promised_by)
-  now.supposing(Piece { ..piece, status: :accepted(terms), translation: none })
+  acceptance = acceptance_for(now.queue, piece.id, promised_by)
+  now.supposing(Piece { ..piece, status: :accepted(acceptance), translation: none })
 }
 
 pub fn Forecast.new(now: Outlook, piece: Piece, promised_by: YearMonth?) -> Forecast {
@@ -177,7 +148,7 @@ fn judge(now: Outlook, permitted: Outlook, piece: Piece, promised_by: YearMonth?
     now.queue.has(shift.piece) and not newly_threatens(now, first, shift.piece)
   }
 
-  accepted = Piece { ..piece, status: :accepted(terms_for(now.queue, piece.id, promised_by)) }
+  accepted = Piece { ..piece, status: :accepted(acceptance_for(now.queue, piece.id, promised_by)) }
   own = Shift { piece: accepted, from: forecast.prospect, to: then.prospect(accepted) }
   if own.breaks_promise() { threats_if_permitted.push(own) }
 

@@ -1,3 +1,4 @@
+import ./accepting { accept, reorder }
 import ./fixtures { a_piece, a_register, accepted, month, translated }
 import ./issues { WriterLimit }
 import ./office { Office, Story, newly_threatened }

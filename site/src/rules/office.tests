@@ -1,8 +1,8 @@
 // A small magazine and all that its editor can do, for tests to draw. There are few names, titles
 // and pages, so that pieces often compete.
 import time { YearMonth }
+import ./accepting
 import ./fixtures { day, month }
-import ./forecast
 import ./intake { Consent, Entry }
 import ./issues { Allowance, Issue, WriterLimit }
 import ./joining
@@ -149,7 +149,7 @@ fn Office.carry_out(edit self, step: Step) {
       intake.correct_piece(edit @register, piece.id, work.entry(), consent: consent)
     }
     :accept(pick, months) =>
-      forecast.accept(edit @register, @piece(pick), months.map(it => @month_in(it)))
+      accepting.accept(edit @register, @piece(pick), months.map(it => @month_in(it)))
     :decline(pick) => @move(pick, :declined)
     :withdraw(pick) => @move(pick, :withdrawn)
     :reopen(pick) => @move(pick, :reading)
@@ -180,7 +180,7 @@ fn Office.carry_out(edit self, step: Step) {
       waiting = @outlook().waiting().map(it => it.id)
       favored = @piece(pick)
       if not waiting.has(favored) { fail Refusal.gone }
-      forecast.reorder(edit @register, [favored] + waiting.filter(id => id != favored))
+      accepting.reorder(edit @register, [favored] + waiting.filter(id => id != favored))
     }
     :pin(pick, issue, is_for_packet) => {
       ids = @to_pin(@piece(pick), is_for_packet)

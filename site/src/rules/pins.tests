@@ -1,5 +1,6 @@
+import ./accepting { accept, reorder }
 import ./fixtures { a_piece, a_register, accepted, an_issue, month, translated }
-import ./forecast { accept, choices, reorder }
+import ./forecast { choices }
 import ./outlook { Outlook }
 
 const today = month("2027-01")
