@@ -10,6 +10,16 @@ pub spec fn goes_by(projection: Projection, register: Register, this_month: Year
     and is_history_of(projection.past, register)
 }
 
+// Whichever register and month the `real` projection goes by, the `supposed` one does too. So a
+// forecast has the editor's own limit, her issues and all that she has printed.
+pub spec fn goes_by_the_same(supposed: Projection, real: Projection) -> Bool {
+  every register: Register {
+    every month: YearMonth {
+      if goes_by(real, register, month) { goes_by(supposed, register, month) }
+    }
+  }
+}
+
 pub spec fn are_planned_in(lineups: [Lineup], register: Register, this_month: YearMonth) -> Bool {
   schedule = register.schedule
   lineups.size == schedule.planned.size and every at, issue in schedule.planned {

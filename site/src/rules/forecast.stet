@@ -1,12 +1,11 @@
 // What would happen if a piece were accepted.
 import time { YearMonth }
 import ./accepting { acceptance_for }
-import ./fidelity { goes_by }
 import ./outlook { Outlook }
 import ./people { PersonId }
 import ./pieces { Genre, Piece, PieceId }
 import ./prospects { Prospect, is_borne_out }
-import ./register { Register }
+import ./supposing { if_accepted, if_permissions_come }
 
 // How an acceptance would move a piece that's already in the backlog.
 pub data Shift { piece: Piece, from: Prospect, to: Prospect }
@@ -32,35 +31,6 @@ pub data Choice {
 }
 
 pub fn Choice.threats(self) -> List<Shift> { @forecast.threats() + @threats_if_permitted }
-
-// A translation is forecast as if it had its permission. Otherwise it would seem to threaten
-// nothing, right up to the day that the permission came.
-fn if_accepted(now: Outlook, piece: Piece, promised_by: YearMonth?) -> Outlook {
-  // A forecast goes by the editor's own limit, her issues and all that she has printed.
-  claim every register: Register {
-    every month: YearMonth {
-      if goes_by(now.projection, register, month) { goes_by(result.projection, register, month) }
-    }
-  }
-
-  // It has the rest of the backlog as it is, and this piece at its own length, with this promise
-  // and any pin that it had.
-  claim every other: Piece {
-    other.id == piece.id or result.queue.count_of(other) == now.queue.count_of(other)
-  }
-
-  claim result.queue.count(it => it.id == piece.id) == 1
-  claim every it in result.queue {
-    if it.id == piece.id {
-      (it.writer, it.genre, it.pages) == (piece.writer, piece.genre, piece.pages)
-        and it.promised_by() == promised_by
-        and it.pin() == now.queue.first_where(was => was.id == piece.id)?.pin()
-    }
-  }
-
-  acceptance = acceptance_for(now.queue, piece.id, promised_by)
-  now.supposing(Piece { ..piece, status: :accepted(acceptance), translation: none })
-}
 
 pub fn Forecast.new(now: Outlook, piece: Piece, promised_by: YearMonth?) -> Forecast {
   spec supposed = if_accepted(now, piece, promised_by)
@@ -158,7 +128,7 @@ fn judge(now: Outlook, permitted: Outlook, piece: Piece, promised_by: YearMonth?
 // The choice of making no promise, and one for each month that could be promised.
 pub fn choices(now: Outlook, piece: Piece) -> List<Choice> {
   claim every choice in result {
-    choice == judge(now, now.supposing_permissions(), piece, choice.promised_by)
+    choice == judge(now, if_permissions_come(now), piece, choice.promised_by)
   }
 
   claim result.size > 0 and result[0].promised_by is none
@@ -168,7 +138,7 @@ pub fn choices(now: Outlook, piece: Piece) -> List<Choice> {
 
   var months = Set.of(now.projection.lineups.map(lineup => lineup.expected))
   if piece.promised_by() is some(month) { months.add(month) }
-  permitted = now.supposing_permissions()
+  permitted = if_permissions_come(now)
   var offered: List<Choice> = [judge(now, permitted, piece, none)]
   in_order = months.keys().sorted()
   for at, month in in_order {

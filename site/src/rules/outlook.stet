@@ -47,45 +47,7 @@ pub fn Outlook.new(register: Register, this_month: YearMonth) -> Outlook {
   outlook_of(register.backlog(), lineups, appearances(register), register.limit)
 }
 
-// Returns the outlook if this piece joined the backlog, in place of any version that's there.
-pub fn Outlook.supposing(self, piece: Piece) -> Outlook {
-  // Nothing else is supposed, about the other pieces or about the register.
-  claim is_permutation(result.queue, @queue.filter(other => other.id != piece.id) + [piece])
-  claim every register: Register {
-    every month: YearMonth {
-      if goes_by(@projection, register, month) { goes_by(result.projection, register, month) }
-    }
-  }
-
-  @with_backlog(@queue.filter(other => other.id != piece.id) + [piece])
-}
-
-// Returns the outlook if every accepted translation with a promised date or a pin had its
-// permission. Those are projected as original work is, so that no permission has to be made up.
-pub fn Outlook.supposing_permissions(self) -> Outlook {
-  // No promised or pinned piece is held for permission, and nothing else is supposed.
-  claim every piece in result.queue {
-    (piece.promised_by() is none and piece.pin() is none) or not piece.lacks_permission()
-  }
-
-  claim is_permutation(result.queue, @queue.map(as_if_permitted))
-  claim every register: Register {
-    every month: YearMonth {
-      if goes_by(@projection, register, month) { goes_by(result.projection, register, month) }
-    }
-  }
-
-  @with_backlog(@queue.map(as_if_permitted))
-}
-
-fn as_if_permitted(piece: Piece) -> Piece {
-  claim Piece { ..result, translation: piece.translation } == piece
-  claim if piece.promised_by() is none and piece.pin() is none { result == piece }
-
-  if piece.promised_by() is none and piece.pin() is none { return piece }
-  Piece { ..piece, translation: none }
-}
-
+// The outlook for another backlog, with the same issues, history and limit.
 pub fn Outlook.with_backlog(self, pieces: [Piece]) -> Outlook {
   lineups = @projection.lineups.map(lineup => Lineup { ..lineup, pieces: [] })
   outlook_of(pieces, lineups, @projection.past, @projection.limit)

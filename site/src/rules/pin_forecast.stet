@@ -1,11 +1,9 @@
 // What would happen if some pieces were pinned to an issue, or unpinned.
 import time { YearMonth }
-import ./fidelity { goes_by }
 import ./forecast { Shift, newly_threatens, threats_among }
 import ./outlook { Outlook }
 import ./pieces { Piece, PieceId }
-import ./pins { pin_for }
-import ./register { Register }
+import ./supposing { if_permissions_come, if_permitted, if_pinned }
 
 // One way to pin some pieces, where no `month` means no pin. It supposes that they have permission.
 pub data PinChoice {
@@ -45,44 +43,6 @@ spec fn PinChoice.warns_of(self, id: PieceId) -> Bool {
     or (any it in @shifts { it.piece.id == id and it.breaks_promise() })
     or (any it in @threats_meanwhile { it.piece.id == id })
     or (any it in @threats_if_permitted { it.piece.id == id })
-}
-
-// What saving a choice would really do, with no permission supposed.
-fn if_pinned(now: Outlook, ids: [PieceId], month: YearMonth?) -> Outlook {
-  claim every register: Register {
-    every today: YearMonth {
-      if goes_by(now.projection, register, today) { goes_by(result.projection, register, today) }
-    }
-  }
-
-  claim every piece in result.queue {
-    if ids.has(piece.id) { piece.pin()?.month == month } else { now.queue.has(piece) }
-  }
-
-  now.with_backlog(now.queue.map(piece => {
-    at = ids.find(piece.id) else return piece
-    piece.with_pin(pin_for(now.queue, piece.id, at, month))
-  }))
-}
-
-fn if_permitted(now: Outlook, ids: [PieceId]) -> Outlook {
-  claim every register: Register {
-    every today: YearMonth {
-      if goes_by(now.projection, register, today) { goes_by(result.projection, register, today) }
-    }
-  }
-
-  // Permission is supposed for these pieces, and for no other.
-  claim every piece in result.queue {
-    if ids.has(piece.id) { not piece.lacks_permission() } else { now.queue.has(piece) }
-  }
-
-  if not now.queue.any(piece => piece.lacks_permission() and ids.has(piece.id)) { return now }
-  now.with_backlog(now.queue.map(piece => if ids.has(piece.id) {
-    Piece { ..piece, translation: none }
-  } else {
-    piece
-  }))
 }
 
 fn PinChoice.not_named(self, pieces: [Piece]) -> List<Piece> {
@@ -127,13 +87,13 @@ fn judge(now: Outlook, permitted: Outlook, pieces: [Piece], month: YearMonth?) -
 // The choice of no pin, and one for each planned issue.
 pub fn pin_choices(now: Outlook, pieces: [Piece]) -> List<PinChoice> {
   claim every choice in result {
-    choice == judge(now, now.supposing_permissions(), pieces, choice.month)
+    choice == judge(now, if_permissions_come(now), pieces, choice.month)
   }
 
   claim result.size == now.projection.lineups.size + 1 and result[0].month is none
   claim every at, lineup in now.projection.lineups { result[at + 1].month == lineup.issue.month }
 
-  permitted = now.supposing_permissions()
+  permitted = if_permissions_come(now)
   [judge(now, permitted, pieces, none)]
     + now.projection.lineups.map(lineup => judge(now, permitted, pieces, lineup.issue.month))
 }

@@ -1,5 +1,6 @@
 import ./fixtures { a_piece, a_register, accepted, month, translated }
 import ./office { Office, Story, newly_threatened }
+import ./pins
 
 fn ids_of(shifts: [Shift]) -> List<Int> { shifts.map(it => Int(it.piece.id)) }
 
