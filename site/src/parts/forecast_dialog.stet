@@ -2,8 +2,8 @@
 import time { YearMonth }
 import widgets/dialog { Dialog }
 import ../rules/dates { month_text }
-import ../rules/forecast { Shift }
 import ../rules/prospects { Prospect }
+import ../rules/shifts { Shift }
 import ../store
 import ../words
 import ./links { Byline }

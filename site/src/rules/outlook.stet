@@ -1,6 +1,6 @@
 // Where the register's accepted pieces are likely to run, and which promises that would break.
 import time { YearMonth }
-import ./fidelity { are_planned_in, goes_by }
+import ./fidelity { are_planned_in, goes_by, goes_by_the_same }
 import ./history { appearances }
 import ./issues { WriterLimit }
 import ./pieces { Piece, PieceId }
@@ -49,6 +49,9 @@ pub fn Outlook.new(register: Register, this_month: YearMonth) -> Outlook {
 
 // The outlook for another backlog, with the same issues, history and limit.
 pub fn Outlook.with_backlog(self, pieces: [Piece]) -> Outlook {
+  claim goes_by_the_same(result.projection, @projection)
+  claim is_permutation(result.queue, pieces)
+
   lineups = @projection.lineups.map(lineup => Lineup { ..lineup, pieces: [] })
   outlook_of(pieces, lineups, @projection.past, @projection.limit)
 }

@@ -1,8 +1,8 @@
 // What would happen if some pieces were pinned to an issue, or unpinned.
 import time { YearMonth }
-import ./forecast { Shift, newly_threatens, threats_among }
 import ./outlook { Outlook }
 import ./pieces { Piece, PieceId }
+import ./shifts { Shift, moves_among, newly_threatens, shift_of, threats_among }
 import ./supposing { if_permissions_come, if_permitted, if_pinned }
 
 // One way to pin some pieces, where no `month` means no pin. It supposes that they have permission.
@@ -52,48 +52,53 @@ fn PinChoice.not_named(self, pieces: [Piece]) -> List<Piece> {
   pieces.filter(piece => not named.has(piece.id))
 }
 
-// Judges a choice as things stand `now`, and again with the missing permissions, as `permitted`.
-fn judge(now: Outlook, permitted: Outlook, pieces: [Piece], month: YearMonth?) -> PinChoice {
+// Judges a pin as things stand `now`, and again as they would if the missing permissions came,
+// which is `permitted`. It compares those with three more outlooks:
+// - `pinned` is what saving really does, with no permission supposed;
+// - `with_own_permissions` supposes permission for these pieces, and is the one that's shown;
+// - `with_all_permissions` supposes the other promised and pinned pieces' as well.
+fn judge_pin(now: Outlook, permitted: Outlook, pieces: [Piece], month: YearMonth?) -> PinChoice {
   claim result.month == month
 
   // No promise is newly threatened by saving the choice without a warning.
-  spec really = if_pinned(now, pieces.map(piece => piece.id), month)
+  spec pinned = if_pinned(now, pieces.map(piece => piece.id), month)
   claim every piece in now.queue {
-    if newly_threatens(now, really, piece) { result.warns_of(piece.id) }
+    if newly_threatens(now, pinned, piece) { result.warns_of(piece.id) }
   }
 
   ids = pieces.map(piece => piece.id)
-  saved = if_pinned(now, ids, month)
-  first = if_permitted(saved, ids)
-  second = if_permitted(if_pinned(permitted, ids, month), ids)
+  pinned = if_pinned(now, ids, month)
+  with_own_permissions = if_permitted(pinned, ids)
+  with_all_permissions = if_permitted(if_pinned(permitted, ids, month), ids)
   others = now.queue.filter(other => not ids.has(other.id))
 
   var choice = PinChoice {
     month,
-    own: pieces.map(piece => Shift { piece, from: now.prospect(piece), to: first.prospect(piece) }),
-    shifts: others
-      .filter(other => now.prospect(other).slot() != first.prospect(other).slot())
-      .map(other => Shift { piece: other, from: now.prospect(other), to: first.prospect(other) }),
+    own: pieces.map(piece => shift_of(piece, now, with_own_permissions)),
+    shifts: moves_among(others, now, with_own_permissions),
   }
 
   // Pages that are only supposed to be taken can push one piece out and so leave room for another,
   // which in fact would lose its place.
-  choice.threats_meanwhile = threats_among(choice.not_named(now.queue), now, saved)
-  choice.threats_if_permitted = threats_among(choice.not_named(others), permitted, second)
-    + threats_among(choice.not_named(pieces), first, second)
+  choice.threats_meanwhile = threats_among(choice.not_named(now.queue), now, pinned)
+  choice.threats_if_permitted = threats_among(
+    choice.not_named(others),
+    permitted,
+    with_all_permissions,
+  ) + threats_among(choice.not_named(pieces), with_own_permissions, with_all_permissions)
   choice
 }
 
 // The choice of no pin, and one for each planned issue.
 pub fn pin_choices(now: Outlook, pieces: [Piece]) -> List<PinChoice> {
   claim every choice in result {
-    choice == judge(now, if_permissions_come(now), pieces, choice.month)
+    choice == judge_pin(now, if_permissions_come(now), pieces, choice.month)
   }
 
   claim result.size == now.projection.lineups.size + 1 and result[0].month is none
   claim every at, lineup in now.projection.lineups { result[at + 1].month == lineup.issue.month }
 
   permitted = if_permissions_come(now)
-  [judge(now, permitted, pieces, none)]
-    + now.projection.lineups.map(lineup => judge(now, permitted, pieces, lineup.issue.month))
+  [judge_pin(now, permitted, pieces, none)]
+    + now.projection.lineups.map(lineup => judge_pin(now, permitted, pieces, lineup.issue.month))
 }

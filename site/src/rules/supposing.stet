@@ -36,15 +36,8 @@ pub fn if_accepted(now: Outlook, piece: Piece, promised_by: YearMonth?) -> Outlo
   }
 
   acceptance = acceptance_for(now.queue, piece.id, promised_by)
-  if_in_backlog(now, as_if_permitted(Piece { ..piece, status: :accepted(acceptance) }))
-}
-
-// Supposes that this piece is in the backlog, in place of any version that's there.
-fn if_in_backlog(now: Outlook, piece: Piece) -> Outlook {
-  claim goes_by_the_same(result.projection, now.projection)
-  claim is_permutation(result.queue, now.queue.filter(other => other.id != piece.id) + [piece])
-
-  now.with_backlog(now.queue.filter(other => other.id != piece.id) + [piece])
+  accepted = as_if_permitted(Piece { ..piece, status: :accepted(acceptance) })
+  now.with_backlog(now.queue.filter(other => other.id != piece.id) + [accepted])
 }
 
 // Supposes that these pieces are pinned, or unpinned if there's no month, and nothing else.
