@@ -8,11 +8,11 @@ import ../store
 import ../words
 import ./forecast_dialog { ChoiceButton, Consequences, ForecastDialog, Likely }
 import ./links { Byline }
-import ./other_tabs { selection_among, terms_watch }
+import ./other_tabs { decision_watch, selection_among }
 
 pub view AcceptDialog(piece: Piece, is_answered: Bool, on.close) {
   var is_new = piece.status is not :accepted(_)
-  live terms = terms_watch([piece])
+  live decision = decision_watch([piece])
   live offered = choices(store.outlook, piece)
   live selection = selection_among(
     @offered.map(it => with_theme(it.promised_by)),
@@ -35,7 +35,7 @@ pub view AcceptDialog(piece: Piece, is_answered: Bool, on.close) {
     chosen={@chosen?.promised_by}
     verb={if @is_new { "Accept" } else { "Save" }}
     is_risky={@is_risky}
-    is_outdated={@terms.has_changed}
+    is_outdated={@decision.has_changed}
     can_submit={@chosen is not none}
     on.submit={confirm()}
     on.close={on.close()}

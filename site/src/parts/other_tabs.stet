@@ -1,6 +1,6 @@
 // What a dialog needs in order to notice another tab's work while it's open.
+import ../rules/decisions { Decisions }
 import ../rules/pieces { Piece }
-import ../rules/terms { Terms }
 import ../store
 
 pub view OutdatedAlert() {
@@ -10,12 +10,12 @@ pub view OutdatedAlert() {
   </p>
 }
 
-// Notices a change to these pieces' terms. It goes step by step and never forgets one, since
+// Notices a change to these pieces' decisions. It goes step by step and never forgets one, since
 // several changes together can look like a pin that has only followed its issue.
-pub helper terms_watch(pieces: [Piece]) {
-  live now = Terms(pieces, store.register.schedule)
-  var last_seen: Terms? = @now
-  pub live has_changed = not (@last_seen is some(terms) and terms.are_kept_in(@now))
+pub helper decision_watch(pieces: [Piece]) {
+  live now = Decisions(pieces, store.register.schedule)
+  var last_seen: Decisions? = @now
+  pub live has_changed = not (@last_seen is some(seen) and seen.are_kept_in(@now))
 
   task follow {
     restart on @now

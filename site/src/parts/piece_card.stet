@@ -14,7 +14,7 @@ import ./permission { PermissionDialog, PermissionLine, set_permission }
 import ./pin_dialog { PinDialog }
 import ./verdicts { VerdictDialog, Verdicts }
 
-type Question = terms | pin | verdicts | permission | correction
+type Question = acceptance | pin | verdicts | permission | correction
 
 fn move_to(piece: Piece, status: Status, verb: Str) {
   id = piece.id
@@ -48,7 +48,7 @@ pub view PieceCard(piece: Piece, packet: Packet) {
   </article>
   if @asking is some(question) {
     match question {
-      :terms => <AcceptDialog
+      :acceptance => <AcceptDialog
         piece={piece}
         is_answered={packet.letter is not none}
         on.close={@asking = none}
@@ -67,7 +67,7 @@ view Decision(piece: Piece, on.ask: Question) {
     <button class="small ghost" aria-label="Verdicts on {piece.title}" on.click={on.ask(:verdicts)}>
       "Verdicts…"
     </button>
-    <button class="small primary" aria-label="Accept {piece.title}" on.click={on.ask(:terms)}>
+    <button class="small primary" aria-label="Accept {piece.title}" on.click={on.ask(:acceptance)}>
       "Accept…"
     </button>
     <button
@@ -112,7 +112,7 @@ view PieceMenu(piece: Piece, packet: Packet, on.ask: Question) {
   <Menu class="ghost icon small" aria-label="More for {piece.title}">
     view label() { <Icon name={icons.ellipsis}/> }
     if piece.status is :accepted(_) {
-      <MenuItem on.click={on.ask(:terms)}>"Change the promise…"</MenuItem>
+      <MenuItem on.click={on.ask(:acceptance)}>"Change the promise…"</MenuItem>
       <MenuItem on.click={on.ask(:pin)}>"Pin to an issue…"</MenuItem>
     }
     if can_move(piece.status, :withdrawn, is_answered) {

@@ -9,7 +9,7 @@ import ../store
 import ../words
 import ./forecast_dialog { ChoiceButton, Consequences, ForecastDialog, Likely, Shifts }
 import ./links { Byline }
-import ./other_tabs { selection_among, terms_watch }
+import ./other_tabs { decision_watch, selection_among }
 
 // It closes if another tab takes the piece out of the backlog.
 pub view PinDialog(id: PieceId, on.close) {
@@ -37,8 +37,8 @@ view PinForm(piece: Piece, accepted: [Piece], on.close) {
     start: some(issue_in(piece.pin()?.month)),
   )
   live chosen: PinChoice? = @selection.position.map(at => @offered[at])
-  live own_terms = terms_watch([piece])
-  live packet_terms = terms_watch(accepted)
+  live own_decision = decision_watch([piece])
+  live packet_decisions = decision_watch(accepted)
   live can_save = @chosen is some(choice) and choice.blocked().is_empty()
 
   fn save() {
@@ -56,7 +56,9 @@ view PinForm(piece: Piece, accepted: [Piece], on.close) {
     chosen={@chosen?.month}
     verb={if @chosen is some(choice) and choice.month is none { "Save" } else { "Pin" }}
     is_risky={@can_save and @chosen is some(choice) and not choice.warnings().is_empty()}
-    is_outdated={if @is_for_packet { @packet_terms.has_changed } else { @own_terms.has_changed }}
+    is_outdated={
+      if @is_for_packet { @packet_decisions.has_changed } else { @own_decision.has_changed }
+    }
     can_submit={@can_save}
     on.submit={save()}
     on.close={on.close()}

@@ -125,7 +125,7 @@ test "each piece is under its own answer's heading, with its own date and condit
 
     remarks = found[0].1.split_text(", ").list()[1..]
     date: YearMonth? = match piece.status {
-      :accepted(terms) => terms.promised_by
+      :accepted(acceptance) => acceptance.promised_by
       :printed(when) => when
       else => none
     }

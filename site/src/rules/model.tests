@@ -91,8 +91,9 @@ fn plain_projection(office: Office, queue: [PieceId], pins: [Pinned]) -> List<Fa
 fn follow(edit queue: List<PieceId>, before: Office, step: Step) {
   (:accept(pick, _) | :favor(pick)) = step else return
   id = before.piece(pick)
-  is_waiting = before.pieces()
-    .any(it => it.id == id and it.status is :accepted(terms) and terms.promised_by is none)
+  is_waiting = before.pieces().any(
+    it => it.id == id and it.status is :accepted(acceptance) and acceptance.promised_by is none
+  )
   others = queue.filter(other => other != id)
   if step is not :accept(_, none) {
     queue = [id] + others

@@ -83,7 +83,7 @@ pub fn Outlook.prospect(self, piece: Piece) -> Prospect {
 pub fn Outlook.threatened(self) -> List<Piece> {
   // No promise is broken without a warning.
   claim every piece in @queue {
-    if piece.status is :accepted(terms) and terms.promised_by is some(month) {
+    if piece.status is :accepted(acceptance) and acceptance.promised_by is some(month) {
       result.has(piece)
         or any it in @projection.lineups { it.expected <= month and lists(it.pieces, piece.id) }
     }
@@ -91,7 +91,7 @@ pub fn Outlook.threatened(self) -> List<Piece> {
 
   // Each warning is about a promised piece that's late or left out.
   claim every piece in result {
-    if piece.status is :accepted(terms) and terms.promised_by is some(month) {
+    if piece.status is :accepted(acceptance) and acceptance.promised_by is some(month) {
       lists(@projection.left_out, piece.id)
         or any it in @projection.lineups { it.expected > month and lists(it.pieces, piece.id) }
     } else {

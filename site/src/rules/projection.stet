@@ -66,7 +66,7 @@ pub type Projection {
   // A pinned piece is in no issue but its own.
   claim every lineup in @lineups {
     every piece in lineup.pieces {
-      if piece.status is :accepted(terms) and terms.pin is some(pin) {
+      if piece.status is :accepted(acceptance) and acceptance.pin is some(pin) {
         pin.month == lineup.issue.month
       }
     }
@@ -163,7 +163,9 @@ fn Projection.can_take(self, piece: Piece, at: Size) -> Bool {
 }
 
 spec fn keeps_promise(lineup: Lineup, piece: Piece) -> Bool {
-  piece.status is :accepted(terms) and terms.promised_by is some(month) and lineup.expected <= month
+  piece.status is :accepted(acceptance)
+    and acceptance.promised_by is some(month)
+    and lineup.expected <= month
 }
 
 // A piece takes the first issue that's open to it. But a promised piece takes the last one that

@@ -154,8 +154,9 @@ pub fn Register.set_status(edit self, id: PieceId, status: Status) {
 
 pub fn Register.set_pin(edit self, id: PieceId, pin: Pin?) {
   edit packet = @packet_of(id) else fail Refusal.gone
-  :accepted(terms) = packet.pieces[packet.position_of(id)].status else fail Refusal.wrong_status
-  packet.set_status(id, :accepted(Acceptance { ..terms, pin }))
+  :accepted(acceptance) =
+    packet.pieces[packet.position_of(id)].status else fail Refusal.wrong_status
+  packet.set_status(id, :accepted(Acceptance { ..acceptance, pin }))
 }
 
 pub fn Register.amend(edit self, id: PieceId, change: fn(edit Piece)) {

@@ -11,7 +11,7 @@ pub fn turn(piece: Piece) -> (Bool, Int, Int, Int, Int) {
 
 // The same as `turn`, for proofs, which can't use a function that may panic.
 pub spec fn turn_of(piece: Piece) -> (Bool, Int, Int, Int, Int) {
-  rank = if piece.status is :accepted(terms) { terms.rank } else { 0 }
+  rank = if piece.status is :accepted(acceptance) { acceptance.rank } else { 0 }
   (piece.pin() is none, piece.pin()?.order else 0, deadline(piece), rank, Int(piece.id))
 }
 

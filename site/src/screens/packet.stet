@@ -94,10 +94,10 @@ view OpenPacket(packet: Packet) {
 // Says what would be deleted along with a packet.
 fn losses(packet: Packet) -> Text {
   accepted = packet.accepted_pieces().map(piece => {
-    var terms = List<Text>()
-    if piece.promised_by() is some(month) { terms.push("promised by {month_text(month)}") }
-    if store.pinned_number(piece) is some(number) { terms.push("pinned to No. {number}") }
-    if terms.is_empty() { "“{piece.title}”" } else { "“{piece.title}” ({terms.join(" and ")})" }
+    var remarks = List<Text>()
+    if piece.promised_by() is some(month) { remarks.push("promised by {month_text(month)}") }
+    if store.pinned_number(piece) is some(number) { remarks.push("pinned to No. {number}") }
+    if remarks.is_empty() { "“{piece.title}”" } else { "“{piece.title}” ({remarks.join(" and ")})" }
   })
 
   var sentences = List<Text>()

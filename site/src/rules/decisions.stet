@@ -1,16 +1,16 @@
-// What's been settled about some pieces: the decision, the promise and the pin of each.
+// The decision about each of some pieces, with its promise and its pin.
 import time { YearMonth }
 import ./pieces { Piece, Pin }
 import ./schedule { Schedule }
 
-pub type Terms { pieces: List<Piece>, planned: List<YearMonth> }
+pub type Decisions { pieces: List<Piece>, planned: List<YearMonth> }
 
-pub fn Terms.new(pieces: [Piece], schedule: Schedule) -> Terms {
-  Terms { pieces, planned: schedule.planned.map(issue => issue.month) }
+pub fn Decisions.new(pieces: [Piece], schedule: Schedule) -> Decisions {
+  Decisions { pieces, planned: schedule.planned.map(issue => issue.month) }
 }
 
-// A place in the queue is no part of the terms.
-pub fn Terms.are_kept_in(self, later: Terms) -> Bool {
+// A place in the queue is no part of a decision.
+pub fn Decisions.are_kept_in(self, later: Decisions) -> Bool {
   @pieces.size == later.pieces.size and @pieces.all(was => {
     now = later.pieces.first_where(it => it.id == was.id) else return false
     if was.status is not :accepted(_) or now.status is not :accepted(_) {
@@ -23,7 +23,7 @@ pub fn Terms.are_kept_in(self, later: Terms) -> Bool {
 }
 
 // When an issue moves, it leaves its month for one that was free, and its pins keep their ages.
-fn Terms.has_followed_its_issue(self, was: Pin?, now: Pin?, later: Terms) -> Bool {
+fn Decisions.has_followed_its_issue(self, was: Pin?, now: Pin?, later: Decisions) -> Bool {
   (some(from), some(to)) = (was, now) else return false
   from.order == to.order and not later.planned.has(from.month) and not @planned.has(to.month)
 }
