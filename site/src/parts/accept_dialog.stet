@@ -1,8 +1,8 @@
 // Lays out every way to accept a piece, with when it would run and what each would cost.
-import time { YearMonth }
 import ../rules/accepting { accept }
 import ../rules/dates { month_text }
 import ../rules/forecast { Choice, choices }
+import ../rules/identities { PromiseIdentity }
 import ../rules/pieces { Piece }
 import ../store
 import ../words
@@ -15,8 +15,8 @@ pub view AcceptDialog(piece: Piece, is_answered: Bool, on.close) {
   live decision = decision_watch([piece])
   live offered = choices(store.outlook, piece)
   live selection = selection_among(
-    @offered.map(it => with_theme(it.promised_by)),
-    start: with_theme(piece.promised_by()),
+    @offered.map(it => PromiseIdentity(store.outlook, it.promised_by)),
+    start: PromiseIdentity(store.outlook, piece.promised_by()),
   )
   live chosen: Choice? = @selection.position.map(at => @offered[at])
   live is_risky =
@@ -60,7 +60,7 @@ pub view AcceptDialog(piece: Piece, is_answered: Bool, on.close) {
         <PromiseButton
           choice={choice}
           is_chosen={at == @selection.position}
-          on.pick={@selection.choose(with_theme(choice.promised_by))}
+          on.pick={@selection.choose(PromiseIdentity(store.outlook, choice.promised_by))}
         />
       }
     }
@@ -75,12 +75,6 @@ pub view AcceptDialog(piece: Piece, is_answered: Bool, on.close) {
       }
     }
   </ForecastDialog>
-}
-
-// A promise is of a month, whatever its issue's pages. The theme shows if another issue has taken
-// it.
-fn with_theme(month: YearMonth?) -> (YearMonth?, Text?) {
-  (month, store.outlook.projection.lineups.first_where(it => it.expected == month)?.issue.theme)
 }
 
 view PromiseButton(choice: Choice, is_chosen: Bool, on.pick) {

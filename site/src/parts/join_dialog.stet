@@ -2,6 +2,7 @@
 import router
 import widgets/dialog { Dialog }
 import ../rules/dates { day_text }
+import ../rules/identities { JoinIdentity }
 import ../rules/joining { join, others_from_sender, repeated_in }
 import ../rules/packets { Packet }
 import ../store
@@ -9,7 +10,7 @@ import ./other_tabs { selection_among }
 
 pub view JoinDialog(packet: Packet, on.close) {
   live others = others_from_sender(store.register, packet)
-  live selection = selection_among(@others.map(it => pair_of(packet, it)))
+  live selection = selection_among(@others.map(it => JoinIdentity(packet, it)))
   live chosen: Packet? = @selection.position.map(at => @others[at])
   live sender = store.name_of(packet.sender)
   live is_answered = packet.letter is not none
@@ -44,7 +45,7 @@ pub view JoinDialog(packet: Packet, on.close) {
               name="packet"
               checked={other.id == @chosen?.id}
               disabled={@is_answered or objection is not none}
-              on.change={@selection.choose(pair_of(packet, other))}
+              on.change={@selection.choose(JoinIdentity(packet, other))}
             />
             <span>
               <b>"Received {day_text(other.received_on)}"</b>
@@ -75,12 +76,6 @@ pub view JoinDialog(packet: Packet, on.close) {
       </footer>
     </form>
   </Dialog>
-}
-
-// Undo gives a packet's id to the next one that's logged, so only all that was logged tells them
-// apart.
-fn pair_of(packet: Packet, other: Packet) -> (Packet, Packet) {
-  (packet.as_logged(), other.as_logged())
 }
 
 fn objection_to(other: Packet, packet: Packet) -> Text? {

@@ -24,9 +24,9 @@ pub helper decision_watch(pieces: [Piece]) {
   }
 }
 
-// The editor's choice among things that another tab can take away. A month or an id may pass from
-// one thing to another, so a T has to hold all that tells them apart. Once the chosen one isn't on
-// offer, nothing is selected until she chooses again.
+// The editor's choice among things that another tab can take away, where a T is one of the types in
+// rules/identities.stet. Once the chosen one isn't on offer, nothing is selected until she chooses
+// again.
 pub helper selection_among<T: Equal + Copy + Owned>(offered: [T], start: T? = none) {
   var picked = start
   var has_chosen = start is not none

@@ -1,7 +1,6 @@
 // Lays out every issue that a piece could be pinned to, with what each would cost.
-import time { YearMonth }
 import ../rules/dates { month_text }
-import ../rules/issues { Issue }
+import ../rules/identities { PinIdentity }
 import ../rules/pieces { Piece, PieceId }
 import ../rules/pin_forecast { PinChoice, pin_choices }
 import ../rules/pins
@@ -33,8 +32,8 @@ view PinForm(piece: Piece, accepted: [Piece], on.close) {
   live pieces = accepted.filter(it => @is_for_packet or it.id == piece.id)
   live offered = pin_choices(store.outlook, @pieces)
   live selection = selection_among(
-    @offered.map(it => issue_in(it.month)),
-    start: some(issue_in(piece.pin()?.month)),
+    @offered.map(it => PinIdentity(store.register.schedule, it.month)),
+    start: PinIdentity(store.register.schedule, piece.pin()?.month),
   )
   live chosen: PinChoice? = @selection.position.map(at => @offered[at])
   live own_decision = decision_watch([piece])
@@ -89,7 +88,7 @@ view PinForm(piece: Piece, accepted: [Piece], on.close) {
           moves={choice.shifts.size}
           checked={at == @selection.position}
           disabled={not choice.blocked().is_empty()}
-          on.change={@selection.choose(issue_in(choice.month))}
+          on.change={@selection.choose(PinIdentity(store.register.schedule, choice.month))}
         />
       }
     }
@@ -103,11 +102,6 @@ view PinForm(piece: Piece, accepted: [Piece], on.close) {
       }
     }
   </ForecastDialog>
-}
-
-// An issue has no id, so only the whole of it tells it from another that takes its month.
-fn issue_in(month: YearMonth?) -> Issue? {
-  store.register.schedule.planned.first_where(it => it.month == month)
 }
 
 fn name_of(choice: PinChoice) -> Text {

@@ -42,7 +42,8 @@ pub Register is Json
 
 pub fn Register.new() -> Register { Register { last_id: 0 } }
 
-// People, packets and pieces all take their ids from here, and none is used twice.
+// People, packets and pieces all take their ids from here, so no two in a register share one. But
+// Undo winds this count back with the rest, and an id is then given out again (identities.stet).
 pub fn Register.new_id(edit self) -> Int {
   @last_id += 1
   @last_id
