@@ -1,13 +1,13 @@
 // A small form over the page. Neither Back nor a stray click throws away what's been typed.
 import widgets/dialog { AlertDialog }
-import ./other_tabs { OutdatedAlert }
+import ./other_tabs { OutdatedAlert, record_watch }
 import ./unsaved { UnsavedGuard }
 
-// `saved` is what the register now has for all that the form relies on. If another tab changes
-// that, saving would undo its work, so the form can then only be read and closed.
+// `saved` is as for `record_watch`. Once another tab has changed it, saving would undo that tab's
+// work, so the form can then only be read and closed.
 pub view FormDialog<T: Equal + Copy + Owned>(
   heading: Str,
-  saved: T,
+  saved: T?,
   submit_label: Str = "Save",
   can_submit: Bool = true,
   children: view(),
@@ -15,17 +15,16 @@ pub view FormDialog<T: Equal + Copy + Owned>(
   on.close,
 ) {
   var is_begun = false
-  var opened_with = saved
-  live is_outdated = saved != @opened_with
+  live record = record_watch(saved)
 
   <AlertDialog aria-label={heading} on.close={on.close()}>
     <form on.input={@is_begun = true} on.submit={on.submit()}>
       <h2>{heading}</h2>
       children()
-      if @is_outdated { <OutdatedAlert/> }
+      if @record.has_changed { <OutdatedAlert/> }
       <footer>
         <button type="button" on.click={on.close()}>"Cancel"</button>
-        <button class="primary" disabled={@is_outdated or not can_submit}>{submit_label}</button>
+        <button class="primary" disabled={@record.has_changed or not can_submit}>{submit_label}</button>
       </footer>
     </form>
   </AlertDialog>

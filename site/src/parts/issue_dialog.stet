@@ -5,14 +5,10 @@ import ../rules/issues { Issue, PageCount }
 import ../rules/pins { plan_issue }
 import ../store
 import ./form_dialog { FormDialog }
-import ./other_tabs { selection_among }
 
 pub view IssueDialog(start: Issue, is_new: Bool, on.close) {
   var draft = start
-  live planned = store.register.schedule.planned
-
-  // Once the issue has left its month, any that's there later may be another.
-  live place = selection_among(@planned.map(it => it.month), start: start.month)
+  live saved: Issue? = store.register.schedule.planned.first_where(it => it.month == start.month)
 
   fn save() {
     issue = @draft
@@ -23,7 +19,7 @@ pub view IssueDialog(start: Issue, is_new: Bool, on.close) {
 
   <FormDialog
     heading={if is_new { "Plan an issue" } else { "Change the issue" }}
-    saved={if is_new { none } else { @place.position.map(at => @planned[at]) }}
+    saved={if is_new { none } else { @saved }}
     on.submit={save()}
     on.close={on.close()}
   >

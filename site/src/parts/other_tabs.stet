@@ -1,4 +1,7 @@
-// What a dialog needs in order to notice another tab's work while it's open.
+// How a form or a dialog notices another tab's work while it's open. Go by what yours does:
+// - If it saves typing over a record, it needs `record_watch`, which a FormDialog has built in.
+// - If it saves a decision, a promise or a pin, it needs `decision_watch`.
+// - If it offers a choice of packets or issues, it also needs `selection_among`.
 import ../rules/decisions { Decisions }
 import ../rules/pieces { Piece }
 import ../store
@@ -8,6 +11,26 @@ pub view OutdatedAlert() {
     "Another tab has changed this since you opened the form. Copy anything that you need, and "
     "open it again."
   </p>
+}
+
+// `saved` is what the register now has for all that a form relies on, and the form is outdated while
+// that isn't as it was. If it turns to none, the record has gone and the form stays outdated, since
+// whatever is there later may be another.
+pub helper record_watch<T: Equal + Copy + Owned>(saved: T?) {
+  pub var opened_with = saved
+  var has_gone = false
+  pub live has_changed = @has_gone or saved != @opened_with
+
+  pub fn start_over() {
+    @opened_with = saved
+    @has_gone = false
+  }
+
+  task notice_going {
+    run while saved is none and @opened_with is not none
+
+    @has_gone = true
+  }
 }
 
 // Notices a change to these pieces' decisions. It goes step by step and never forgets one, since

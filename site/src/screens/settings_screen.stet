@@ -1,5 +1,6 @@
 // The magazine's names, its readers and its limit on appearances.
 import widgets/combobox { MultiSelect, Option }
+import ../parts/other_tabs { record_watch }
 import ../parts/safekeeping { Safekeeping }
 import ../parts/unsaved { UnsavedGuard }
 import ../rules/issues { WriterLimit }
@@ -44,19 +45,19 @@ fn save(settings: Settings) {
 
 view SettingsForm(saved: Settings) {
   var draft = saved
-  var opened_with = saved
-  live is_outdated = saved != @opened_with and saved != @draft
+  live record = record_watch(saved)
+  live is_outdated = @record.has_changed and saved != @draft
 
   fn start_over() {
     @draft = saved
-    @opened_with = saved
+    @record.start_over()
   }
 
   // The form follows Undo and other tabs, unless that would throw away what's been typed.
   task follow_what_is_saved {
     restart on saved
 
-    if @draft == @opened_with or @draft == saved { start_over() }
+    if @draft == @record.opened_with or @draft == saved { start_over() }
   }
 
   <form class="card" on.submit={save(@draft)}>
