@@ -32,6 +32,13 @@ pub fn pick_for(tab: BrowserTab, subject: Str, item: Str) {
   tab.click(item)
 }
 
+// Gives the open packet another sender.
+pub fn readdress(tab: BrowserTab, sender: Str) {
+  pick_for(tab, "this packet", "Correct the sender or date…")
+  tab.type("From", sender)
+  tab.click("Save")
+}
+
 // Returns the texts that a selector finds in one piece's card.
 pub fn on_card(tab: BrowserTab, title: Str, selector: Str) -> List<Text> {
   tab.texts(css("article[aria-label=\"{title}\"] {selector}"))

@@ -1,51 +1,21 @@
 // Forms for putting right what was logged.
 import time { Date }
-import widgets/dialog
-import ../rules/dates { day_text }
 import ../rules/intake { Consent }
 import ../rules/packets { Packet }
 import ../rules/pieces { Piece }
 import ../rules/spelling { looks_blank }
 import ../store
+import ./asking { asking_first }
 import ./entry_fields { AuthorFields, NameField, PieceDraft, PieceFields }
 import ./form_dialog { FormDialog }
 
 pub view CorrectPieceDialog(piece: Piece, on.close) {
-  var asking_about: (intake.Entry, Consent)? = none
+  live deeds = asking_first(on.done: on.close())
 
-  fn save(entry: intake.Entry, consent: Consent?) {
-    (id, notice) = (piece.id, "Corrected “{entry.title}”.")
-    if store.change(notice, it => intake.correct_piece(edit it, id, entry, consent: consent)) {
-      on.close()
-    }
-  }
-
-  fn ask_or_save(entry: intake.Entry) {
-    if intake.needs_consent(store.register, piece.id, entry) {
-      @asking_about = (entry, Consent(store.register, piece))
-    } else {
-      save(entry, none)
-    }
-  }
-
-  // A task stops with its view, so the question closes if the piece goes.
-  task ask_to_drop_permission {
-    run while @asking_about is some((entry, shown))
-
-    permission = shown.piece.translation?.permission else panic("only a permission needs consent")
-    if await dialog.confirm(
-      "Drop the permission for “{shown.piece.title}”?",
-      "{permission.granted_by} granted it on {day_text(permission.granted_on)}, and it lapses if "
-        + "the writer or the translator changes. To mend a spelling and keep the permission, "
-        + "change the person's name under People.",
-      accept: "Yes, drop the permission",
-      decline: "No, go back",
-      is_destructive: true,
-    ) {
-      save(entry, shown)
-    }
-
-    @asking_about = none
+  fn save(entry: intake.Entry) {
+    needs_consent = intake.needs_consent(store.register, piece.id, entry)
+    consent: Consent? = if needs_consent { Consent(store.register, piece) } else { none }
+    @deeds.attempt(:correct_piece(piece.id, entry, consent))
   }
 
   start = PieceDraft { title: piece.title, genre: piece.genre, pages: piece.pages }
@@ -55,7 +25,7 @@ pub view CorrectPieceDialog(piece: Piece, on.close) {
     heading="Correct the piece"
     start={start}
     people_of={piece}
-    on.save={ask_or_save(value)}
+    on.save={save(value)}
     on.close={on.close()}
   />
 }

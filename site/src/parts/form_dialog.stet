@@ -24,7 +24,9 @@ pub view FormDialog<T: Equal + Copy + Owned>(
       if @record.has_changed { <OutdatedAlert/> }
       <footer>
         <button type="button" on.click={on.close()}>"Cancel"</button>
-        <button class="primary" disabled={@record.has_changed or not can_submit}>{submit_label}</button>
+        <button class="primary" disabled={@record.has_changed or not can_submit}>
+          {submit_label}
+        </button>
       </footer>
     </form>
   </AlertDialog>

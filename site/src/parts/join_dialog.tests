@@ -1,6 +1,7 @@
 import test_tabs { BrowserTab, css, open_tab }
 import ../driving {
-  asks_again, choose_file, choose_issue, on_card, open_packet, pick_for, saved_text, while_frozen,
+  asks_again, choose_file, choose_issue, on_card, open_packet, pick_for, readdress, saved_text,
+  while_frozen,
 }
 
 with test_tabs
@@ -224,22 +225,16 @@ fn about_to_join() -> (BrowserTab, BrowserTab) {
   (tab, other)
 }
 
-fn readdress(tab: BrowserTab) {
-  pick_for(tab, "this packet", "Correct the sender or date…")
-  tab.type("From", "Karim Mansour")
-  tab.click("Save")
-}
-
 type Meddling = readdress | readdress_both | readdress_own | delete
 
 test "nothing is joined once another tab has deleted the chosen packet or changed a sender" {
   (tab, other) = about_to_join()
   meddling = each(Meddling.all)
   if meddling == :delete { pick_for(other, "this packet", "Delete the packet") }
-  if meddling is :readdress | :readdress_both { readdress(other) }
+  if meddling is :readdress | :readdress_both { readdress(other, "Karim Mansour") }
   if meddling is :readdress_own | :readdress_both {
     other.visit(tab.address())
-    readdress(other)
+    readdress(other, "Karim Mansour")
   }
 
   expect tab.is_disabled("Join") and tab.count(css("dialog :checked")) == 0

@@ -13,9 +13,9 @@ pub view OutdatedAlert() {
   </p>
 }
 
-// `saved` is what the register now has for all that a form relies on, and the form is outdated while
-// that isn't as it was. If it turns to none, the record has gone and the form stays outdated, since
-// whatever is there later may be another.
+// `saved` is what the register now has for all that a form relies on, and the form is outdated
+// while that isn't as it was. If it turns to none, the record has gone and the form stays outdated,
+// since whatever is there later may be another.
 pub helper record_watch<T: Equal + Copy + Owned>(saved: T?) {
   pub var opened_with = saved
   var has_gone = false

@@ -1,6 +1,5 @@
 // One piece of a packet, with all that can be done to it.
 import icons { Icon }
-import widgets/dialog
 import widgets/menus { Menu, MenuItem }
 import ../rules/dates { month_text }
 import ../rules/packets { Packet, can_move }
@@ -8,6 +7,7 @@ import ../rules/pieces { Piece, Status }
 import ../store
 import ../words
 import ./accept_dialog { AcceptDialog }
+import ./asking { asking_first }
 import ./corrections { CorrectPieceDialog }
 import ./links { Byline, PinMark }
 import ./permission { PermissionDialog, PermissionLine, set_permission }
@@ -81,31 +81,7 @@ view Decision(piece: Piece, on.ask: Question) {
 }
 
 view PieceMenu(piece: Piece, packet: Packet, on.ask: Question) {
-  var asking_about: Piece? = none
-
-  fn remove(shown: Piece) {
-    store.change("Removed “{shown.title}”.", it => it.remove_piece(shown))
-  }
-
-  fn ask_or_remove() {
-    if piece.status is :accepted(_) { @asking_about = piece } else { remove(piece) }
-  }
-
-  // A task stops with its view, so the question closes if the piece goes.
-  task ask_to_remove {
-    run while @asking_about is some(shown)
-
-    if await dialog.confirm(
-      "Remove “{shown.title}” from the packet?",
-      commitments(shown),
-      accept: "Yes, remove it",
-      is_destructive: true,
-    ) {
-      remove(shown)
-    }
-
-    @asking_about = none
-  }
+  live deeds = asking_first()
 
   is_answered = packet.letter is not none
 
@@ -128,17 +104,9 @@ view PieceMenu(piece: Piece, packet: Packet, on.ask: Question) {
       <MenuItem on.click={set_permission(piece, none)}>"Remove the permission"</MenuItem>
     }
     if not is_answered and packet.pieces.size > 1 {
-      <MenuItem on.click={ask_or_remove()}>"Remove from the packet"</MenuItem>
+      <MenuItem on.click={@deeds.attempt(:remove_piece(piece))}>"Remove from the packet"</MenuItem>
     }
   </Menu>
-}
-
-// Says what would be lost along with an accepted piece.
-fn commitments(piece: Piece) -> Text {
-  var text = "It has been accepted."
-  if piece.promised_by() is some(month) { text += " It's promised by {month_text(month)}." }
-  if store.pinned_number(piece) is some(number) { text += " It's pinned to No. {number}." }
-  text
 }
 
 pub view StatusBadge(status: Status) {

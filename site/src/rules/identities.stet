@@ -11,8 +11,8 @@ import ./schedule { Schedule }
 pub type PromiseIdentity { month: YearMonth?, theme: Text? }
 
 pub fn PromiseIdentity.new(outlook: Outlook, month: YearMonth?) -> PromiseIdentity {
-  lineup = outlook.projection.lineups.first_where(it => it.expected == month)
-  PromiseIdentity { month, theme: lineup?.issue.theme }
+  theme = outlook.projection.lineups.first_where(it => it.expected == month)?.issue.theme
+  PromiseIdentity { month, theme }
 }
 
 // A pin is to an issue, which has no id, so it takes the whole issue to tell it from another.

@@ -3,17 +3,17 @@ import icons { Icon }
 import widgets/dialog
 import widgets/menus { Menu, MenuItem }
 import widgets/tabs
+import ../parts/asking { asking_first }
 import ../parts/issue_card { IssueCard }
 import ../parts/issue_dialog { IssueDialog }
 import ../parts/links { Byline, PieceLink, PinMark }
 import ../parts/piece_card { Placement }
 import ../parts/pin_dialog { PinButton, PinDialog }
 import ../parts/queue { Queue }
-import ../rules/dates { month_text }
 import ../rules/history { printed_lineups }
 import ../rules/issues { Issue }
-import ../rules/pieces { Piece, PieceId }
-import ../rules/pins { cancel_issue, pinned_to }
+import ../rules/pieces { PieceId }
+import ../rules/pins { pinned_to }
 import ../rules/press { go_to_press }
 import ../rules/projection { Lineup }
 import ../store
@@ -103,37 +103,10 @@ view Planned() {
 }
 
 view PlannedIssue(lineup: Lineup, on.pin: PieceId, on.change) {
-  var asking_about: (Issue, List<Piece>)? = none
+  live deeds = asking_first()
 
-  fn cancel(issue: Issue, shown: [Piece]) {
-    notice = "Canceled the issue for {month_text(issue.month)}."
-    store.change(notice, it => cancel_issue(edit it, issue, shown))
-  }
-
-  fn ask_or_cancel() {
-    pinned = pinned_to(store.register, lineup.issue.month)
-    if pinned.is_empty() {
-      cancel(lineup.issue, pinned)
-    } else {
-      @asking_about = (lineup.issue, pinned)
-    }
-  }
-
-  // A task stops with its view, so the question closes if the issue goes.
-  task ask_to_cancel {
-    run while @asking_about is some((issue, shown))
-
-    if await dialog.confirm(
-      "Cancel No. {lineup.number}, {month_text(issue.month)}?",
-      "This will unpin {words.titles(shown)}.",
-      accept: "Yes, cancel it",
-      decline: "Keep it",
-      is_destructive: true,
-    ) {
-      cancel(issue, shown)
-    }
-
-    @asking_about = none
+  fn cancel() {
+    @deeds.attempt(:cancel_issue(lineup, pinned_to(store.register, lineup.issue.month)))
   }
 
   <IssueCard lineup={lineup} on.pin={on.pin(value)}>
@@ -144,11 +117,12 @@ view PlannedIssue(lineup: Lineup, on.pin: PieceId, on.change) {
     <Menu class="ghost icon small" aria-label="More for No. {lineup.number}">
       view label() { <Icon name={icons.ellipsis}/> }
       <MenuItem on.click={on.change()}>"Change its pages or month…"</MenuItem>
-      <MenuItem on.click={ask_or_cancel()}>"Cancel the issue"</MenuItem>
+      <MenuItem on.click={cancel()}>"Cancel the issue"</MenuItem>
     </Menu>
   </IssueCard>
 }
 
+// This isn't a Deed, since its question stays open even if the issue goes.
 action ask_to_print(lineup: Lineup) {
   skip if running
 

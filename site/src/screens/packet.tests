@@ -1,5 +1,5 @@
 import test_tabs { BrowserTab, css, open_tab }
-import ../driving { on_card, open_packet, pick_for, pin_to, saved_text }
+import ../driving { on_card, open_packet, pick_for, pin_to, readdress, saved_text }
 
 with test_tabs
 
@@ -143,6 +143,18 @@ test "a yes deletes nothing if another tab has changed the packet since the ques
   tab.click("Yes, delete it")
   expect tab.has_text(css(".toast"), "so it wasn't deleted")
   expect saved_text(tab) == changed and changed.contains(widow)
+}
+
+test "a yes deletes nothing if another tab has readdressed the packet and removed its sender" {
+  (tab, other) = (open_packet("Almaz Tadesse"), open_packet("Almaz Tadesse"))
+  readdress(tab, "Her Agent")
+  pick_for(tab, "this packet", "Delete the packet")
+  readdress(other, "Almaz Tadesse")
+  for step in ["People", "Her Agent", "Remove"] { other.click(step) }
+
+  changed = saved_text(other)
+  tab.click("Yes, delete it")
+  expect tab.has_text(css(".toast"), "so it wasn't deleted") and saved_text(tab) == changed
 }
 
 test "a yes still counts after another tab has changed some other packet" {
