@@ -3,11 +3,12 @@ import widgets/dialog { AlertDialog }
 import ./other_tabs { OutdatedAlert, record_watch }
 import ./unsaved { UnsavedGuard }
 
-// `saved` is as for `record_watch`. Once another tab has changed it, saving would undo that tab's
-// work, so the form can then only be read and closed.
+// `saved` and `has_gone` are as for `record_watch`. Once another tab has changed the record, saving
+// would undo its work, so the form can then only be read and closed.
 pub view FormDialog<T: Equal + Copy + Owned>(
   heading: Str,
-  saved: T?,
+  saved: T,
+  has_gone: Bool = false,
   submit_label: Str = "Save",
   can_submit: Bool = true,
   children: view(),
@@ -15,7 +16,7 @@ pub view FormDialog<T: Equal + Copy + Owned>(
   on.close,
 ) {
   var is_begun = false
-  live record = record_watch(saved)
+  live record = record_watch(saved, has_gone: has_gone)
 
   <AlertDialog aria-label={heading} on.close={on.close()}>
     <form on.input={@is_begun = true} on.submit={on.submit()}>

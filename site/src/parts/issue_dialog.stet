@@ -20,6 +20,7 @@ pub view IssueDialog(start: Issue, is_new: Bool, on.close) {
   <FormDialog
     heading={if is_new { "Plan an issue" } else { "Change the issue" }}
     saved={if is_new { none } else { @saved }}
+    has_gone={not is_new and @saved is none}
     on.submit={save()}
     on.close={on.close()}
   >

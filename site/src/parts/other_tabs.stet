@@ -13,23 +13,20 @@ pub view OutdatedAlert() {
   </p>
 }
 
-// `saved` is what the register now has for all that a form relies on, and the form is outdated
-// while that isn't as it was. If it turns to none, the record has gone and the form stays outdated,
-// since whatever is there later may be another.
-pub helper record_watch<T: Equal + Copy + Owned>(saved: T?) {
+// `saved` is what the register now has for all that a form relies on, and it has changed while it
+// isn't as it was. A record that has gone has changed for good, since whatever is in its place
+// later may be another.
+pub helper record_watch<T: Equal + Copy + Owned>(saved: T, has_gone: Bool = false) {
   pub var opened_with = saved
-  var has_gone = false
-  pub live has_changed = @has_gone or saved != @opened_with
+  var has_ever_gone = false
+  pub live has_changed = has_gone or @has_ever_gone or saved != @opened_with
 
-  pub fn start_over() {
-    @opened_with = saved
-    @has_gone = false
-  }
+  pub fn start_over() { @opened_with = saved }
 
-  task notice_going {
-    run while saved is none and @opened_with is not none
+  task remember {
+    run while has_gone
 
-    @has_gone = true
+    @has_ever_gone = true
   }
 }
 
