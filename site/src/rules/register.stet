@@ -9,7 +9,7 @@ import ./people { Language, Person, PersonId }
 import ./pieces { Acceptance, Piece, PieceId, Pin, Status }
 import ./refusals { Refusal }
 import ./schedule { Schedule }
-import ./spelling { looks_blank, person_key, spelling_key, title_key }
+import ./spelling { looks_blank, person_key, spacing_key, spelling_key }
 import ./wording { Signature }
 
 pub data Masthead {
@@ -53,14 +53,21 @@ pub fn Register.person(self, id: PersonId) -> read Person {
   @people.first_where(person => person.id == id) else panic("nobody in a packet can be removed")
 }
 
-// A saved register may have one name as two people, so the closest spelling comes first.
+// Anyone with the same `person_key` has this name. But an older register may have saved several
+// such look-alikes as separate people, so this takes the one whose name is closest to what was
+// typed.
 pub fn Register.person_named(self, name: Str) -> read Person? {
-  if @people.first_where(person => person.name == name) is some(person) { return person }
-  (wanted, spelling, unspaced) = (person_key(name), spelling_key(name), title_key(name))
-  at = try @people.find_where(person => person_key(person.name) == wanted)
-  @people[at..].first_where(person => spelling_key(person.name) == spelling)
-    else @people[at..].first_where(person => title_key(person.name) == unspaced)
-    else @people[at]
+  // An exact match is the closest, and needs no keys to be worked out.
+  if @people.first_where(person => person.name == name) is some(exact) { return exact }
+
+  (wanted, spelling, spacing) = (person_key(name), spelling_key(name), spacing_key(name))
+  earliest = try @people.find_where(person => person_key(person.name) == wanted)
+
+  // Next is one that differs only in case or in what can't be seen, and then one that also differs
+  // in a space beside punctuation. If they all differ in points or punctuation, it's the earliest.
+  @people[earliest..].first_where(person => spelling_key(person.name) == spelling)
+    else @people[earliest..].first_where(person => spacing_key(person.name) == spacing)
+    else @people[earliest]
 }
 
 // Returns the person who has this name, and adds them first if they're new.

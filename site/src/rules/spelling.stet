@@ -1,5 +1,8 @@
 // Compares names and titles as a reader would. Text that's copied from Hebrew mail often has
 // direction marks in it, and a word processor adds soft hyphens and no-break spaces.
+//
+// Each key ignores more than the one before: `spelling_key`, `spacing_key`, and then `person_key`.
+// Titles stop at the second.
 import unicode
 
 // Two texts have the same key if they differ only in case, in the width of a space or in what can't
@@ -15,10 +18,10 @@ pub fn spelling_key(text: Str) -> Text {
 
 pub fn looks_blank(text: Str) -> Bool { spelling_key(text).is_empty() }
 
-// Two titles are the same if they have the same key. It also ignores a space beside punctuation.
-pub fn title_key(title: Str) -> Text {
+// This also ignores a space beside punctuation.
+pub fn spacing_key(text: Str) -> Text {
   var key = "", follows_space = false, follows_punctuation = false
-  for char in spelling_key(title).chars {
+  for char in spelling_key(text).chars {
     if char == ' ' {
       follows_space = true
       continue
@@ -34,16 +37,19 @@ pub fn title_key(title: Str) -> Text {
   key
 }
 
-// Two names are one person's if they have the same key. It also ignores Hebrew vowel points and
-// cantillation, and which kind of apostrophe, double quote or hyphen was typed. Titles don't go by
-// this, since their points may be all that tells two apart.
+// Two titles are the same if they have the same key. Their points and punctuation count, since
+// those may be all that tells two apart.
+pub fn title_key(title: Str) -> Text { spacing_key(title) }
+
+// Two names are one person's if they have the same key. Besides their spacing, it ignores Hebrew
+// vowel points and cantillation, and which kind of apostrophe, double quote or hyphen was typed.
 pub fn person_key(name: Str) -> Text {
   var plain = ""
   for char in unicode.nfd(name).chars {
     if not is_hebrew_mark(char) { plain.push_char(plain_form(char)) }
   }
 
-  title_key(plain)
+  spacing_key(plain)
 }
 
 fn is_hebrew_mark(char: Char) -> Bool {
