@@ -1,10 +1,14 @@
 import ../sample
 import ./accepting
-import ./fixtures { day, month, pinned }
+import ./fixtures {
+  a_translation, day, month, pinned, first_packet, first_piece, with_one_translation,
+}
 import ./forecast
-import ./intake { Entry }
+import ./intake { Entry, add_piece, correct_piece, log_packet }
 import ./outlook { Outlook }
+import ./people { Person }
 import ./pieces { Status }
+import ./refusals { Refusal }
 
 type Damage =
   | lost_person
@@ -113,7 +117,7 @@ fn with_each_replaced(text: Str, value: Str) -> List<Text> {
 
 fn expect_to_be_usable(take register: Register) {
   entries = ["Dawn", "Dusk"].map(title => Entry { title, genre: :poetry, pages: 1, writer: "Olga" })
-  packet = intake.log_packet(edit register, "Olga", day("2027-03-01"), entries)
+  packet = log_packet(edit register, "Olga", day("2027-03-01"), entries)
   for at, piece in copy register.packet(packet).pieces {
     offered = forecast.choices(Outlook(register, month("2027-03")), piece)
     accepting.accept(edit register, piece.id, offered[at].promised_by)
@@ -143,4 +147,60 @@ test "whatever one value of a backup is changed to, it's refused or the editor c
     expect_legible_letters(register)
     expect_to_be_usable(register)
   }
+}
+
+test "a register reads back from JSON, and other JSON isn't taken for one" {
+  register = with_one_translation()
+  expect json.try_decode<Register>(json.encode(register)) == register
+  expect json.try_decode<Register>(`{"name": "something else"}`) is none
+}
+
+test "two saved people whose names look the same each keep their own work" {
+  var register = with_one_translation()
+  register.people[1].name = "Vera\u{200f}"
+  before = copy register
+  expect read_backup(json.encode(register)) == register
+  correct_piece(edit register, first_piece, Entry { ..a_translation, translator: "Vera\u{200f}" })
+
+  register.update_person(copy register.people[1])
+  expect register == before
+  renamed = Person { ..register.people[0], name: "VERA" }
+  expect register.update_person(renamed) fails Refusal.name_taken
+}
+
+test "two spellings that were saved as two people are restored as two, and each is still found" {
+  names = each(
+    ["ג'ורג' חדאד", "ג׳ורג׳ חדאד"],
+    ["Ben-Horin", "Ben Horin"],
+    ["נועם", "נוֹעַם"],
+    ["S. Y. Levin", "S.Y. Levin"],
+  )
+  var register = with_one_translation()
+  for at, name in names { register.people[at].name = name }
+
+  before = copy register
+  expect read_backup(json.encode(register)) == register
+  for person in before.people {
+    register.update_person(person)
+    expect register.enroll(person.name) == person.id
+    expect register.enroll(" {person.name.upper_ascii()}\u{200f}") == person.id
+  }
+
+  expect register == before
+}
+
+test "two titles that were saved in one packet are restored, and don't stop other work on it" {
+  var register = Register()
+  (first, second) =
+    (Entry { ..a_translation, title: "Poem No. 1" }, Entry { ..a_translation, title: "Poem No.1" })
+  _ = log_packet(edit register, "Lev", day("2027-01-05"), [a_translation, first])
+  register.amend(first_piece, it => it.title = second.title)
+  expect read_backup(json.encode(register)) == register
+
+  correct_piece(edit register, first_piece, Entry { ..second, pages: 3 })
+  add_piece(edit register, first_packet, a_translation)
+  expect register.packets[0].pieces.map(it => "{it.title}, {it.pages}")
+    == ["Poem No.1, 3", "Poem No. 1, 2", "Snow, 2"]
+  expect correct_piece(edit register, first_piece, first) fails Refusal.same_title
+  expect add_piece(edit register, first_packet, second) fails Refusal.same_title
 }

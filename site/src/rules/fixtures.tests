@@ -1,5 +1,6 @@
 // Short ways for tests to write dates, pieces and packets.
 import time { Date, YearMonth }
+import ./intake { Entry, log_packet }
 import ./issues { Allowance, Issue, PageCount }
 import ./packets { Packet, PacketId }
 import ./people { PersonId }
@@ -54,5 +55,26 @@ pub fn an_issue(when: Str, poetry: PageCount = 4, fiction: PageCount = 10) -> Is
 pub fn a_register(pieces: [Piece]) -> Register {
   var register = Register { packets: [a_packet(pieces)], last_id: 100 }
   for when in ["2027-03", "2027-06", "2027-09"] { register.schedule.plan(an_issue(when)) }
+  register
+}
+
+pub const a_translation = Entry {
+  title: " Snow ",
+  genre: :poetry,
+  pages: 2,
+  writer: "Vera",
+  translator: "Lev",
+}
+
+// The ids that a new register gives to the first packet that is logged, and to its first piece.
+pub const first_piece = PieceId(2)
+pub const first_packet = PacketId(1)
+
+// Lev has sent `a_translation`, and it has its permission.
+pub fn with_one_translation() -> Register {
+  var register = Register()
+  _ = log_packet(edit register, "Lev", day("2027-01-05"), [a_translation])
+  permission = Permission { granted_by: "Vera", granted_on: day("2027-01-06") }
+  register.amend(first_piece, it => it.set_permission(permission))
   register
 }
