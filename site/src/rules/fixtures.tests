@@ -37,6 +37,20 @@ pub fn a_piece(
   }
 }
 
+pub type Few = Int where 0 <= it <= 3
+
+// A drawn poem of one to four pages, by one of four writers, which may be promised for a quarter of
+// 2027.
+pub data Poem { length: Few, writer: Few, quarter: Few? }
+
+pub fn Poem.piece(self, id: Int, status: Status = :reading) -> Piece {
+  a_piece(id, status, pages: @length + 1, writer: @writer + 1)
+}
+
+pub fn Poem.promised_by(self) -> YearMonth? {
+  @quarter.map(it => YearMonth { year: 2027, month: (it + 1) * 3 })
+}
+
 pub fn a_packet(pieces: [Piece]) -> Packet {
   Packet(PacketId(1), PersonId(1), day("2027-01-05"), pieces)
 }

@@ -1,5 +1,5 @@
 import ./accepting { accept, reorder }
-import ./fixtures { a_piece, a_register, accepted, month, translated }
+import ./fixtures { Poem, a_piece, a_register, accepted, month, translated }
 import ./issues { WriterLimit }
 import ./office { Office, Story, newly_threatened }
 import ./press { go_to_press }
@@ -32,20 +32,13 @@ test "a newcomer's wait goes by genre" {
   expect number_of(newcomer_prospect(crowded(), :essay)) is none
 }
 
-type Few = Int where 1 <= it <= 4
-
-test "a forecast is what then happens, and waiting one's turn moves nobody" (
-  offers: List<(Few, Few, Few?)>,
-) {
+test "a forecast is what then happens, and waiting one's turn moves nobody" (poems: List<Poem>) {
   var pieces: List<Piece> = [a_piece(0)]
-  for (pages, writer, _) in offers {
-    pieces.push(a_piece(pieces.size, pages: pages, writer: writer))
-  }
+  for poem in poems { pieces.push(poem.piece(pieces.size)) }
 
   var register = a_register(pieces)
-  for at, (_, _, quarter) in offers {
-    piece = pieces[at + 1]
-    promised_by = quarter.map(it => YearMonth { year: 2027, month: it * 3 })
+  for at, poem in poems {
+    (piece, promised_by) = (pieces[at + 1], poem.promised_by())
     before = Outlook(register, today)
     forecast = Forecast(before, piece, promised_by)
     accept(edit register, piece.id, promised_by)
@@ -74,7 +67,7 @@ test "a forecast goes by the editor's own limit, and by what's already printed" 
   expect Forecast(now, a_piece(3, writer: 8), none).prospect == :writer_limit
 }
 
-// Accepts the piece on a forecast's terms, with the permission that a forecast supposes, and
+// Accepts the piece with a forecast's promise and the permission that a forecast supposes, and
 // compares all that then happens with what was foretold.
 fn expect_to_come_true(forecast: Forecast, piece: Piece, office: Office) {
   (before, after) = (office.outlook(), office.after_accepting(piece, forecast.promised_by))
@@ -94,9 +87,7 @@ fn expect_to_come_true(forecast: Forecast, piece: Piece, office: Office) {
 }
 
 test "whatever the editor has done, every choice that she's offered comes true" (story: Story) {
-  var office = Office {}
-  for step in story.all_steps() { office.attempt(step) }
-
+  office = story.played()
   now = office.outlook()
   for piece in office.pieces() {
     if piece.status is not (:reading | :accepted(_)) { continue }
@@ -130,9 +121,7 @@ fn Office.after_accepting(self, piece: Piece, promised_by: YearMonth?) -> Outloo
 test "she's warned once of each promise that a choice costs, whether or not the permissions come" (
   story: Story,
 ) {
-  var office = Office {}
-  for step in story.all_steps() { office.attempt(step) }
-
+  office = story.played()
   hoped = office.with_permissions(it => it.promised_by() is not none or it.pin() is not none)
   for piece in office.pieces() {
     if piece.status is not (:reading | :accepted(_)) { continue }

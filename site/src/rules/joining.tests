@@ -1,6 +1,6 @@
 import ./fixtures { a_piece, a_register, accepted, day, month }
 import ./history { printed_lineups }
-import ./office { Office, Story }
+import ./office { Story }
 import ./packets { SentLetter }
 import ./press { go_to_press }
 
@@ -119,9 +119,7 @@ fn plain_join(packets: [Packet], one: Packet, other: Packet) -> List<Packet>? {
 }
 
 test "whatever the editor has done, joining any two packets moves nothing" (story: Story) {
-  var office = Office {}
-  for step in story.all_steps() { office.attempt(step) }
-
+  office = story.played()
   (before, outlook) = (office.register, office.outlook())
   for one in before.packets {
     for other in before.packets {

@@ -2,7 +2,7 @@
 // and pages, so that pieces often compete.
 import time { YearMonth }
 import ./accepting
-import ./fixtures { day, month }
+import ./fixtures { Few, day, month }
 import ./intake { Consent, Entry }
 import ./issues { Allowance, Issue, WriterLimit }
 import ./joining
@@ -15,7 +15,6 @@ import ./press { go_to_press }
 import ./refusals { Refusal }
 import ./register { Register }
 
-pub type Few = Int where 0 <= it <= 3
 pub type Name = ada | ben | gal | dov
 pub type Title = dawn | noon | dusk
 
@@ -75,6 +74,14 @@ pub fn Story.all_steps(self) -> List<Step> {
 }
 
 pub data Office { register: Register = Register(), this_month: YearMonth = month("2027-01") }
+
+// The office at the story's end.
+pub fn Story.played(self) -> Office {
+  var office = Office {}
+  for step in @all_steps() { office.attempt(step) }
+
+  office
+}
 
 pub fn Office.outlook(self) -> Outlook { Outlook(@register, @this_month) }
 pub fn Office.pieces(self) -> List<Piece> { @register.pieces_where(_ => true) }

@@ -53,8 +53,7 @@ fn expect_to_come_true(choice: PinChoice, pieces: [Piece], office: Office) {
 
 test "whatever the editor has done, every pin that she's offered comes true" (story: Story) {
   set_time_limit(120s)
-  var office = Office {}
-  for step in story.all_steps() { office.attempt(step) }
+  office = story.played()
 
   // A story's packets are mostly of one piece, so this groups the pieces itself.
   now = office.outlook()

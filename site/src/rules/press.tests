@@ -1,28 +1,24 @@
-import ./fixtures { a_piece, a_register, accepted, month, pinned, translated }
-import ./pieces { PieceId }
+import ./fixtures { Few, Poem, a_piece, a_register, accepted, month, pinned, translated }
+import ./pieces { Acceptance, PieceId }
 
 const now = month("2027-01")
 
-type Few = Int where 1 <= it <= 4
-
 test "printing an issue leaves the later ones as they were, and can't be done twice" (
-  shapes: List<(Few, Few, Few?)>,
+  poems: List<Poem>,
   issues_off: Few,
 ) {
   var pieces: List<Piece> = [a_piece(0)]
-  for (pages, writer, quarter) in shapes {
-    by = quarter.map(it => "2027-{(it * 3).zero_pad(2)}") else ""
-    pieces.push(
-      a_piece(pieces.size, status: accepted(pieces.size, by), pages: pages, writer: writer)
-    )
+  for poem in poems {
+    acceptance = Acceptance { rank: pieces.size, promised_by: poem.promised_by() }
+    pieces.push(poem.piece(pieces.size, :accepted(acceptance)))
   }
 
   var register = a_register(pieces)
-  register.limit.issues_off = issues_off - 1
+  register.limit.issues_off = issues_off
   before = Outlook(register, now).projection.lineups
   go_to_press(edit register, before[0], now)
   expect Outlook(register, now).projection.lineups == before[1..]
-  expect register.backlog().size == shapes.size - before[0].pieces.size
+  expect register.backlog().size == poems.size - before[0].pieces.size
   expect go_to_press(edit register, before[0], now) fails Refusal.lineup_changed
 }
 
