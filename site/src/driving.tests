@@ -1,5 +1,7 @@
 // Steps that the page tests share.
+import json
 import test_tabs { BrowserTab, css, open_tab }
+import ./rules/register { Register }
 
 // Opens the sample's packet from someone who's listed on the desk.
 pub fn open_packet(sender: Str) -> BrowserTab {
@@ -47,6 +49,13 @@ pub fn on_card(tab: BrowserTab, title: Str, selector: Str) -> List<Text> {
 // The register as the browser has it, which is blank until the first change.
 pub fn saved_text(tab: BrowserTab) -> Text { tab.stored(:unsent, "register") else "" }
 
+// Saves this text as the register, as another tab would. A tab that's frozen doesn't hear of it.
+pub fn put_text(tab: BrowserTab, text: Str, is_heard: Bool = true) {
+  tab.store(:unsent, "register", text, is_heard: is_heard)
+}
+
+pub fn put_register(tab: BrowserTab, register: Register) { put_text(tab, json.encode(register)) }
+
 pub fn choose_file(tab: BrowserTab, contents: [u8]) {
   tab.click("Restore a backup…")
   tab.add_file("backup.json", "application/json", contents)
@@ -55,6 +64,15 @@ pub fn choose_file(tab: BrowserTab, contents: [u8]) {
 
 pub fn choose_issue(tab: BrowserTab, number: Int) {
   tab.click(css(".choice input[aria-label^=\"No. {number},\"]"))
+}
+
+// What the label of a forecast's chosen promise or pin says that it would cost.
+pub fn cost(tab: BrowserTab) -> Text { tab.texts(css(".choice:has(:checked) small")).join(" ") }
+
+// The titles in an issue on the Issues screen, or just those of one genre.
+pub fn titles_in(tab: BrowserTab, number: Int, genre: Str? = none) -> List<Text> {
+  section = genre.map(it => ".genre-{it}") else ""
+  tab.texts(css("#issue-{number} {section} .title"))
 }
 
 // Pins a piece from the Issues screen, where that threatens no promise.
@@ -86,7 +104,7 @@ pub fn asks_again(tab: BrowserTab) -> Bool {
 pub fn while_frozen(tab: BrowserTab, steps: fn(BrowserTab)) {
   elsewhere = open_tab("/", browser: "another")
   steps(elsewhere)
-  tab.store(:unsent, "register", saved_text(elsewhere))
+  put_text(tab, saved_text(elsewhere))
 }
 
 // Whether the open dialog says that another tab has changed its subject, and can't be saved.

@@ -1,6 +1,6 @@
 // Rules that every form has to keep, each tried on all of them.
 import test_tabs { BrowserTab, css, open_tab }
-import ./driving { saved_text }
+import ./driving { put_text, saved_text }
 
 with test_tabs
 
@@ -127,7 +127,7 @@ test "a form keeps what was typed when its save is refused" {
   form = each(Form.all.filter(it => it != :new_packet))
   (tab, typing) = (open_form(form), typings(form)[0])
   tab.type(typing.field, typing.mine)
-  tab.store(:unsent, "register", "damaged")
+  put_text(tab, "damaged")
   tab.click("Save")
   expect tab.value(typing.field) == typing.mine
 }

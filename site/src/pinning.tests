@@ -1,8 +1,8 @@
 // Pins, as the editor meets them across the screens.
 import test_tabs { BrowserTab, css, in_row, open_tab }
 import ./driving {
-  change_issue, choose_file, choose_issue, log_and_weigh, on_card, open_packet, pick_for, pin_to,
-  saved_text,
+  change_issue, choose_file, choose_issue, cost, log_and_weigh, on_card, open_packet, pick_for,
+  pin_to, save_button, saved_text, titles_in,
 }
 
 with test_tabs
@@ -15,18 +15,12 @@ fn open_pinned(title: Str, number: Int) -> BrowserTab {
   tab
 }
 
-fn titles_in(tab: BrowserTab, number: Int, genre: Str) -> List<Text> {
-  tab.texts(css("#issue-{number} .genre-{genre} .title"))
-}
-
 fn question(tab: BrowserTab) -> List<Text> { tab.texts(css("dialog h2, dialog p")) }
 
 // Every placement in the planned issues, in no particular order.
 fn placements(tab: BrowserTab) -> Set<Text> {
   Set.of(
-    [43, 44, 45, 46, 47].flat_map(
-      number => tab.texts(css("#issue-{number} .title")).map(title => "{number} {title}")
-    )
+    [43, 44, 45, 46, 47].flat_map(number => titles_in(tab, number).map(title => "{number} {title}"))
   )
 }
 
@@ -67,8 +61,8 @@ test "a pin outlasts a changed promise, and can be later or earlier than the pro
   tab.click("Pin anyway")
   expect tab.texts(css(".sheet")) == letter and letter.size == 1
   tab.click("Issues")
-  expect titles_in(tab, 43, "fiction") == ["A History of the Stairwell"]
-  expect titles_in(tab, 45, "fiction") == ["The Last Projectionist"]
+  expect titles_in(tab, 43, genre: "fiction") == ["A History of the Stairwell"]
+  expect titles_in(tab, 45, genre: "fiction") == ["The Last Projectionist"]
   tab.click("Desk")
   expect tab.count(css("#threatened li")) == 2 and tab.count(css("#owed li")) == 3
 
@@ -89,7 +83,8 @@ test "a pin outlasts a changed promise, and can be later or earlier than the pro
 test "a pinned translation holds no pages until its permission comes, and then beats a newer pin" {
   (snow, reserve) = ("Snow in Ashdod", "Reserve Duty")
   tab = open_pinned(snow, 44)
-  expect tab.texts(css("#left-out .title")) == [snow] and titles_in(tab, 44, "fiction") == [reserve]
+  expect tab.texts(css("#left-out .title")) == [snow]
+    and titles_in(tab, 44, genre: "fiction") == [reserve]
   pin_to(tab, reserve, 44)
   tab.click("Desk")
   expect tab.texts(css("#blocked li"))
@@ -103,10 +98,11 @@ test "a pinned translation holds no pages until its permission comes, and then b
   expect tab.texts(css("#blocked li"))
     == ["{reserve} Blocked from No. 44, August 2027, for lack of pages (22 pages of 18)"]
   tab.click("Issues")
-  expect tab.texts(css("#left-out .title")) == [reserve] and titles_in(tab, 44, "fiction") == [snow]
+  expect tab.texts(css("#left-out .title")) == [reserve]
+    and titles_in(tab, 44, genre: "fiction") == [snow]
 
   change_issue(tab, 44, "Pages of fiction", "22")
-  expect titles_in(tab, 44, "fiction") == [snow, reserve]
+  expect titles_in(tab, 44, genre: "fiction") == [snow, reserve]
   tab.click("Desk")
   expect tab.is_visible("No pin is blocked.")
 }
@@ -122,7 +118,7 @@ test "an acceptance is warned of what a pinned translation's permission would co
   log_and_weigh(tab, "Birches", "Olga Lind", "Poetry", pages)
   tab.click("Promise by August 2027")
   if pages == 5 and is_pinned {
-    expect tab.texts(css(".choice:has(:checked) small")) == ["Threatens 1 promise"]
+    expect cost(tab) == "Threatens 1 promise"
     expect tab.texts(css("#if-permitted :is(.title, .danger)"))
       == ["מרפסת בחיפה", "No. 44, August 2027 → No. 45, November 2027"]
   } else {
@@ -161,7 +157,7 @@ test "a pin follows its issue, and goes with it after a yes" {
   tab = open_pinned(alphabets, 44)
   change_issue(tab, 44, "Month", "December")
   expect tab.texts(css("#issue-45 .theme")) == ["Mother Tongues"]
-  expect titles_in(tab, 45, "essay") == [alphabets]
+  expect titles_in(tab, 45, genre: "essay") == [alphabets]
 
   before = saved_text(tab)
   pick_for(tab, "No. 45", "Cancel the issue")
@@ -170,14 +166,14 @@ test "a pin follows its issue, and goes with it after a yes" {
   expect saved_text(tab) == before
   pick_for(tab, "No. 45", "Cancel the issue")
   tab.click("Yes, cancel it")
-  expect titles_in(tab, 43, "essay") == [alphabets]
+  expect titles_in(tab, 43, genre: "essay") == [alphabets]
 
   tab.click("Plan an issue")
   tab.type("Month", "December")
   tab.type("Year", "2027")
   tab.click("Save")
   expect tab.texts(css("#issue-45 .month")) == ["December 2027"]
-  expect titles_in(tab, 43, "essay") == [alphabets] and not saved_text(tab).contains(`"pin"`)
+  expect titles_in(tab, 43, genre: "essay") == [alphabets] and not saved_text(tab).contains(`"pin"`)
 }
 
 test "a yes cancels nothing if another tab has changed the issue's pins" {
@@ -232,15 +228,15 @@ test "an issue goes to press without a piece that's blocked from it, which is th
   expect tab.texts(css("#left-out .title")) == [alphabets, "Snow in Ashdod"]
   expect tab.texts(css("#left-out .placement"))[0]
     == "Blocked from No. 43, May 2027, for lack of pages (10 pages of 9)"
-  expect titles_in(tab, 44, "essay").is_empty()
+  expect titles_in(tab, 44, genre: "essay").is_empty()
 
   tab.click("Send to press…")
   expect question(tab)[0] == "Send No. 43 to press with 5 pieces?"
   expect question(tab)[1].ends_with("Blocked, and so left behind and unpinned: “{alphabets}”.")
   tab.click("Send to press")
-  expect titles_in(tab, 44, "essay") == [alphabets] and not saved_text(tab).contains(`"pin"`)
+  expect titles_in(tab, 44, genre: "essay") == [alphabets] and not saved_text(tab).contains(`"pin"`)
   tab.click("Printed")
-  expect tab.count(css("#issue-43 .title")) == 5 and titles_in(tab, 43, "essay").is_empty()
+  expect tab.count(css("#issue-43 .title")) == 5 and titles_in(tab, 43, genre: "essay").is_empty()
 }
 
 test "a yes prints nothing if another tab has changed which pieces are blocked from the issue" {
@@ -249,7 +245,7 @@ test "a yes prints nothing if another tab has changed which pieces are blocked f
   (title, number) = each((alphabets, 46), ("Snow in Ashdod", 43))
   other.click("Pin {title} to an issue")
   choose_issue(other, number)
-  other.click(css("dialog footer button:last-child"))
+  other.click(save_button())
   changed = saved_text(other)
   tab.click("Send to press")
   expect tab.has_text(css(".toast"), "That issue has just changed.") and saved_text(tab) == changed

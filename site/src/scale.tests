@@ -1,7 +1,6 @@
 // A register of the size that a busy monthly has after a few years.
-import json
 import test_tabs { css, open_tab }
-import ./driving { choose_issue, pick_for }
+import ./driving { choose_issue, cost, pick_for, put_register }
 import ./rules/fixtures { accepted, day, month }
 import ./rules/intake { Entry }
 import ./rules/issues { Issue }
@@ -45,7 +44,7 @@ fn busy_monthly() -> Register {
 test "a thousand packets and two years of issues still give the right wait" with test_tabs {
   set_time_limit(120s)
   tab = open_tab("/")
-  tab.store(:unsent, "register", json.encode(busy_monthly()))
+  put_register(tab, busy_monthly())
   tab.click("Poet 1001")
   tab.click("Accept Dawn")
 
@@ -58,7 +57,7 @@ test "a thousand packets and two years of issues still give the right wait" with
   // Each of the sixteen full issues passes its last poem on to the next.
   pick_for(tab, "Dawn", "Pin to an issue…")
   choose_issue(tab, 1)
-  expect tab.texts(css(".choice:has(:checked) small")) == ["Moves 16 pieces"]
+  expect cost(tab) == "Moves 16 pieces"
   tab.click("Pin")
   expect tab.texts(css(".placement")) == ["Projected for No. 1, April 2027"]
 }
@@ -69,7 +68,7 @@ test "two packets are joined among a thousand" with test_tabs {
   late = Entry { title: "Midnight", genre: :poetry, pages: 1, writer: "Poet 1001" }
   id = intake.log_packet(edit register, late.writer, day("2026-12-08"), [late])
   tab = open_tab("/packets/{Int(id)}")
-  tab.store(:unsent, "register", json.encode(register))
+  put_register(tab, register)
   pick_for(tab, "this packet", "Join with another packet…")
   tab.click(css("dialog input"))
   tab.click("Join")
@@ -84,7 +83,7 @@ test "a correction among a thousand packets asks before it drops a permission" w
   permission = Permission { granted_by: "Poet 1", granted_on: day("2026-12-09") }
   register.amend(register.packet(id).pieces[0].id, it => it.set_permission(permission))
   tab = open_tab("/packets/{Int(id)}")
-  tab.store(:unsent, "register", json.encode(register))
+  put_register(tab, register)
   pick_for(tab, "Snow", "Correct the details…")
   tab.type("Writer", "Olga Lind")
   tab.click("Save")

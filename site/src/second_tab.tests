@@ -1,8 +1,7 @@
 // What an open dialog makes of another tab's work, which is drawn from all that an editor can do.
-import json
 import test_tabs { BrowserTab, css, open_tab }
 import time { YearMonth }
-import ./driving { choose_issue, is_outdated, pick_for, save_button, saved_text }
+import ./driving { choose_issue, is_outdated, pick_for, put_register, save_button, saved_text }
 import ./rules/accepting
 import ./rules/backup
 import ./rules/fixtures { day, month }
@@ -51,9 +50,7 @@ fn OtherTab.carry_out(edit self, deed: Deed) {
   @now.tags.retain((when, _) => planned.has(when))
 }
 
-fn OtherTab.save_for(self, tab: BrowserTab) {
-  tab.store(:unsent, "register", json.encode(@now.office.register))
-}
+fn OtherTab.save_for(self, tab: BrowserTab) { put_register(tab, @now.office.register) }
 
 // The one packet at the start, and its pieces.
 const packet = PacketId(1)

@@ -1,6 +1,6 @@
 import json
 import test_tabs { BrowserTab, css, open_tab, wait }
-import ./driving { on_card, open_packet, pick_for, choose_file, saved_text }
+import ./driving { choose_file, on_card, open_packet, pick_for, put_text, saved_text }
 import ./rules/fixtures { day }
 
 with test_tabs
@@ -49,7 +49,7 @@ test "a tab that missed a change doesn't record a letter that leaves a piece out
   elsewhere.click("Decline For Nostalgia")
 
   tab = open_packet("Michael Stern")
-  tab.store(:unsent, "register", saved_text(elsewhere), is_heard: false)
+  put_text(tab, saved_text(elsewhere), is_heard: false)
   tab.click("Mark as sent to Michael Stern")
   expect tab.texts(css(".sheet"))[0].contains("• “Against Nostalgia” • “For Nostalgia”")
   tab.click("Mark as sent to Michael Stern")
@@ -124,7 +124,7 @@ test "only the register that the editor was shown is ever changed" {
   last_step = lead_up_to(tab, each(Act.all))
   unseen = json.encode(Register { ..sample.magazine(day("2027-03-01")), readers: ["Amos"] })
   is_behind = each(false, true)
-  if is_behind { tab.store(:unsent, "register", unseen, is_heard: false) }
+  if is_behind { put_text(tab, unseen, is_heard: false) }
   before = saved_text(tab)
   tab.click(last_step)
   expect (saved_text(tab) == before) == is_behind
@@ -135,7 +135,7 @@ test "no control saves over a register that can't be read, whether or not the ta
   last_step = lead_up_to(tab, each(Act.all))
   sound = json.encode(sample.magazine(day("2027-03-01")))
   damaged = each(sound.first_bytes(5000), sound.replace(`"fiction",`, `"drama",`))
-  tab.store(:unsent, "register", damaged, is_heard: each(true, false))
+  put_text(tab, damaged, is_heard: each(true, false))
   if tab.is_enabled(last_step) { tab.click(last_step) }
   expect saved_text(tab) == damaged
 }

@@ -1,8 +1,7 @@
-import json
 import test_tabs { BoundingBox, BrowserTab, becomes_true, css, open_tab, wait }
 import ../driving {
-  asks_again, change_issue, is_outdated, log_and_weigh, on_card, open_packet, pick_for, saved_text,
-  while_frozen,
+  asks_again, change_issue, cost, is_outdated, log_and_weigh, on_card, open_packet, pick_for,
+  put_register, saved_text, while_frozen,
 }
 import ../rules/fixtures { an_issue }
 import ../rules/register { Register }
@@ -204,9 +203,6 @@ fn weigh_the_dacha(pages: Int) -> BrowserTab {
   tab
 }
 
-// What the chosen promise's label says that it would cost.
-fn cost(tab: BrowserTab) -> Text { tab.texts(css(".choice:has(:checked) small")).join(" ") }
-
 test "a promise that a missing permission would bring down is named before accepting" {
   tab = weigh_the_dacha(12)
   tab.click("Promise by August 2027")
@@ -278,7 +274,7 @@ test "the promise that's being made is listed if a permission would bring it dow
   for when in ["2027-05", "2027-08"] { register.schedule.plan(an_issue(when, fiction: 10)) }
 
   tab = open_tab("/")
-  tab.store(:unsent, "register", json.encode(register))
+  put_register(tab, register)
   log_and_weigh(tab, "A", "Ada", "Fiction", 10)
   tab.click("Promise by May 2027")
   tab.click("Accept")

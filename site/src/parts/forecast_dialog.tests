@@ -1,7 +1,7 @@
 // What may lie over a forecast's threats. These need a layout, so they run in Chromium.
 import json
 import test_tabs { BoundingBox, BrowserTab, css, open_tab, wait }
-import ../driving { choose_issue, pick_for, pin_to }
+import ../driving { choose_issue, pick_for, pin_to, put_text }
 import ../rules/fixtures { day }
 import ../rules/register { Register }
 import ../sample
@@ -57,7 +57,7 @@ test "a refusal still shows on a phone, clear of the dialog" {
   tab = just_pinned(width, height)
   threaten_the_widow(tab)
   unseen = json.encode(Register { ..sample.magazine(day("2027-03-01")), readers: ["Amos"] })
-  tab.store(:unsent, "register", unseen, is_heard: false)
+  put_text(tab, unseen, is_heard: false)
   tab.click("Pin anyway")
   wait(500ms)
   expect tab.is_visible("Another tab has changed the register. Look it over, and then try again.")

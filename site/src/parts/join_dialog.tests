@@ -1,7 +1,7 @@
 import test_tabs { BrowserTab, css, open_tab }
 import ../driving {
-  asks_again, choose_file, choose_issue, on_card, open_packet, pick_for, readdress, saved_text,
-  while_frozen,
+  asks_again, choose_file, choose_issue, on_card, open_packet, pick_for, put_text, readdress,
+  saved_text, while_frozen,
 }
 
 with test_tabs
@@ -270,7 +270,7 @@ test "nor to one that takes the place of either packet while the tab is frozen" 
   (tab, other) = about_to_join()
   choose(other, "Jellyfish Season")
   while_frozen(tab, elsewhere => log(elsewhere, "Breakwater", "Shira Dagan", "2027-03-01"))
-  other.store(:unsent, "register", saved_text(tab))
+  put_text(other, saved_text(tab))
   expect titles(other) == ["Breakwater"] and asks_again(tab) and asks_again(other)
 }
 

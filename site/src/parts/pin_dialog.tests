@@ -1,8 +1,7 @@
-import json
 import test_tabs { BrowserTab, css, open_tab }
 import ../driving {
-  asks_again, change_issue, choose_issue, is_outdated, on_card, pick_for, pin_to, saved_text,
-  while_frozen,
+  asks_again, change_issue, choose_issue, cost, is_outdated, on_card, pick_for, pin_to,
+  put_register, saved_text, while_frozen,
 }
 import ../rules/fixtures { a_piece, a_register, accepted, day, translated }
 import ../rules/packets { Packet, PacketId }
@@ -19,7 +18,6 @@ fn weigh(title: Str) -> BrowserTab {
   tab
 }
 
-fn cost(tab: BrowserTab) -> Text { tab.texts(css(".choice:has(:checked) small")).join(" ") }
 fn barred(tab: BrowserTab) -> List<Text> { tab.texts(css(".choice:has(:disabled)")) }
 
 test "no pin and every planned issue are offered, and saving the same pin changes nothing" {
@@ -163,7 +161,7 @@ test "a promise that would be lost until the packet's other poem has permission 
   register.people = [5, 6, 7, 99].map(id => Person { id: PersonId(id), name: "Poet {id}" })
 
   tab = open_tab("/issues")
-  tab.store(:unsent, "register", json.encode(register))
+  put_register(tab, register)
   tab.click("Pin Piece 11 to an issue")
   tab.click("Apply to all 2 accepted pieces in this packet")
   choose_issue(tab, 1)

@@ -1,5 +1,5 @@
 import test_tabs { BrowserTab, css, open_tab }
-import ../driving { choose_file, open_packet, saved_text }
+import ../driving { choose_file, open_packet, put_text, saved_text }
 
 with test_tabs
 
@@ -53,14 +53,14 @@ test "a change that couldn't be saved is announced as such, and a reload asks fi
 
 test "the page says so if what's saved can't be read" {
   tab = open_tab("/")
-  tab.store(:unsent, "register", "damaged")
+  put_text(tab, "damaged")
   tab.reload()
   expect tab.has_text(css(".alert"), "couldn't be read")
 }
 
 test "trying the sample doesn't put it in place of a register that can't be read" {
   tab = open_tab("/letters")
-  tab.store(:unsent, "register", "ten years of packets")
+  put_text(tab, "ten years of packets")
   tab.click("Mark as sent to Michael Stern")
   expect saved_text(tab) == "ten years of packets"
   expect tab.has_text(css(".alert"), "couldn't be read")
@@ -68,7 +68,7 @@ test "trying the sample doesn't put it in place of a register that can't be read
 
 test "the backup of a register that can't be read is its text, and not the sample" {
   tab = open_tab("/settings")
-  tab.store(:unsent, "register", "ten years of packets")
+  put_text(tab, "ten years of packets")
   tab.click("Download a backup")
   expect tab.downloads()[0].text() == "ten years of packets"
 }
@@ -76,7 +76,7 @@ test "the backup of a register that can't be read is its text, and not the sampl
 test "a register that can't be read is downloaded and discarded, and then a backup is restored" {
   tab = open_tab("/settings")
   tab.click("Download a backup")
-  tab.store(:unsent, "register", "damaged")
+  put_text(tab, "damaged")
   tab.click("Download it")
   expect tab.downloads()[1].text() == "damaged"
   tab.click("discard it")
@@ -93,9 +93,9 @@ test "a register that can't be read is downloaded and discarded, and then a back
 
 test "discarding spares a sound register that another tab has saved in the meantime" {
   tab = open_tab("/settings")
-  tab.store(:unsent, "register", "damaged")
+  put_text(tab, "damaged")
   tab.click("discard it")
-  tab.store(:unsent, "register", `{"last_id":0}`, is_heard: each(true, false))
+  put_text(tab, `{"last_id":0}`, is_heard: each(true, false))
   tab.click("Discard")
   expect saved_text(tab) == `{"last_id":0}`
 }

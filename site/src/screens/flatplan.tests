@@ -1,11 +1,7 @@
 import test_tabs { BrowserTab, css, in_row, open_tab, wait }
-import ../driving { change_issue, is_outdated, pick_for }
+import ../driving { change_issue, is_outdated, pick_for, titles_in }
 
 with test_tabs
-
-fn titles_in(tab: BrowserTab, number: Int) -> Text {
-  tab.texts(css("#issue-{number} .title")).join(" | ")
-}
 
 test "each issue shows its pieces, and a leaf for each page" {
   tab = open_tab("/issues")
@@ -19,8 +15,12 @@ test "each issue shows its pieces, and a leaf for each page" {
   expect tab.count(css("#issue-43 .set")) == 35 and tab.count(css("#issue-43 .opening")) == 6
 
   // Two of these writers were in No. 42, so they sit out the two issues before this one.
-  expect titles_in(tab, 45)
-    == "Late Figs | Psalm for a Water Heater | A History of the Stairwell | Reading on the Coastal Train"
+  expect titles_in(tab, 45) == [
+    "Late Figs",
+    "Psalm for a Water Heater",
+    "A History of the Stairwell",
+    "Reading on the Coastal Train",
+  ]
   expect tab.texts(css("#left-out .title")) == ["Snow in Ashdod"]
 }
 
@@ -31,7 +31,7 @@ test "cutting an allowance makes a promised story late" {
   tab.click("Save")
   tab.type("Pages of fiction", "13")
   tab.click("Save")
-  expect tab.texts(css("#issue-43 .genre-fiction .title")) == ["The Last Projectionist"]
+  expect titles_in(tab, 43, genre: "fiction") == ["The Last Projectionist"]
   expect tab.texts(css("#issue-44 .genre-fiction .promise")) == ["Late: promised by May 2027"]
 }
 
@@ -55,7 +55,7 @@ test "a story that loses its issue finds a place in a new one" {
   tab.click("Plan an issue")
   tab.click("Save")
   expect tab.texts(css("#issue-46 .month")) == ["February 2028"]
-  expect titles_in(tab, 46) == "The Last Projectionist"
+  expect titles_in(tab, 46) == ["The Last Projectionist"]
 }
 
 test "an issue goes to press as it was shown, with a warning about letters still owed" {
@@ -70,7 +70,7 @@ test "an issue goes to press as it was shown, with a warning about letters still
 
   tab.click("Printed")
   expect tab.texts(css(".issue h2")) == ["No. 43", "No. 42", "No. 41"]
-  expect titles_in(tab, 43).split_text(" | ").sorted() == planned.split_text(" | ").sorted()
+  expect titles_in(tab, 43).sorted() == planned.sorted()
   tab.click("Desk")
   expect tab.has_text(css("#backlog"), "· 10 accepted pieces waiting, 68 pages in all")
 }

@@ -1,5 +1,5 @@
 import test_tabs { BrowserTab, css, open_tab }
-import ../driving { on_card, open_packet, pick_for, pin_to, readdress, saved_text }
+import ../driving { on_card, open_packet, pick_for, pin_to, readdress, save_button, saved_text }
 
 with test_tabs
 
@@ -138,7 +138,7 @@ test "a yes deletes nothing if another tab has changed the packet since the ques
   (tab, other) = (try_to_delete("Avner Kedem"), open_listed("Avner Kedem"))
   pick_for(other, widow, "Change the promise…")
   other.click("Promise by February 2028")
-  other.click(css("dialog footer button:last-child"))
+  other.click(save_button())
   changed = saved_text(other)
   tab.click("Yes, delete it")
   expect tab.has_text(css(".toast"), "so it wasn't deleted")
