@@ -1,74 +1,30 @@
 // Rules that every form has to keep, each tried on all of them.
 import test_tabs { BrowserTab, css, open_tab }
 import ./driving { put_text, saved_text }
+import ./every_form { Form, typings }
 
 with test_tabs
 
-table Form   | is_new: Bool {
-  piece      | false
-  packet     | false
-  note       | false
-  permission | false
-  verdicts   | false
-  person     | false
-  issue      | false
-  settings   | false
-  new_piece  | true
-  new_packet | true
-  new_issue  | true
-}
-
 fn editing_forms() -> List<Form> { Form.all.filter(form => not form.is_new) }
 
+// Opens a form on the sample. It gets there by links, so that Back has somewhere to go.
 fn open_form(form: Form) -> BrowserTab {
-  steps: List<Text> = match form {
-    :piece => ["Almaz Tadesse", "More for Teff", "Correct the details…"]
-    :packet => ["Michael Stern", "More for this packet", "Correct the sender or date…"]
-    :note => ["Michael Stern", "Personal note…"]
-    :permission => ["Eli Navon", "Record permission for Geese"]
-    :verdicts => ["Miriam Azoulay", "Verdicts on Salt"]
-    :person => ["Michael Stern", css("h1 a"), "Change details…"]
-    :issue => ["Issues", "More for No. 43", "Change its pages or month…"]
-    :settings => ["Settings"]
-    :new_piece => ["Michael Stern", "More for this packet", "Add a piece…"]
-    :new_packet => ["Log a packet"]
-    :new_issue => ["Issues", "Plan an issue"]
+  (links, piece): (List<Text>, Str) = match form {
+    :piece => (["Almaz Tadesse"], "Teff")
+    :permission => (["Eli Navon"], "Geese")
+    :verdicts => (["Miriam Azoulay"], "Salt")
+    :packet | :note | :new_piece => (["Michael Stern"], "")
+    :person => (["Michael Stern", css("h1 a")], "")
+    :issue | :new_issue => (["Issues"], "")
+    :settings => (["Settings"], "")
+    :new_packet => (["Log a packet"], "")
   }
 
   tab = open_tab("/")
-  for step in steps { tab.click(step) }
+  for link in links { tab.click(link) }
 
+  form.open_in(tab, piece, 43)
   tab
-}
-
-// A field, and two things that could be typed in it.
-data Typing { field: Text, mine: Text = "Mine", theirs: Text = "Theirs" }
-
-fn text_in(field: Str) -> Typing { Typing { field } }
-fn number_in(field: Str) -> Typing { Typing { field, mine: "5", theirs: "7" } }
-
-fn typings(form: Form) -> List<Typing> {
-  match form {
-    :piece | :new_piece => [
-      text_in("Title"), number_in("Pages"), text_in("Writer"), text_in("Translator"),
-    ]
-    :packet => [
-      text_in("From"),
-      Typing { field: "Received on", mine: "2027-01-01", theirs: "2027-01-02" },
-    ]
-    :note => [text_in("A paragraph to end the letter")]
-    :permission => [text_in("Granted by")]
-    :verdicts => [text_in("Dafna's comment"), text_in("Yoav's comment")]
-    :person => [
-      text_in("Name"),
-      Typing { field: "Email address", mine: "mine@example.org", theirs: "theirs@example.org" },
-    ]
-    :issue | :new_issue => [text_in("Theme, if it has one"), number_in("Pages of poetry")]
-    :settings => [text_in("Editor"), number_in("Issues to sit out afterward")]
-    :new_packet => [
-      text_in("Title 1"), text_in("Writer"), text_in("Translator"), text_in("Email address"),
-    ]
-  }
 }
 
 test "when two tabs have the same form open, neither loses what the other does" {

@@ -2,6 +2,7 @@
 import test_tabs { BrowserTab, css, open_tab }
 import time { YearMonth }
 import ./driving { choose_issue, is_outdated, pick_for, put_register, save_button, saved_text }
+import ./every_form { Form, typings }
 import ./rules/accepting
 import ./rules/backup
 import ./rules/fixtures { day, month }
@@ -233,54 +234,54 @@ test "a choice stays with what was chosen, and once that has gone nothing takes 
   }
 }
 
-table Form   | address: Str   | field: Str {
-  piece      | "/packets/1"   | "Title"
-  verdicts   | "/packets/1"   | "Noa's comment"
-  packet     | "/packets/1"   | "From"
-  new_piece  | "/packets/1"   | "Title"
-  person     | "/people/3"    | "Name"
-  issue      | "/issues"      | "Theme, if it has one"
-  new_issue  | "/issues"      | "Theme, if it has one"
-  new_packet | "/packets/new" | "Title 1"
-  settings   | "/settings"    | "Editor"
+// The small magazine owes no letter and has no translation, so it lacks those two forms.
+type SmallForm = Form where it is not (:note | :permission)
+
+table address_of(form: Form) -> Str {
+  :person              => "/people/3"
+  :issue or :new_issue => "/issues"
+  :new_packet          => "/packets/new"
+  :settings            => "/settings"
+  else                 => "/packets/1"
 }
 
-fn Form.open_in(self, tab: BrowserTab) {
-  match self {
-    :piece => pick_for(tab, "Undecided", "Correct the details…")
-    :verdicts => tab.click("Verdicts on Undecided")
-    :packet => pick_for(tab, "this packet", "Correct the sender or date…")
-    :new_piece => pick_for(tab, "this packet", "Add a piece…")
-    :person => tab.click("Change details…")
-    :issue => pick_for(tab, "No. 2", "Change its pages or month…")
-    :new_issue => tab.click("Plan an issue")
-    :new_packet | :settings => {}
-  }
-}
-
-fn Form.has_subject_in(self, version: Version, issue_tag: Int?) -> Bool {
+fn has_subject(form: SmallForm, version: Version, issue_tag: Int?) -> Bool {
   register = version.office.register
-  match self {
+  match form {
     :piece | :verdicts => register.packet_of(undecided)?.id == packet
     :packet | :new_piece => register.packets.any(it => it.id == packet)
     :person => register.people.any(it => Int(it.id) == 3)
     :issue => version.tags.any((_, tag) => tag == issue_tag)
     :new_issue | :new_packet | :settings => true
+    :note | :permission => panic("the small magazine has no such form")
   }
 }
 
-test "a form keeps its typing for as long as its subject is there" (form: Form, deeds: [Deed; 8]) {
+fn expect_typing_to_be_kept(form: SmallForm, deeds: [Deed]) {
   var other = small_magazine()
-  other.now.office.register.readers = ["Noa"]
-  tab = open_beside(other, form.address)
-  form.open_in(tab)
-  tab.type(form.field, "Mine")
+  other.now.office.register.readers = ["Dafna"]
+  tab = open_beside(other, address_of(form))
+  form.open_in(tab, "Undecided", 2)
+  field = typings(form)[0].field
+  tab.type(field, "Mine")
   issue_tag = other.now.tags.get(july)
   for deed in deeds {
     other.carry_out(deed)
     other.save_for(tab)
-    if not form.has_subject_in(other.now, issue_tag) { return }
-    expect tab.value(form.field) == "Mine"
+    if not has_subject(form, other.now, issue_tag) { return }
+    expect tab.value(field) == "Mine"
     if form == :issue and other.now.tags.get(july) != issue_tag { expect is_outdated(tab) }
   }
+}
+
+test "a form keeps its typing for as long as its subject is there" (
+  form: SmallForm,
+  deeds: [Deed; 8],
+) {
+  expect_typing_to_be_kept(form, deeds)
+}
+
+// Few deeds move this one issue, so its form gets draws of its own.
+test "an issue's form can't be saved once the issue has left its month" (deeds: [Deed; 8]) {
+  expect_typing_to_be_kept(:issue, deeds)
 }
