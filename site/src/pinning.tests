@@ -186,7 +186,7 @@ test "a yes cancels nothing if another tab has changed the issue's pins" {
   expect tab.has_text(css(".toast"), "so it wasn't canceled") and saved_text(tab) == changed
 }
 
-test "nor if another tab has changed the issue itself" {
+test "a yes cancels nothing if another tab has changed the issue itself" {
   (tab, other) = (open_pinned(alphabets, 44), open_tab("/issues"))
   pick_for(tab, "No. 44", "Cancel the issue")
   (field, value) = each(("Theme, if it has one", "Exile"), ("Pages of essays", "20"))

@@ -117,7 +117,7 @@ test "a dialog that was left open doesn't erase the promise in another tab's let
   expect is_outdated(tab)
 }
 
-test "nor a promise that another tab has changed" {
+test "a dialog that was left open doesn't erase a promise that another tab has changed" {
   stairwell = "A History of the Stairwell"
   (tab, other) = (open_tab("/issues"), open_tab("/issues"))
   for it in [tab, other] {
@@ -146,7 +146,7 @@ test "a promise is still made after another tab has decided some other piece" {
   expect on_card(tab, jellyfish, ".placement") == [for_november]
 }
 
-test "or has cut its issue's pages, which shows in the forecast" {
+test "a promise is still made after another tab has cut its issue's pages" {
   (tab, other) = (choose_november(), open_tab("/issues"))
   change_issue(other, 45, "Pages of fiction", "0")
   tab.click("Accept")
@@ -169,7 +169,7 @@ test "a promise whose issue is canceled has to be chosen again, even if the issu
   expect on_card(tab, jellyfish, ".placement") == [for_november]
 }
 
-test "or if another issue takes its month while the tab is frozen" {
+test "a promise has to be chosen again if another issue takes its month while the tab is frozen" {
   tab = choose_november()
   while_frozen(tab, elsewhere => {
     elsewhere.click("Issues")

@@ -124,7 +124,7 @@ test "a correction that keeps the permission asks nothing" {
   expect tab.count(css("dialog")) == 0 and tab.texts(css(".permission")).has(as_permitted[2])
 }
 
-test "nor does one to a translation that has none" {
+test "a correction to a translation that has no permission asks nothing" {
   tab = open_packet("Eli Navon")
   pick_for(tab, "A Coat from Lublin", "Correct the details…")
   tab.type("Writer", "Rokhl Fishbein")
@@ -133,7 +133,7 @@ test "nor does one to a translation that has none" {
     == ["2-page poem by Rokhl Fishbein, tr. Eli Navon"]
 }
 
-test "nor does one that's refused anyway" {
+test "a correction that's refused anyway doesn't ask about the permission" {
   tab = correct_geese("Title", "A Coat from Lublin")
   tab.type("Writer", "Rokhl Fishbein")
   tab.click("Save")

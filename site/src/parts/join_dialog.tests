@@ -243,7 +243,7 @@ test "nothing is joined once another tab has deleted the chosen packet or change
   expect saved_text(tab).contains("Low Tide") == (meddling != :delete)
 }
 
-test "nor once another tab has sent its letter, though a mere decision is joined as it stands" {
+test "a packet isn't joined once another tab has sent its letter, but is after a mere decision" {
   (tab, other) = about_to_join()
   other.click("Decline Low Tide")
   other.click("Mark as sent to Shira Dagan")
@@ -266,7 +266,7 @@ test "the choice doesn't pass to a packet that's logged after the chosen one is 
   expect titles(tab) == ["Jellyfish Season", "Breakwater"]
 }
 
-test "nor to one that takes the place of either packet while the tab is frozen" {
+test "the choice doesn't pass to a packet that replaces either one while the tab is frozen" {
   (tab, other) = about_to_join()
   choose(other, "Jellyfish Season")
   while_frozen(tab, elsewhere => log(elsewhere, "Breakwater", "Shira Dagan", "2027-03-01"))

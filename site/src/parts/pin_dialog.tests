@@ -192,7 +192,7 @@ test "a dialog that was left open doesn't erase another tab's pin" {
   expect is_outdated(tab)
 }
 
-test "nor does it move another tab's pin along with the rest of the packet" {
+test "a dialog that was left open doesn't move another tab's pin with the rest of the packet" {
   (tab, other) = (weigh("Grandmother Counts in Amharic"), open_tab("/issues"))
   all = "Apply to all 2 accepted pieces in this packet"
   tab.click(all)
@@ -239,7 +239,7 @@ test "the choice doesn't pass to another issue that's moved into its month" {
   expect tab.texts(css(".issue:has(.pin) .theme")) == ["Mother Tongues"]
 }
 
-test "it stays with an issue that only gets another number" {
+test "the choice stays with an issue that only gets another number" {
   (tab, other) = (weigh(absorption), open_tab("/issues"))
   choose_issue(tab, 47)
   pick_for(other, "No. 46", "Cancel the issue")

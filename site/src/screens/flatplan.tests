@@ -131,7 +131,7 @@ test "an issue's form keeps its typing when another tab moves the issue, and can
   expect other.texts(css("#issue-44 :is(.month, .theme)")) == ["September 2027", "Mother Tongues"]
 }
 
-test "nor is it saved over an issue just like it that takes its month" {
+test "an issue's form isn't saved over an issue just like it that takes its month" {
   (tab, other) = (open_tab("/issues"), open_tab("/issues"))
   other.click("Plan an issue")
   other.click("Save")
