@@ -2,18 +2,18 @@
 import test_tabs { BrowserTab }
 import ./driving { pick_for }
 
-pub table Form   | is_new: Bool {
-  piece      | false
-  packet     | false
-  note       | false
-  permission | false
-  verdicts   | false
-  person     | false
-  issue      | false
-  settings   | false
-  new_piece  | true
-  new_packet | true
-  new_issue  | true
+pub table Form | is_new: Bool {
+  piece        | false
+  packet       | false
+  note         | false
+  permission   | false
+  verdicts     | false
+  person       | false
+  issue        | false
+  settings     | false
+  new_piece    | true
+  new_packet   | true
+  new_issue    | true
 }
 
 // Opens the form from the screen that it belongs to. Some forms are for a `piece` or an `issue`,
